@@ -1,17 +1,30 @@
 // The whole state of a game, and everything that the conductor can do to it.
 import json { Json }
 import ./genes { Form, Genes }
+import ./names
 import ./places { Place }
 import ./plant { FamilyId, Plant }
 import ./stations { Station }
 import ./wild
 
-pub data Family { name: Text, genes: Genes }
+pub data Parents { mother: FamilyId, father: FamilyId }
+
+// A wild family has no parents.
+pub data Family { name: Text, genes: Genes, parents: Parents? = none }
 
 // A family has spent at least one day in a station's bed.
 pub data Trial { family: FamilyId, station: Station }
 
-pub type Refusal = nothing_there | out_of_reach | occupied | no_free_pot | not_in_a_bed | too_small
+pub type Refusal =
+  | nothing_there
+  | out_of_reach
+  | occupied
+  | no_free_pot
+  | not_in_a_bed
+  | too_small
+  | same_plant
+  | last_wild_plant
+  | unfit_name
 
 pub type Garden {
   pub readonly day: Size,
@@ -22,6 +35,17 @@ pub type Garden {
   pub readonly trials: Set<Trial>,
 }
   claim every _, it in @plants { it.family < @families.size }
+  claim every trial in @trials { trial.family < @families.size }
+  claim every id, family in @families {
+    if family.parents is some(parents) { parents.mother < id and parents.father < id }
+  }
+  // No wild family ever dies out, so no gene is lost for good.
+  // allow(slow-guard): The inner loop runs for five families, over at most 28 plants.
+  claim every id, family in @families {
+    if family.parents is none {
+      any _, it in @plants { it.family == id }
+    }
+  }
   // Nothing that anyone does changes a family's genes.
   claim every method { keeps_genes(old @families, @families) }
   // A planting is tried only by letting a day pass.
@@ -110,7 +134,7 @@ pub fn Garden.take_cutting(edit self, from: Place) -> Place {
   claim succeeds == (old @can_breed_from(from) and old @has_free_pot())
   claim if fails { identical(self, old self) }
   claim if succeeds { result is :pot(_) and not old @plants.has(result) }
-  claim if succeeds { @plants[result].family == old @plants[from].family }
+  claim if succeeds { @genes_at(result) == old @genes_at(from) }
   claim if succeeds { @plants[result] == old @plants[from].cutting() }
   claim if succeeds { is_same_except(old @plants, @plants, result) }
 
@@ -119,6 +143,58 @@ pub fn Garden.take_cutting(edit self, from: Place) -> Place {
   @plants[pot] = cutting
   pot
 }
+
+// Puts a seed of a new family in a free pot, and returns that pot.
+pub fn Garden.cross(edit self, one: Place, other: Place, luck: u16) -> Place {
+  claim succeeds
+    == (one != other and old (@can_breed_from(one) and @can_breed_from(other) and @has_free_pot()))
+  claim if fails { identical(self, old self) }
+  claim if succeeds { result is :pot(_) and not old @plants.has(result) }
+  claim if succeeds { @plants[result] == Plant { family: old @families.size } }
+  claim if succeeds {
+    genes.is_child(@genes_at(result), old @genes_at(one), old @genes_at(other))
+  }
+
+  claim if succeeds { is_same_except(old @plants, @plants, result) }
+
+  if one == other { fail Refusal.same_plant }
+  parents = Parents { mother: @parent_at(one).family, father: @parent_at(other).family }
+  pot = @first_free(places.pots) else fail Refusal.no_free_pot
+  seed = genes.cross(@families[parents.mother].genes, @families[parents.father].genes, luck)
+  name = names.for_seedling(@seedling_count())
+  @plants[pot] = Plant { family: @families.size }
+  @families.push(Family { name, genes: seed, parents })
+  pot
+}
+
+// Throws a plant away. Its family stays on record.
+pub fn Garden.compost(edit self, place: Place) {
+  claim if fails { identical(self, old self) } else { not @plants.has(place) }
+  claim is_same_except(old @plants, @plants, place)
+
+  family = @plant_at(place).family
+  if @families[family].parents is none and @is_last_of_family(place) {
+    fail Refusal.last_wild_plant
+  }
+
+  _ = @plants.swap_remove(place)
+}
+
+pub fn Garden.rename(edit self, family: FamilyId, typed: Str) {
+  claim @plants == old @plants
+
+  if family >= @families.size { fail Refusal.nothing_there }
+  @families[family].name = names.tidy(typed) else fail Refusal.unfit_name
+}
+
+pub fn Garden.is_last_of_family(self, place: Place) -> Bool {
+  family = (@plants.get(place) else return false).family
+  not @plants.any((other, it) => other != place and it.family == family)
+}
+
+pub fn Garden.seedling_count(self) -> Size { @families.count(family => family.parents is not none) }
+
+spec fn Garden.genes_at(self, place: Place) -> Genes { @families[@plants[place].family].genes }
 
 spec fn is_same_except(
   before: Map<Place, Plant>,

@@ -46,3 +46,50 @@ test "a cutting needs a day in a bed before it can give another" {
   garden.pass_day(:summit)
   expect garden.take_cutting(:bed(:summit, 0)) == pot
 }
+
+// A garden at Cloud Gate, with a grown Moon Cushion in plot 0 and Ghost Velvet in plot 2.
+fn ready_to_cross() -> Garden {
+  var garden = Garden()
+  pot = garden.take_cutting(moon_at_home)
+  ride(edit garden, :clouds)
+  garden.move(pot, :bed(:clouds, 0))
+  garden.pass_day(:clouds)
+  garden
+}
+
+test "a cross starts a new family, as a seed in a pot" {
+  var garden = ready_to_cross()
+  expect garden.cross(:bed(:clouds, 0), :bed(:clouds, 0), 0) fails Refusal.same_plant
+  pot = garden.cross(:bed(:clouds, 0), :bed(:clouds, 2), 0)
+  expect garden.plants[pot] == Plant { family: 5 }
+  expect garden.families[5].name == "Morning Bell"
+  expect garden.families[5].parents == Parents { mother: moon, father: 3 }
+  expect garden.families[5].genes.petals == genes.Pair { first: :rose, second: :white }
+}
+
+test "anything can be composted but the last plant of a wild family" {
+  var garden = ready_to_cross()
+  seed = garden.cross(:bed(:clouds, 0), :bed(:clouds, 2), 0)
+  garden.compost(seed)
+  garden.compost(:bed(:clouds, 0))
+  expect garden.compost(:bed(:clouds, 2)) fails Refusal.last_wild_plant
+  expect garden.plants.size == 5 and garden.families.size == 6
+}
+
+test "a family can be renamed, but not to nothing" {
+  var garden = Garden()
+  garden.rename(moon, " Pincushion ")
+  expect garden.rename(moon, "  ") fails Refusal.unfit_name
+  expect garden.families[moon].name == "Pincushion"
+}
+
+test "a garden reads back as it was saved" {
+  var garden = ready_to_cross()
+  _ = garden.cross(:bed(:clouds, 0), :bed(:clouds, 2), 0)
+  expect json.try_decode<Garden>(json.encode(garden)) == garden
+}
+
+test "a saved garden whose plant has no family is turned away" {
+  damaged = json.encode(Garden()).replace(`"family":4,"leaves"`, `"family":9,"leaves"`)
+  expect json.try_decode<Garden>(damaged) is none
+}

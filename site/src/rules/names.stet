@@ -1,0 +1,32 @@
+// What families are called.
+import unicode
+
+pub const longest_name = 24
+
+const first_words: List<Text> = [
+  "Morning", "Little", "Ticket", "Lantern", "Sunday", "Marmot", "Signal", "Velvet", "Evening",
+  "Chamois", "Copper", "Whistle", "Juniper",
+]
+
+const second_words: List<Text> = [
+  "Bell", "Bonnet", "Thimble", "Waltz", "Ribbon", "Echo", "Darling", "Penny", "Feather", "Locket",
+  "Wish",
+]
+
+// The name that a seedling starts with. The two lists' sizes have no factor in common, so every
+// pair of words is used before any comes round again, and then it gets a number.
+pub fn for_seedling(number: Size) -> Text {
+  words = "{first_words[number % first_words.size]} {second_words[number % second_words.size]}"
+  round = number / (first_words.size * second_words.size)
+  if round == 0 { words } else { "{words} {round + 1}" }
+}
+
+// A name as someone typed it, without the spaces round it, or none if it's blank or too long.
+pub fn tidy(typed: Str) -> Text? {
+  name = unicode.trim(typed)
+  if 1 <= name.char_count() <= longest_name { Text(name) } else { none }
+}
+
+expect Set.of(List.filled_by(500, number => for_seedling(number))).size == 500
+expect tidy("  Édith ") == "Édith" and tidy(" \t") is none
+expect tidy("é".repeat(24)) is not none and tidy("e".repeat(25)) is none
