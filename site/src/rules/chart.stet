@@ -1,0 +1,87 @@
+// What the player has found out. A row has no genes in it, so nothing that's worked out from one
+// can give away a planting that hasn't been tried.
+import ./garden { Garden, Trial }
+import ./genes { Charm, Form }
+import ./plant { FamilyId }
+import ./stations { Station, Weather, strong }
+
+// How one family looked at each station from the valley up, or none where it hasn't been tried.
+pub data Row { key family: FamilyId, cells: List<Form?> } where cells.size == Station.all.size
+
+pub fn row(of: Garden, family: FamilyId) -> Row {
+  require family < of.families.size
+  claim result.family == family
+  claim every station: Station {
+    if of.trials.has(Trial { family, station }) {
+      result.at(station) == of.families[family].genes.form_at(station)
+    } else {
+      result.at(station) is none
+    }
+  }
+
+  cells = Station.all.map(station => {
+    if of.trials.has(Trial { family, station }) {
+      some(of.leaf_form(family, station))
+    } else {
+      none
+    }
+  })
+
+  Row { family, cells }
+}
+
+// A row for each family that has been tried anywhere, with the oldest first.
+pub fn rows(of: Garden) -> List<Row> {
+  List.filled_by(of.families.size, family => row(of, family)).filter(it => it.tried().size > 0)
+}
+
+pub fn Row.at(self, station: Station) -> Form? { @cells[Int(station)] }
+
+pub fn Row.tried(self) -> List<Station> { Station.all.filter(station => @at(station) is not none) }
+
+pub fn Row.lovely_stops(self) -> Int {
+  @cells.count(cell => cell is some(form) and form.is_lovely())
+}
+
+fn Row.shows(self, charm: Charm, station: Station) -> Bool {
+  @at(station) is some(form) and form.shows(charm)
+}
+
+pub type Rosette = lovely | flawless
+
+// A family that has been seen to be lovely at every stop wins a rosette. It's flawless if it has
+// shown every charm at every stop.
+pub fn Row.rosette(self) -> Rosette? {
+  claim (result is not none)
+    == (every station: Station { @at(station) is some(form) and form.is_lovely() })
+  claim (result == :flawless) == (every station: Station {
+    every charm: Charm { @at(station) is some(form) and form.shows(charm) }
+  })
+
+  if Station.all.all(station => Charm.all.all(charm => @shows(charm, station))) { return :flawless }
+  if @lovely_stops() == Station.all.size { :lovely } else { none }
+}
+
+// What the plantings so far say about one charm. One that `varies` has the kinds of weather that
+// could account for it.
+pub type Finding = unseen | seen_at_only_stop | holds_so_far | inherited | varies(List<Weather>)
+
+pub fn Row.finding(self, charm: Charm) -> Finding {
+  claim (result is :inherited) == (every station: Station { @shows(charm, station) })
+
+  tried = @tried()
+  showing = tried.count(station => @shows(charm, station))
+  if showing == 0 { return :unseen }
+  if showing == Station.all.size { return :inherited }
+  if showing < tried.size {
+    return :varies(Weather.all.filter(it => @could_bring(it, charm)))
+  }
+
+  if showing == 1 { :seen_at_only_stop } else { :holds_so_far }
+}
+
+// The charm has been tried where this weather is strong, and has shown there each time.
+fn Row.could_bring(self, weather: Weather, charm: Charm) -> Bool {
+  tested = @tried().filter(station => station.level(weather) >= strong)
+  not tested.is_empty() and tested.all(station => @shows(charm, station))
+}
