@@ -1,0 +1,4 @@
+// The game in progress.
+import ./rules/garden { Garden }
+
+pub var current = Garden()

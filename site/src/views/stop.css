@@ -1,0 +1,74 @@
+.stop {
+  position: relative;
+  display: flex;
+  flex-direction: column;
+  justify-content: space-between;
+  min-height: 350px;
+  overflow: hidden;
+  border-radius: 16px;
+  background: #cfe3ee;
+  box-shadow: var(--lift);
+}
+
+/* The sign is in enamel, as a station's would be. */
+.sign {
+  position: relative;
+  align-self: start;
+  margin: 14px;
+  padding: 9px 16px 10px;
+  border-radius: 9px;
+  outline: 1.5px solid var(--paper);
+  outline-offset: -5px;
+  background: var(--ink);
+  color: var(--paper);
+  box-shadow: var(--lift);
+}
+
+h2 { font-size: 1.5rem; color: inherit }
+h2 small { margin-left: 10px; font-size: 0.95rem; font-weight: 400; color: #d5dcc4 }
+
+.weather { display: flex; flex-wrap: wrap; gap: 2px 14px; font-size: 0.8rem }
+.gauge, .pips { display: inline-flex; align-items: center; gap: 4px }
+.pips { gap: 2px }
+.pips i { width: 7px; height: 7px; border-radius: 50%; background: #54685b }
+.pips .lit { background: var(--gold) }
+
+.bed { position: relative; display: flex; flex-wrap: wrap; margin: 0; padding: 0; list-style: none }
+
+/* Each plot paints its own length of soil and wall, so the bed can wrap into terraces. */
+.plot {
+  flex: 1 0 20%;
+  min-width: 0;
+  margin: 0;
+  background:
+    linear-gradient(#0000 calc(100% - 1.5px), #0002 0) bottom / 100% 22px,
+    linear-gradient(90deg, #0002 1.5px, #0000 0) 0 calc(100% - 22px) / 25% 22px repeat-x,
+    linear-gradient(90deg, #0000 48%, #0002 0 52%, #0000 0) 0 100% / 25% 22px repeat-x,
+    linear-gradient(#b9ad98, #998d7b) bottom / 100% 44px no-repeat,
+    linear-gradient(#6a4a33, #43301f) bottom / 100% 70px no-repeat;
+  background-repeat: no-repeat, repeat-x, repeat-x, no-repeat, no-repeat;
+}
+
+.plot svg { display: block; width: 100%; max-height: 150px; overflow: visible }
+
+.tag {
+  display: block;
+  width: fit-content;
+  max-width: 94%;
+  margin: 12px auto 10px;
+  padding: 2px 9px;
+  overflow: hidden;
+  border-radius: 4px;
+  background: var(--sheet);
+  font: italic 600 0.95rem/20px var(--font-heading);
+  text-overflow: ellipsis;
+  white-space: nowrap;
+  box-shadow: 0 1px 2px #0005;
+}
+
+@media (max-width: 700px) {
+  .plot { flex-basis: 33% }
+  .plot:nth-child(n + 4) { background-color: #5a3f2b }
+  .plot svg { height: 84px }
+  .tag { font-size: 0.85rem }
+}

@@ -1,0 +1,49 @@
+// The station where the tram stands, with its sign and its flower bed.
+import icons { Icon }
+import ../art/plants
+import ../game
+import ../rules/places { Place }
+import ../rules/stations { Level, Station }
+
+pub view Stop() {
+  live station = game.current.tram
+
+  <section class="stop" aria-label="This stop">
+    <Sign station={@station}/>
+    <ul class="bed" aria-label="Flower bed">
+      for number, place in places.bed_at(@station) key place { <Plot place={place}/> }
+    </ul>
+  </section>
+}
+
+view Sign(station: Station) {
+  <header class="sign">
+    <h2>{station.title}<small>"{station.meters.with_commas()} m"</small></h2>
+    <div class="weather">
+      <Gauge label="Cold" level={station.cold}><Icon name={icons.snowflake}/></Gauge>
+      <Gauge label="Fog" level={station.fog}><Icon name={icons.cloud_fog}/></Gauge>
+      <Gauge label="Sun" level={station.sun}><Icon name={icons.sun}/></Gauge>
+    </div>
+  </header>
+}
+
+view Gauge(label: Str, level: Level, children: view()) {
+  <span class="gauge" role="img" aria-label="{label}: {level} of 4">
+    children()
+    {label}
+    <span class="pips">
+      for pip in 0..4 { <i class.lit={pip < level}></i> }
+    </span>
+  </span>
+}
+
+view Plot(place: Place) {
+  <li class="plot">
+    if game.current.plants.get(place) is some(plant) {
+      <svg viewBox="-100 -115 200 125" aria-hidden="true">
+        <plants.Living garden={game.current} plant={plant}/>
+      </svg>
+      <span class="tag">{game.current.families[plant.family].name}</span>
+    }
+  </li>
+}
