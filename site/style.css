@@ -18,3 +18,10 @@
 
 body { background: var(--paper); color: var(--ink) }
 h1, h2, h3, p { margin: 0 }
+
+/* Each station's colors, for its sky and for whatever else stands for it. */
+.at-orchard { --sky: #fbd9a0; --horizon: #fdf1cf; --tint: #f7ecc2 }
+.at-ferns { --sky: #b9d0c5; --horizon: #e0ebdf; --tint: #d8e7d2 }
+.at-meadow { --sky: #93c8ec; --horizon: #e6f3f2; --tint: #e7eec4 }
+.at-clouds { --sky: #bcc4cd; --horizon: #e4e7ea; --tint: #d6dadf }
+.at-summit { --sky: #3f6fc0; --horizon: #c5def5; --tint: #c6d6f0 }

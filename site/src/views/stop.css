@@ -6,7 +6,7 @@
   min-height: 350px;
   overflow: hidden;
   border-radius: 16px;
-  background: #cfe3ee;
+  background: linear-gradient(var(--sky), var(--horizon) 200px);
   box-shadow: var(--lift);
 }
 

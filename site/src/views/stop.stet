@@ -1,6 +1,7 @@
 // The station where the tram stands, with its sign and its flower bed.
 import icons { Icon }
 import ../art/plants
+import ../art/scenery { Scenery }
 import ../game
 import ../rules/places { Place }
 import ../rules/stations { Level, Station }
@@ -8,10 +9,11 @@ import ../rules/stations { Level, Station }
 pub view Stop() {
   live station = game.current.tram
 
-  <section class="stop" aria-label="This stop">
+  <section class="stop at-{@station.name}" aria-label="This stop">
+    <Scenery station={@station}/>
     <Sign station={@station}/>
     <ul class="bed" aria-label="Flower bed">
-      for number, place in places.bed_at(@station) key place { <Plot place={place}/> }
+      for place in places.bed_at(@station) key place { <Plot place={place}/> }
     </ul>
   </section>
 }

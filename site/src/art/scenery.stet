@@ -1,0 +1,99 @@
+// The view from each station. The sky behind it is a gradient in style.css.
+import ../rules/stations { Station }
+import ./props { AppleTree, Chalet, Cloud, Conifer, Peak, Sun }
+
+pub view Scenery(station: Station) {
+  <svg
+    class="scenery"
+    viewBox="0 0 1000 350"
+    preserveAspectRatio="xMaxYMax slice"
+    aria-hidden="true"
+  >
+    match station {
+      :orchard => <Orchard/>
+      :ferns => <Gorge/>
+      :meadow => <Meadow/>
+      :clouds => <Pass/>
+      :summit => <Summit/>
+    }
+  </svg>
+}
+
+// The ground just behind the bed is plain, so that the plants stand out against it.
+view Bank(color: Literal) {
+  <path d="M0 196Q250 172 520 190T1000 180V350H0Z" fill={color}/>
+}
+
+view Orchard() {
+  <Sun x={905} y={52} scale={0.9}/>
+  <Peak x={560} y={170} scale={1.45} color="#b7c1cf"/>
+  <Peak x={410} y={170} scale={0.95} color="#c6cbd1"/>
+  <Cloud x={720} y={58} scale={0.9}/>
+  <path d="M0 130Q180 96 380 148T760 132T1000 120V350H0Z" fill="#bccb82"/>
+  for x in [50, 150, 255, 360, 640, 965] {
+    <AppleTree x={x} y={190} scale={0.62 + F64(x % 7) / 30.0}/>
+  }
+  <Chalet x={800} y={188} scale={1.15}/>
+  <Bank color="#e3d893"/>
+}
+
+view Gorge() {
+  <path d="M0 40Q200 10 380 90T700 70T1000 20V350H0Z" fill="#93b3a3"/>
+  <path d="M612 70h34l10 130h-54Z" fill="#e9f6f4" opacity="0.85"/>
+  <path
+    d="M380 96H880V200H850V156a38 38 0 0 0 -76 0V200H754V156a38 38 0 0 0 -76 0V200H668V160a38 42 0 0 0 -76 0V200H582V156a38 38 0 0 0 -76 0V200H486V156a38 38 0 0 0 -76 0V200H380Z"
+    fill="#8a8f80"
+  />
+  <path d="M372 96H888" stroke="#6c7366" stroke-width="8"/>
+  for x in [30, 105, 190, 275, 365, 885, 960] {
+    <Conifer x={x} y={204} scale={1.3 + F64(x % 7) / 12.0} color="#47755c"/>
+  }
+  <Cloud x={470} y={192} scale={1.7} opacity={0.4}/>
+  <Cloud x={790} y={84} scale={1.5} opacity={0.4}/>
+  <Bank color="#a5bf9c"/>
+}
+
+view Meadow() {
+  <Sun x={470} y={48} scale={0.85}/>
+  <Peak x={680} y={190} scale={1.75} color="#8fa4c2"/>
+  <Peak x={900} y={190} scale={1.3} color="#a0b2cb"/>
+  <Cloud x={840} y={56} scale={0.8}/>
+  <path d="M0 110Q240 110 480 160T1000 150V350H0Z" fill="#a3bf72"/>
+  for x in [40, 110, 205, 290, 385, 905, 965] {
+    <Conifer x={x} y={194} scale={0.75 + F64(x % 7) / 16.0} color="#dba93f"/>
+  }
+  <Chalet x={780} y={190} scale={0.9} roof="#6b4a30"/>
+  <Bank color="#cbd993"/>
+}
+
+view Pass() {
+  <path d="M0 200V60L110 30L240 110L380 90L520 200Z" fill="#a9b2bc"/>
+  <path
+    d="M560 200L620 70L690 28L790 20L880 52L1000 30V200H810V130a50 56 0 0 0 -100 0V200Z"
+    fill="#8994a1"
+  />
+  <path d="M790 20L880 52L1000 30V200H880L850 100Z" fill="#7b8694"/>
+  <Conifer x={470} y={196} scale={0.8} color="#7d9490"/>
+  <Conifer x={525} y={196} scale={0.55} color="#8ea29f"/>
+  <circle cx="760" cy="104" r="20" fill="#ffd978" opacity="0.35"/>
+  <path d="M760 74V96M754 97h12l2 15h-16Z" fill="#ffd978" stroke="#4b5561" stroke-width="2"/>
+  for x in [90, 350, 610, 950] { <Cloud x={x} y={200} scale={2.3} opacity={0.5}/> }
+  <Cloud x={560} y={84} scale={1.9} opacity={0.5}/>
+  <Bank color="#8b9a9b"/>
+}
+
+view Summit() {
+  <Sun x={600} y={56} scale={1.15}/>
+  <Peak x={440} y={176} scale={0.9} color="#8fa3cc"/>
+  <Peak x={130} y={186} scale={0.75} color="#9db0d4"/>
+  for x in [20, 170, 320, 480, 630] { <Cloud x={x} y={206} scale={1.7 + F64(x % 7) / 14.0}/> }
+  <path d="M660 200L760 142L850 132L930 140L1000 110V200Z" fill="#8890a6"/>
+  <path
+    d="M726 162L760 142L850 132L930 140L1000 110V146L940 160L870 150L800 164L770 154Z"
+    fill="#fff"
+  />
+  <Chalet x={835} y={142} scale={0.95}/>
+  <path d="M925 142V52" stroke="#4b4f60" stroke-width="3"/>
+  <path d="M926 54l40 11l-40 12Z" fill="#a8342a"/>
+  <Bank color="#6f7a96"/>
+}
