@@ -1,8 +1,18 @@
-.page { display: grid; gap: 14px; max-width: 1360px; margin: 0 auto; padding: 14px 20px 48px }
+.page { display: grid; grid-template-columns: minmax(0, 1fr); gap: 12px; max-width: 1360px; margin: 0 auto; padding: 12px 20px 48px }
 
-h1 { font-size: 1.75rem }
+.masthead { display: flex; flex-wrap: wrap; align-items: center; gap: 6px 10px }
+h1 { margin-right: auto; font-size: 1.75rem }
+.day { margin-right: 4px; font: 700 1.25rem var(--font-heading) }
+
+.board { display: grid; grid-template-columns: minmax(270px, 29%) minmax(0, 1fr); gap: 14px }
+.work { display: flex; flex-direction: column; gap: 12px }
+
+@media (max-width: 900px) {
+  .board { grid-template-columns: minmax(0, 1fr); gap: 8px }
+}
 
 @media (max-width: 700px) {
   .page { padding-inline: 10px }
-  h1 { font-size: 1.45rem }
+  h1 { width: 100%; font-size: 1.55rem }
+  .day { margin-right: auto }
 }

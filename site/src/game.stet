@@ -1,4 +1,25 @@
-// The game in progress.
+// The game in progress, which is saved in the browser after every change.
+import storage
 import ./rules/garden { Garden }
+import ./rules/stations { Station }
 
-pub var current = Garden()
+// This is how long the tram takes to slide between two stops, in views/line.css.
+const time_between_stops = 650ms
+
+// When another tab takes over, this one's ride ends, or the two could pull the tram to and fro.
+live saved = storage.slot("garden", Garden(), on.outside_change: ride.stop())
+
+pub live current = @saved.value
+
+// Each stop on the way is a day, and is saved as it's reached. So a ride that's cut short, by a
+// reload or by choosing another stop, leaves the tram at a station.
+pub action ride(goal: Station) {
+  restart if running
+
+  while @current.tram != goal {
+    @saved.change(it => it.pass_day(goal))
+    if @current.tram != goal { await sleep(time_between_stops) }
+  }
+}
+
+pub fn wait_a_day() { @saved.change(it => it.pass_day(it.tram)) }

@@ -20,7 +20,9 @@ pub view Stop() {
 
 view Sign(station: Station) {
   <header class="sign">
-    <h2>{station.title}<small>"{station.meters.with_commas()} m"</small></h2>
+    <h2>
+      <span class="title">{station.title}</span><small>"{station.meters.with_commas()} m"</small>
+    </h2>
     <div class="weather">
       <Gauge label="Cold" level={station.cold}><Icon name={icons.snowflake}/></Gauge>
       <Gauge label="Fog" level={station.fog}><Icon name={icons.cloud_fog}/></Gauge>
@@ -45,7 +47,7 @@ view Plot(place: Place) {
       <svg viewBox="-100 -115 200 125" aria-hidden="true">
         <plants.Living garden={game.current} plant={plant}/>
       </svg>
-      <span class="tag">{game.current.families[plant.family].name}</span>
+      <span class="tag name">{game.current.families[plant.family].name}</span>
     }
   </li>
 }
