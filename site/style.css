@@ -16,8 +16,10 @@
   --lift: 0 1px 2px rgb(60 45 10 / 0.12), 0 6px 18px rgb(60 45 10 / 0.1);
 }
 
-body { background: var(--paper); color: var(--ink) }
+:root, .light { --background: var(--paper); --foreground: var(--ink); --muted-foreground: var(--faint-ink) }
+
 h1, h2, h3, p { margin: 0 }
+h1, h2, h3 { font-family: var(--font-heading) }
 
 /* Each station's colors, for its sky and for whatever else stands for it. */
 .at-orchard { --sky: #fbd9a0; --horizon: #fdf1cf; --tint: #f7ecc2 }

@@ -5,7 +5,8 @@ h1 { margin-right: auto; font-size: 1.75rem }
 .day { margin-right: 4px; font: 700 1.25rem var(--font-heading) }
 
 .board { display: grid; grid-template-columns: minmax(270px, 29%) minmax(0, 1fr); gap: 14px }
-.work { display: flex; flex-direction: column; gap: 12px }
+.work { display: flex; flex-direction: column; gap: 12px; min-width: 0; margin: 0; padding: 0; border: 0 }
+.bench { display: flex; flex: 1; flex-wrap: wrap-reverse; gap: 12px }
 
 @media (max-width: 900px) {
   .board { grid-template-columns: minmax(0, 1fr); gap: 8px }

@@ -1,15 +1,25 @@
 import icons { Icon }
+import widgets/toasts
 import ./game
+import ./tending
+import ./views/inspector { Inspector }
 import ./views/line { Line }
 import ./views/stop { Stop }
+import ./views/tram { Tram }
 
 view Page() {
   <main class="page light">
     <Masthead/>
     <div class="board">
       <Line/>
-      <div class="work"><Stop/></div>
+      // Nothing can be tended while the tram is moving.
+      <fieldset class="work" disabled={game.ride.running}>
+        <Stop/>
+        <div class="bench"><Inspector/><Tram/></div>
+      </fieldset>
     </div>
+    <p class="sr-only" role="status">{tending.news}</p>
+    <toasts.ToastList/>
   </main>
 }
 

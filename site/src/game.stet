@@ -1,6 +1,7 @@
 // The game in progress, which is saved in the browser after every change.
 import storage
 import ./rules/garden { Garden }
+import ./rules/places { Place }
 import ./rules/stations { Station }
 
 // This is how long the tram takes to slide between two stops, in views/line.css.
@@ -23,3 +24,13 @@ pub action ride(goal: Station) {
 }
 
 pub fn wait_a_day() { @saved.change(it => it.pass_day(it.tram)) }
+
+pub fn move(from: Place, to: Place) { @saved.change(it => it.move(from, to)) }
+
+pub fn take_cutting(from: Place) -> Place { @saved.change(it => it.take_cutting(from)) }
+
+// The name of the family of the plant that's there.
+pub fn name_at(place: Place) -> Text {
+  plant = @current.plants.get(place) else return "Nothing"
+  @current.families[plant.family].name
+}

@@ -10,3 +10,13 @@ pub fn ride(tab: BrowserTab, stop: Str) {
 pub fn whereabouts(tab: BrowserTab) -> Text {
   "{tab.texts(css(".day"))[0]} at {tab.texts(css(".sign .title"))[0]}"
 }
+
+// The names on the tags in the bed, from left to right.
+pub fn bed(tab: BrowserTab) -> List<Text> { tab.texts(css(".bed .name")) }
+
+pub fn pots(tab: BrowserTab) -> List<Text> { tab.texts(css(".tram .name")) }
+
+// How many of the leaves, or the flowers, that match `part` are drawn in a plot.
+pub fn drawn(tab: BrowserTab, plot: Int, part: Str) -> Int {
+  tab.count(css(".plot:nth-child({plot}) {part}"))
+}

@@ -38,8 +38,8 @@ view Orchard() {
 }
 
 view Gorge() {
-  <path d="M0 40Q200 10 380 90T700 70T1000 20V350H0Z" fill="#93b3a3"/>
-  <path d="M612 70h34l10 130h-54Z" fill="#e9f6f4" opacity="0.85"/>
+  <path d="M0 40Q200 10 380 60T700 44T1000 20V350H0Z" fill="#93b3a3"/>
+  <path d="M614 66l30 -7l12 141h-54Z" fill="#e9f6f4" opacity="0.85"/>
   <path
     d="M380 96H880V200H850V156a38 38 0 0 0 -76 0V200H754V156a38 38 0 0 0 -76 0V200H668V160a38 42 0 0 0 -76 0V200H582V156a38 38 0 0 0 -76 0V200H486V156a38 38 0 0 0 -76 0V200H380Z"
     fill="#8a8f80"

@@ -20,6 +20,7 @@ pub type Refusal =
   | out_of_reach
   | occupied
   | no_free_pot
+  | no_free_plot
   | not_in_a_bed
   | too_small
   | same_plant

@@ -33,13 +33,13 @@ h2 small { margin-left: 10px; font-size: 0.95rem; font-weight: 400; color: #d5dc
 .pips i { width: 7px; height: 7px; border-radius: 50%; background: #54685b }
 .pips .lit { background: var(--gold) }
 
-.bed { position: relative; display: flex; flex-wrap: wrap; margin: 0; padding: 0; list-style: none }
+.bed { position: relative; outline: none; display: flex; flex-wrap: wrap; margin: 0; padding: 0; list-style: none }
 
 /* Each plot paints its own length of soil and wall, so the bed can wrap into terraces. */
 .plot {
   flex: 1 0 20%;
   min-width: 0;
-  margin: 0;
+  margin: 0 -0.5px;
   background:
     linear-gradient(#0000 calc(100% - 1.5px), #0002 0) bottom / 100% 22px,
     linear-gradient(90deg, #0002 1.5px, #0000 0) 0 calc(100% - 22px) / 25% 22px repeat-x,
@@ -49,7 +49,21 @@ h2 small { margin-left: 10px; font-size: 0.95rem; font-weight: 400; color: #d5dc
   background-repeat: no-repeat, repeat-x, repeat-x, no-repeat, no-repeat;
 }
 
-.plot svg { display: block; width: 100%; max-height: 150px; overflow: visible }
+.plot button { display: block; width: 100%; padding: 0; border-radius: 12px; opacity: 1; cursor: pointer }
+.plot button:hover { background: none }
+.plot button:focus-visible { outline-offset: -3px }
+.plot svg { display: block; width: 100%; height: 130px; overflow: visible; pointer-events: none }
+
+.plot [aria-pressed="true"] { background: radial-gradient(closest-side, #fff8, #fff0) }
+.plot [aria-pressed="true"]:hover { background: radial-gradient(closest-side, #fffa, #fff0) }
+.plot [aria-pressed="true"] .tag { background: #ffd766; outline: 2px solid var(--ink) }
+.plot button:hover .tag { background: #ffe9ab }
+
+.hole { fill: #2c1e12; opacity: 0.6 }
+.plus { fill: #fff5; stroke: #fff; stroke-width: 2.5; stroke-linecap: round }
+.vacant .tag { background: #4b3a29; color: var(--paper); font-style: normal }
+.plot .vacant:hover .tag { background: var(--ink) }
+.vacant:not(.inviting) :is(.plus, .tag) { visibility: hidden }
 
 .tag {
   display: block;

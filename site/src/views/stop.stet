@@ -5,6 +5,8 @@ import ../art/scenery { Scenery }
 import ../game
 import ../rules/places { Place }
 import ../rules/stations { Level, Station }
+import ../tending
+import ../words
 
 pub view Stop() {
   live station = game.current.tram
@@ -12,7 +14,7 @@ pub view Stop() {
   <section class="stop at-{@station.name}" aria-label="This stop">
     <Scenery station={@station}/>
     <Sign station={@station}/>
-    <ul class="bed" aria-label="Flower bed">
+    <ul class="bed" aria-label="Flower bed" tabindex="-1">
       for place in places.bed_at(@station) key place { <Plot place={place}/> }
     </ul>
   </section>
@@ -44,10 +46,34 @@ view Gauge(label: Str, level: Level, children: view()) {
 view Plot(place: Place) {
   <li class="plot">
     if game.current.plants.get(place) is some(plant) {
-      <svg viewBox="-100 -115 200 125" aria-hidden="true">
-        <plants.Living garden={game.current} plant={plant}/>
-      </svg>
-      <span class="tag name">{game.current.families[plant.family].name}</span>
+      <button
+        class="plain"
+        aria-label="{game.name_at(place)}, {words.place(place)}"
+        aria-pressed={tending.selected == place}
+        on.click={tending.select(place)}
+      >
+        <svg viewBox="-85 -115 170 125" aria-hidden="true">
+          <plants.Living garden={game.current} plant={plant}/>
+        </svg>
+        <span class="tag name">{game.name_at(place)}</span>
+      </button>
+    } else {
+      <EmptyPlot place={place}/>
     }
   </li>
+}
+
+view EmptyPlot(place: Place) {
+  <button
+    class="plain vacant"
+    class.inviting={tending.next_to_plant is not none}
+    aria-label="Plant in {words.place(place)}"
+    on.click={tending.plant_in(place)}
+  >
+    <svg viewBox="-85 -115 170 125" aria-hidden="true">
+      <ellipse class="hole" rx="26" ry="6"/>
+      <path class="plus" d="M0 -56v22M-11 -45h22M0 -68a23 23 0 1 0 0.1 0"/>
+    </svg>
+    <span class="tag">"Plant here"</span>
+  </button>
 }

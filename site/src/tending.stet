@@ -1,0 +1,61 @@
+// Which plant the conductor has in hand, and what the buttons do with it.
+import widgets/toasts
+import ./game
+import ./rules/garden { Refusal }
+import ./rules/places { Place }
+import ./words
+
+var chosen: Place? = none
+
+// What has just been done, for a screen reader.
+pub var news = ""
+
+live bed = places.bed_at(game.current.tram)
+
+// At a new stop, the first plant in the bed is selected. But a chosen place stays selected once
+// it's empty, so that a second press of a button can't fall on some other plant.
+pub live selected: Place? = if @chosen is some(place) and place.is_within_reach(game.current.tram) {
+  place
+} else {
+  first_filled(@bed)
+}
+
+// The pot that a press on an empty plot would plant.
+pub live next_to_plant: Place? = if @selected is some(:pot(pot))
+    and game.current.plants.has(:pot(pot)) {
+  Place.pot(pot)
+} else {
+  first_filled(places.pots)
+}
+
+fn first_filled(among: [Place]) -> Place? { among.first_where(it => game.current.plants.has(it)) }
+
+pub fn select(place: Place) { @chosen = place }
+
+pub fn take_cutting(from: Place) {
+  pot = game.take_cutting(from) catch refusal { return refuse(refusal) }
+  @news = "A cutting of {game.name_at(pot)} is in {words.place(pot)}."
+}
+
+pub fn plant_in(plot: Place) {
+  pot = @next_to_plant else return toasts.show("The pots are empty. Take a cutting first.")
+  move(pot, plot)
+}
+
+pub fn plant_out(pot: Place) {
+  plot = game.current.first_free(@bed) else return refuse(:no_free_plot)
+  move(pot, plot)
+}
+
+pub fn lift(plot: Place) {
+  pot = game.current.first_free(places.pots) else return refuse(:no_free_pot)
+  move(plot, pot)
+}
+
+fn move(from: Place, to: Place) {
+  game.move(from, to) catch refusal { return refuse(refusal) }
+  @chosen = to
+  @news = "{game.name_at(to)} is in {words.place(to)}."
+}
+
+fn refuse(refusal: Refusal) { toasts.show(words.refusal(refusal), kind: :warning) }

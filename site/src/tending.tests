@@ -1,0 +1,99 @@
+import test_tabs { css, open_tab, role, wait }
+import ./helpers { bed, drawn, pots, ride }
+
+with test_tabs
+
+test "a silver cushion's cutting keeps its old leaves in the valley, and grows green ones" {
+  tab = open_tab("/")
+  tab.click("Take a cutting")
+  ride(tab, "Orchard Halt")
+  expect tab.count(css(".tram .leaf")) == 4 and tab.count(css(".little-tram .load")) == 1
+  tab.click("Plant in plot 2")
+  expect bed(tab) == ["Moon Cushion", "Orchard Star"] and pots(tab) == []
+  expect drawn(tab, 2, ".leaf") == 4 and drawn(tab, 2, ".leaf.silver.cushion") == 4
+
+  tab.click("Wait a day")
+  tab.click("Wait a day")
+  expect drawn(tab, 2, ".leaf") == 12 and drawn(tab, 2, ".leaf.silver.cushion") == 4
+  expect tab.texts(css(".inspector .grown"))
+    == ["8 leaves from Orchard Halt", "4 leaves from Summit"]
+  expect tab.texts(css(".inspector .shown")) == ["Flowers", "Cushion, Silver, Flowers"]
+  expect tab.count(css(".inspector .charm:not(.unlit)")) == 4
+}
+
+test "an old leaf is drawn just as it was, until it drops" {
+  tab = open_tab("/")
+  tab.click("Dig up")
+  ride(tab, "Fern Bridge")
+  tab.click("Plant at Fern Bridge")
+  last_to_drop = css(".plot:nth-child(1) .leaf:first-child .blade")
+  looks = ["d", "fill", "transform"]
+  before = looks.map(name => tab.attribute(last_to_drop, name))
+  expect before[1] == "hsl(184 19% 74%)"
+  for _ in 0..5 { tab.click("Wait a day") }
+  expect looks.map(name => tab.attribute(last_to_drop, name)) == before
+  expect drawn(tab, 1, ".leaf") == 24 and drawn(tab, 1, ".silver") == 4
+
+  tab.click("Wait a day")
+  expect tab.attribute(last_to_drop, "fill") == "hsl(124 47% 35%)"
+  expect drawn(tab, 1, ".silver") == 0 and drawn(tab, 1, ".flower") == 0
+}
+
+test "a fourth pot is refused" {
+  tab = open_tab("/")
+  for _ in 0..4 { tab.click("Take a cutting") }
+  expect tab.is_visible("All three pots are full. Plant or compost one first.")
+  tab.click("Dig up")
+  expect pots(tab).size == 3 and bed(tab) == ["Moon Cushion"]
+  expect tab.texts(css(".tram h2")) == ["3 of 3 pots aboard"]
+}
+
+test "a full bed takes no more" {
+  tab = open_tab("/")
+  for plot in [1, 2, 4, 5] {
+    tab.click("Moon Cushion, plot 3")
+    tab.click("Take a cutting")
+    tab.click("Plant in plot {plot}")
+  }
+
+  tab.click("Take a cutting")
+  expect tab.is_visible("It's too small. A plant needs 8 leaves, so wait a day.")
+  tab.click("Wait a day")
+  tab.click("Take a cutting")
+  tab.click("Moon Cushion, pot 1")
+  tab.click("Plant at Summit")
+  expect tab.is_visible("This bed is full. Compost a plant, or ride to another stop.")
+  expect pots(tab).size == 1 and tab.count(css(".halt.at-summit .planted.silver")) == 5
+}
+
+test "an empty plot takes the selected pot, and says so if there's none" {
+  tab = open_tab("/")
+  tab.click("Plant in plot 1")
+  expect tab.is_visible("The pots are empty. Take a cutting first.")
+  tab.click("Take a cutting")
+  ride(tab, "Cloud Gate")
+  tab.click("Take a cutting")
+  tab.click("Ghost Velvet, pot 2")
+  tab.double_click("Plant in plot 1")
+  expect bed(tab) == ["Ghost Velvet", "Ghost Velvet"] and pots(tab) == ["Moon Cushion"]
+}
+
+test "nothing can be tended on the move" {
+  tab = open_tab("/")
+  tab.click("Ride to Fern Bridge")
+  expect tab.is_disabled("Take a cutting")
+  wait(2s)
+  expect tab.is_enabled("Take a cutting")
+}
+
+test "two tabs share the pots, and a reload keeps them" {
+  (one, other) = (open_tab("/"), open_tab("/"))
+  for _ in 0..2 {
+    one.click("Take a cutting")
+    other.click("Take a cutting")
+  }
+
+  expect other.is_visible("All three pots are full. Plant or compost one first.")
+  one.reload()
+  expect pots(one).size == 3 and pots(other).size == 3
+}

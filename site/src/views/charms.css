@@ -1,0 +1,10 @@
+.charms { display: inline-flex; gap: 3px }
+
+.charm { display: inline-grid; flex: none; place-content: center; width: var(--badge, 22px); height: var(--badge, 22px); border-radius: 50%; color: #fff; font-size: calc(var(--badge, 22px) * 0.6) }
+.charm :global(svg) { width: 1em; height: 1em }
+
+.is-cushion { background: #3f7d3c }
+.is-silver { background: #55798d }
+.is-frill { background: #7d55a3 }
+.is-bloom { background: #c9426f }
+.unlit { background: #24392e14; color: #24392e40 }

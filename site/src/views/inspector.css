@@ -1,0 +1,26 @@
+.inspector {
+  display: flex;
+  flex: 100 1 440px;
+  flex-direction: column;
+  gap: 8px;
+  min-width: 0;
+  min-height: 200px;
+  padding: 14px 16px;
+  border-radius: 16px;
+  outline: none;
+  background: var(--sheet);
+  box-shadow: var(--lift);
+}
+
+header { display: flex; flex-wrap: wrap; align-items: baseline; gap: 0 12px }
+h2 { font-size: 1.4rem; font-style: italic; overflow-wrap: anywhere }
+.origin, .leaves p, .nothing { color: var(--faint-ink); font-size: 0.875rem }
+.nothing { margin: auto }
+
+.leaves { display: grid; flex: 1; align-content: start; gap: 6px }
+ul { display: grid; gap: 4px; margin: 0; padding: 0; list-style: none }
+li { display: flex; align-items: center; gap: 8px; margin: 0; padding: 4px 6px 4px 10px; border-radius: 8px; background: var(--tint); font-size: 0.875rem }
+.grown { margin-right: auto; font-weight: 600 }
+.shown { text-align: right }
+
+.actions { display: flex; flex-wrap: wrap; gap: 6px }

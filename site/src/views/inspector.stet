@@ -1,0 +1,63 @@
+// The selected plant: where its leaves grew, and what can be done with it.
+import icons { Icon }
+import ../game
+import ../rules/places { Place }
+import ../rules/plant { Growth, Plant }
+import ../tending
+import ../words
+import ./charms { Charms }
+
+pub view Inspector() {
+  <section class="inspector" aria-label="Selected plant" tabindex="-1">
+    if tending.selected is some(place) and game.current.plants.get(place) is some(it) {
+      <header>
+        <h2>{game.name_at(place)}</h2>
+        <p class="origin">{words.origin(game.current, it.family)}</p>
+      </header>
+      <Leaves of={it} is_potted={place is :pot(_)}/>
+      <Actions place={place}/>
+    } else {
+      <p class="nothing">"Choose a plant in the bed, or a pot on the tram."</p>
+    }
+  </section>
+}
+
+view Leaves(of: Plant, is_potted: Bool) {
+  <div class="leaves">
+    <ul>
+      for position, growth in of.history() key position { <Run of={of} growth={growth}/> }
+    </ul>
+    if is_potted {
+      <p>"It rests in its pot, and won't grow until it's planted."</p>
+    } else if of.leaves.last() != game.current.tram {
+      <p>"It has no new leaves here yet. Wait a day, or ride on."</p>
+    }
+  </div>
+}
+
+view Run(of: Plant, growth: Growth) {
+  live form = game.current.leaf_form(of.family, growth.station)
+
+  <li class="at-{growth.station.name}">
+    <span class="grown">"{growth.leaves} leaves from {growth.station.title}"</span>
+    <span class="shown" aria-hidden="true">{words.charms(@form)}</span>
+    <Charms form={@form}/>
+  </li>
+}
+
+view Actions(place: Place) {
+  <div class="actions">
+    if place is :pot(_) {
+      <button class="primary" on.click={tending.plant_out(place)}>
+        <Icon name={icons.shovel}/>
+        "Plant at {game.current.tram.title}"
+      </button>
+    } else {
+      <button class="primary" on.click={tending.take_cutting(place)}>
+        <Icon name={icons.scissors}/>
+        "Take a cutting"
+      </button>
+      <button on.click={tending.lift(place)}>"Dig up"</button>
+    }
+  </div>
+}
