@@ -1,4 +1,5 @@
 import icons { Icon }
+import widgets/dialog
 import widgets/toasts
 import ./game
 import ./tending
@@ -20,6 +21,7 @@ view Page() {
     </div>
     <p class="sr-only" role="status">{tending.news}</p>
     <toasts.ToastList/>
+    <dialog.ConfirmDialog/>
   </main>
 }
 

@@ -1,7 +1,8 @@
 // The game in progress, which is saved in the browser after every change.
 import storage
-import ./rules/garden { Garden }
+import ./rules/garden { Garden, Refusal }
 import ./rules/places { Place }
+import ./rules/plant { FamilyId }
 import ./rules/stations { Station }
 
 // This is how long the tram takes to slide between two stops, in views/line.css.
@@ -28,6 +29,19 @@ pub fn wait_a_day() { @saved.change(it => it.pass_day(it.tram)) }
 pub fn move(from: Place, to: Place) { @saved.change(it => it.move(from, to)) }
 
 pub fn take_cutting(from: Place) -> Place { @saved.change(it => it.take_cutting(from)) }
+
+pub fn cross(one: Place, other: Place) -> Place {
+  luck = u16(Random.below(65_536))
+  @saved.change(it => it.cross(one, other, luck))
+}
+
+// The family is checked, since another tab may have changed the plant while a question was open.
+pub fn compost(place: Place, family: FamilyId) {
+  @saved.change(it => {
+    if it.plants.get(place)?.family != family { fail Refusal.nothing_there }
+    it.compost(place)
+  })
+}
 
 // The name of the family of the plant that's there.
 pub fn name_at(place: Place) -> Text {

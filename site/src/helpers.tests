@@ -20,3 +20,13 @@ pub fn pots(tab: BrowserTab) -> List<Text> { tab.texts(css(".tram .name")) }
 pub fn drawn(tab: BrowserTab, plot: Int, part: Str) -> Int {
   tab.count(css(".plot:nth-child({plot}) {part}"))
 }
+
+// Plays a new game up to its first cross, which leaves a seed of Morning Bell in pot 1.
+pub fn cross_at_cloud_gate(tab: BrowserTab) {
+  tab.click("Take a cutting")
+  ride(tab, "Cloud Gate")
+  tab.click("Plant in plot 1")
+  tab.click("Wait a day")
+  tab.click("Cross with…")
+  tab.click("Ghost Velvet in plot 3")
+}

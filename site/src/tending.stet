@@ -1,4 +1,5 @@
 // Which plant the conductor has in hand, and what the buttons do with it.
+import widgets/dialog
 import widgets/toasts
 import ./game
 import ./rules/garden { Refusal }
@@ -35,6 +36,36 @@ pub fn select(place: Place) { @chosen = place }
 pub fn take_cutting(from: Place) {
   pot = game.take_cutting(from) catch refusal { return refuse(refusal) }
   @news = "A cutting of {game.name_at(pot)} is in {words.place(pot)}."
+}
+
+// The other plants in the bed, with which this one might be crossed.
+pub fn partners(one: Place) -> List<Place> {
+  @bed.filter(other => other != one and game.current.plants.has(other))
+}
+
+pub fn cross(one: Place, other: Place) {
+  pot = game.cross(one, other) catch refusal { return refuse(refusal) }
+  toasts.show("A new family! The seed of {game.name_at(pot)} is in {words.place(pot)}.")
+}
+
+// Losing a whole family can't be undone, so that alone is asked about first.
+pub action compost(place: Place) {
+  skip if running
+
+  family = (game.current.plants.get(place) else return).family
+  name = game.name_at(place)
+  is_bred = game.current.families[family].parents is not none
+  if is_bred and game.current.is_last_of_family(place) {
+    title = "Compost the last {name}?"
+    detail = "There are no other plants of this family, so it will be gone for good."
+    if not await dialog.confirm(title, detail, accept: "Compost it", is_destructive: true) {
+      return
+    }
+  }
+
+  game.compost(place, family) catch refusal { return refuse(refusal) }
+  @chosen = place
+  @news = "{name} is on the compost heap."
 }
 
 pub fn plant_in(plot: Place) {

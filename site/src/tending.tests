@@ -1,5 +1,5 @@
 import test_tabs { css, open_tab, role, wait }
-import ./helpers { bed, drawn, pots, ride }
+import ./helpers { bed, cross_at_cloud_gate, drawn, pots, ride }
 
 with test_tabs
 
@@ -57,7 +57,7 @@ test "a full bed takes no more" {
   }
 
   tab.click("Take a cutting")
-  expect tab.is_visible("It's too small. A plant needs 8 leaves, so wait a day.")
+  expect tab.is_visible("A plant needs 8 leaves to give a cutting or a seed. Wait a day.")
   tab.click("Wait a day")
   tab.click("Take a cutting")
   tab.click("Moon Cushion, pot 1")
@@ -96,4 +96,66 @@ test "two tabs share the pots, and a reload keeps them" {
   expect other.is_visible("All three pots are full. Plant or compost one first.")
   one.reload()
   expect pots(one).size == 3 and pots(other).size == 3
+}
+
+test "a cross gives a seed, whose leaves take after both parents" {
+  tab = open_tab("/")
+  cross_at_cloud_gate(tab)
+  expect pots(tab) == ["Morning Bell"] and tab.count(css(".tram .seed")) == 1
+  tab.click("Plant in plot 5")
+  expect tab.texts(css(".inspector .origin")) == ["Moon Cushion × Ghost Velvet"]
+  tab.click("Wait a day")
+  expect tab.texts(css(".inspector .shown")) == ["Cushion, Silver, Frills"]
+  expect drawn(tab, 5, ".leaf.cushion.silver.frill") == 4 and drawn(tab, 5, ".seed") == 0
+}
+
+test "a cross needs a second plant, and one that's grown" {
+  tab = open_tab("/")
+  tab.click("Cross with…")
+  expect tab.is_disabled("Bring a second plant to this bed first")
+  tab.press("escape")
+  tab.click("Take a cutting")
+  tab.click("Plant in plot 1")
+  tab.click("Moon Cushion, plot 3")
+  tab.click("Cross with…")
+  tab.click("Moon Cushion in plot 1")
+  expect tab.is_visible("A plant needs 8 leaves to give a cutting or a seed. Wait a day.")
+  expect pots(tab) == []
+}
+
+test "composting takes one plant, and never the last of a wild family" {
+  tab = open_tab("/")
+  tab.click("Compost")
+  expect tab.is_visible("That's the last of a wild family, so the conductor won't part with it.")
+  tab.click("Take a cutting")
+  tab.click("Take a cutting")
+  tab.click("Plant in plot 1")
+  tab.click("Compost")
+  expect bed(tab) == ["Moon Cushion"] and pots(tab) == ["Moon Cushion"]
+  expect tab.is_visible("Choose a plant in the bed, or a pot on the tram.")
+}
+
+test "the last of a bred family is composted only after asking" {
+  tab = open_tab("/")
+  cross_at_cloud_gate(tab)
+  tab.click("Morning Bell, pot 1")
+  tab.click("Compost")
+  tab.press("escape")
+  expect pots(tab) == ["Morning Bell"]
+  tab.click("Compost")
+  tab.click("Compost it")
+  expect pots(tab) == []
+}
+
+test "a yes doesn't compost a plant that another tab has put there since" {
+  tab = open_tab("/")
+  cross_at_cloud_gate(tab)
+  tab.click("Morning Bell, pot 1")
+  tab.click("Compost")
+  other = open_tab("/")
+  other.click("Plant in plot 5")
+  other.click("Ghost Velvet, plot 3")
+  other.click("Take a cutting")
+  tab.click("Compost it")
+  expect tab.is_visible("That plant isn't there any more.") and pots(tab) == ["Ghost Velvet"]
 }

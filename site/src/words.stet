@@ -34,7 +34,8 @@ pub fn refusal(why: Refusal) -> Text {
     :no_free_pot => "All three pots are full. Plant or compost one first."
     :no_free_plot => "This bed is full. Compost a plant, or ride to another stop."
     :not_in_a_bed => "It has to be growing in a bed first."
-    :too_small => "It's too small. A plant needs {plant.leaves_when_grown} leaves, so wait a day."
+    :too_small =>
+      "A plant needs {plant.leaves_when_grown} leaves to give a cutting or a seed. Wait a day."
     :same_plant => "A cross takes two plants."
     :last_wild_plant => "That's the last of a wild family, so the conductor won't part with it."
     :unfit_name => "A name needs 1 to {names.longest_name} letters."

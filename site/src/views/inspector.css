@@ -24,3 +24,4 @@ li { display: flex; align-items: center; gap: 8px; margin: 0; padding: 4px 6px 4
 .shown { text-align: right }
 
 .actions { display: flex; flex-wrap: wrap; gap: 6px }
+.end { margin-left: auto }

@@ -1,5 +1,6 @@
 // The selected plant: where its leaves grew, and what can be done with it.
 import icons { Icon }
+import widgets/menus
 import ../game
 import ../rules/places { Place }
 import ../rules/plant { Growth, Plant }
@@ -57,7 +58,26 @@ view Actions(place: Place) {
         <Icon name={icons.scissors}/>
         "Take a cutting"
       </button>
+      <CrossMenu place={place}/>
       <button on.click={tending.lift(place)}>"Dig up"</button>
     }
+    <button class="ghost end" on.click={tending.compost(place)}>"Compost"</button>
   </div>
+}
+
+view CrossMenu(place: Place) {
+  <menus.Menu>
+    view label() {
+      <Icon name={icons.heart}/>
+      "Cross with…"
+    }
+    for other in tending.partners(place) key other {
+      <menus.MenuItem on.click={tending.cross(place, other)}>
+        "{game.name_at(other)} in {words.place(other)}"
+      </menus.MenuItem>
+    }
+    if tending.partners(place).is_empty() {
+      <menus.MenuItem disabled>"Bring a second plant to this bed first"</menus.MenuItem>
+    }
+  </menus.Menu>
 }
