@@ -3,6 +3,7 @@ import widgets/dialog
 import widgets/toasts
 import ./game
 import ./tending
+import ./views/comparison { Comparison }
 import ./views/inspector { Inspector }
 import ./views/line { Line }
 import ./views/stop { Stop }
@@ -19,6 +20,7 @@ view Page() {
         <div class="bench"><Inspector/><Tram/></div>
       </fieldset>
     </div>
+    <Comparison/>
     <p class="sr-only" role="status">{tending.news}</p>
     <toasts.ToastList/>
     <dialog.ConfirmDialog/>

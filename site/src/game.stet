@@ -1,9 +1,12 @@
 // The game in progress, which is saved in the browser after every change.
 import storage
+import widgets/toasts
+import ./rules/chart
 import ./rules/garden { Garden, Refusal }
 import ./rules/places { Place }
 import ./rules/plant { FamilyId }
 import ./rules/stations { Station }
+import ./words
 
 // This is how long the tram takes to slide between two stops, in views/line.css.
 const time_between_stops = 650ms
@@ -19,12 +22,24 @@ pub action ride(goal: Station) {
   restart if running
 
   while @current.tram != goal {
-    @saved.change(it => it.pass_day(goal))
+    pass_day(goal)
     if @current.tram != goal { await sleep(time_between_stops) }
   }
 }
 
-pub fn wait_a_day() { @saved.change(it => it.pass_day(it.tram)) }
+pub fn wait_a_day() { pass_day(@current.tram) }
+
+// Tells the player of each planting that the day adds to the chart.
+fn pass_day(goal: Station) {
+  known = copy @current.trials
+  @saved.change(it => it.pass_day(goal))
+  for trial in @current.trials {
+    if known.has(trial) { continue }
+    name = @current.families[trial.family].name
+    form = @current.leaf_form(trial.family, trial.station)
+    toasts.show("{name} at {trial.station.title}: {words.verdict(form)}")
+  }
+}
 
 pub fn move(from: Place, to: Place) { @saved.change(it => it.move(from, to)) }
 
@@ -47,4 +62,9 @@ pub fn compost(place: Place, family: FamilyId) {
 pub fn name_at(place: Place) -> Text {
   plant = @current.plants.get(place) else return "Nothing"
   @current.families[plant.family].name
+}
+
+// A view may hold a family's id for a moment after a new game has done away with it.
+pub fn row(family: FamilyId) -> chart.Row? {
+  if family < @current.families.size { chart.row(@current, family) } else { none }
 }

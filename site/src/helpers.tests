@@ -30,3 +30,10 @@ pub fn cross_at_cloud_gate(tab: BrowserTab) {
   tab.click("Cross with…")
   tab.click("Ghost Velvet in plot 3")
 }
+
+// What the chart's cells say in one row, counting from 1.
+pub fn chart_row(tab: BrowserTab, row: Int) -> List<Text> {
+  List.filled_by(5, stop => {
+    tab.name_of(css("tbody tr:nth-of-type({row}) td:nth-child({stop + 2}) .planting"))
+  })
+}

@@ -19,6 +19,10 @@ pub fn charms(form: Form) -> Text {
   form.charms().map(charm => charm.title).join(", ")
 }
 
+pub fn verdict(form: Form) -> Text {
+  if form.is_lovely() { "{charms(form)}. Lovely!" } else { "{charms(form)}." }
+}
+
 pub fn origin(of: Garden, family: FamilyId) -> Text {
   match of.families[family].parents {
     some(parents) => "{of.families[parents.mother].name} × {of.families[parents.father].name}"

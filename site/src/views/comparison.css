@@ -1,0 +1,29 @@
+.comparison { display: grid; grid-template-columns: minmax(0, 1fr); gap: 8px; margin-top: 6px; padding: 18px 20px; border-radius: 16px; background: var(--sheet); box-shadow: var(--lift); --background: var(--sheet) }
+
+header { display: flex; flex-wrap: wrap; align-items: center; justify-content: space-between; gap: 8px }
+h2 { font-size: 1.5rem }
+
+.legend { display: flex; flex-wrap: wrap; gap: 4px 18px; color: var(--faint-ink); font-size: 0.875rem }
+.legend > span { display: inline-flex; align-items: center; gap: 6px }
+
+.comparison :global(table) { width: 100%; table-layout: fixed }
+.comparison :global(:is(td, th)) { padding: 5px 4px; text-align: center; vertical-align: middle }
+.comparison :global(th) { color: var(--ink); font: 700 1rem/1.1 var(--font-heading); white-space: normal }
+.comparison :global(:is(td, th):first-child) { width: 19%; text-align: left }
+.comparison :global(:is(td, th):last-child) { width: 100px }
+
+.family { display: grid; justify-items: start; white-space: normal; overflow-wrap: anywhere }
+.name { font: italic 700 1.15rem/1.15 var(--font-heading) }
+small { color: var(--faint-ink); line-height: 1.3 }
+.score { font: 700 1.15rem var(--font-heading) }
+
+/* On a phone the five stops still fit side by side, since comparing them is the point. */
+@media (max-width: 700px) {
+  .comparison { padding: 14px 6px; --planting-height: 62px; --badge: 10px }
+  header, .legend { padding-inline: 8px; --badge: 20px }
+  .comparison :global(:is(td, th)) { padding: 4px 1px }
+  .comparison :global(th) { font-size: 0.72rem }
+  .comparison :global(:is(td, th):first-child) { width: 21% }
+  .comparison :global(:is(td, th):last-child), .origin { display: none }
+  .name { font-size: 0.9rem }
+}
