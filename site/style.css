@@ -25,8 +25,8 @@ h1, h2, h3 { font-family: var(--font-heading) }
 .at-orchard { --sky: #fbd9a0; --horizon: #fdf1cf; --tint: #f7ecc2 }
 .at-ferns { --sky: #b9d0c5; --horizon: #e0ebdf; --tint: #d8e7d2 }
 .at-meadow { --sky: #93c8ec; --horizon: #e6f3f2; --tint: #e7eec4 }
-.at-clouds { --sky: #bcc4cd; --horizon: #e4e7ea; --tint: #d6dadf }
-.at-summit { --sky: #3f6fc0; --horizon: #c5def5; --tint: #c6d6f0 }
+.at-clouds { --sky: #bcc4cd; --horizon: #e4e7ea; --tint: #e4e2ea }
+.at-summit { --sky: #3f6fc0; --horizon: #c5def5; --tint: #cddcf6 }
 
 /* Notices go in the sky, where they cover no plant and no button. */
 .toasts { --toasts-inset: 4.4rem 2rem auto auto }

@@ -4,6 +4,7 @@ import widgets/toasts
 import ./game
 import ./tending
 import ./views/comparison { Comparison }
+import ./views/family { Notebook }
 import ./views/inspector { Inspector }
 import ./views/line { Line }
 import ./views/stop { Stop }
@@ -22,6 +23,7 @@ view Page() {
     </div>
     <Comparison/>
     <p class="sr-only" role="status">{tending.news}</p>
+    <Notebook/>
     <toasts.ToastList/>
     <dialog.ConfirmDialog/>
   </main>

@@ -58,6 +58,8 @@ pub fn compost(place: Place, family: FamilyId) {
   })
 }
 
+pub fn rename(family: FamilyId, name: Str) { @saved.change(it => it.rename(family, name)) }
+
 // The name of the family of the plant that's there.
 pub fn name_at(place: Place) -> Text {
   plant = @current.plants.get(place) else return "Nothing"

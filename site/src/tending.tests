@@ -18,7 +18,8 @@ test "a silver cushion's cutting keeps its old leaves in the valley, and grows g
   expect tab.texts(css(".inspector .grown"))
     == ["8 leaves from Orchard Halt", "4 leaves from Summit"]
   expect tab.texts(css(".inspector .shown")) == ["Flowers", "Cushion, Silver, Flowers"]
-  expect tab.count(css(".inspector .charm:not(.unlit)")) == 4
+  expect tab.count(css(".leaves .charm:not(.unlit)")) == 4
+  expect tab.count(css(".strip .charm:not(.unlit)")) == 4
 }
 
 test "an old leaf is drawn just as it was, until it drops" {

@@ -1,10 +1,11 @@
 // How the page puts things.
+import ./rules/chart { Finding }
 import ./rules/garden { Garden, Refusal }
 import ./rules/genes { Form }
 import ./rules/names
 import ./rules/places { Place }
 import ./rules/plant { FamilyId }
-import ./rules/stations { Station }
+import ./rules/stations { Station, Weather, strong }
 
 pub fn place(where_it_is: Place) -> Text {
   match where_it_is {
@@ -27,6 +28,46 @@ pub fn origin(of: Garden, family: FamilyId) -> Text {
   match of.families[family].parents {
     some(parents) => "{of.families[parents.mother].name} × {of.families[parents.father].name}"
     none => "Wild, from {Station.all[family].title}"
+  }
+}
+
+table adjective(weather: Weather) -> Str {
+  :cold   => "cold"
+  :warmth => "warm"
+  :fog    => "foggy"
+  :sun    => "sunny"
+}
+
+// Such as "cold and foggy".
+pub fn climate(station: Station) -> Text {
+  Weather.all.filter(it => station.level(it) >= strong).map(it => adjective(it)).join(" and ")
+}
+
+// `tried` is how many stops the family has been tried at.
+pub fn finding(found: Finding, tried: Int) -> Text {
+  is_settled = tried == Station.all.size
+  match found {
+    :unseen if is_settled => "It shows this at no stop."
+    :unseen => "Not seen so far."
+    :seen_at_only_stop => "Seen at the one stop tried. Is that the plant, or the place?"
+    :holds_so_far => "Seen at each of the {tried} stops tried. It may be the plant's own."
+    :inherited => "The plant's own. It shows at every stop."
+    :varies(weathers) => {
+      kinds = weathers.map(it => adjective(it)).join(" or ")
+      "It belongs to the altitude, and {if is_settled { "comes" } else { "may come" }} where it's {kinds}."
+    }
+  }
+}
+
+// Where a family's plants are, from the valley up.
+pub fn whereabouts(of: Garden, family: FamilyId) -> Text {
+  homes = of.plants.keys().filter(it => of.plants[it].family == family).map(it => it.station())
+  var spots = Station.all.filter(it => homes.has(it)).map(it => Text(it.title))
+  if homes.has(none) { spots.push("the tram") }
+  if spots.is_empty() {
+    "No plants of this family are left."
+  } else {
+    "Find it at: {spots.join(", ")}."
   }
 }
 

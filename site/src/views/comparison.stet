@@ -8,6 +8,7 @@ import ../rules/plant { FamilyId }
 import ../rules/stations { Station }
 import ../words
 import ./charms { Badge }
+import ./family
 import ./planting { Planting }
 
 const rows_to_a_page = 10
@@ -51,6 +52,15 @@ pub view Comparison() {
     </header>
     <Legend/>
     <data_table.Table table={@table} label="Plantings" cards={false} class="pin-first">
+      view header(index, column) {
+        if Station.from_name(column.field) is some(station) {
+          <th scope="col">
+            {station.title}<small class="climate">{words.climate(station)}</small>
+          </th>
+        } else {
+          <data_table.Header table={@table} index={index} column={column}/>
+        }
+      }
       view cell(it, field) { <Cell entry={it} field={field}/> }
     </data_table.Table>
     if @listed.size > rows_to_a_page { <data_table.Footer table={@table}/> }
@@ -70,7 +80,7 @@ view Cell(entry: Entry, field: Str) {
     <Planting station={station} cell={game.row(entry.family)?.at(station)}/>
   } else if field == "name" {
     <div class="family">
-      <strong class="name">{entry.name}</strong>
+      <button class="name link" on.click={family.open(entry.family)}>{entry.name}</button>
       <small class="origin">{words.origin(game.current, entry.family)}</small>
       <small class="living">{entry.living.with_noun("plant", "plants")}</small>
     </div>

@@ -23,5 +23,7 @@ li { display: flex; align-items: center; gap: 8px; margin: 0; padding: 4px 6px 4
 .grown { margin-right: auto; font-weight: 600 }
 .shown { text-align: right }
 
+.strip { display: grid; grid-template-columns: repeat(5, minmax(0, 1fr)); gap: 4px; color: var(--faint-ink); font-size: 0.72rem; line-height: 1.4; text-align: center; --planting-height: 68px; --badge: 13px }
+
 .actions { display: flex; flex-wrap: wrap; gap: 6px }
 .end { margin-left: auto }

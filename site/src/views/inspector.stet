@@ -2,11 +2,15 @@
 import icons { Icon }
 import widgets/menus
 import ../game
+import ../rules/chart { Row }
 import ../rules/places { Place }
 import ../rules/plant { Growth, Plant }
+import ../rules/stations { Station }
 import ../tending
 import ../words
 import ./charms { Charms }
+import ./family
+import ./planting { Planting }
 
 pub view Inspector() {
   <section class="inspector" aria-label="Selected plant" tabindex="-1">
@@ -14,8 +18,10 @@ pub view Inspector() {
       <header>
         <h2>{game.name_at(place)}</h2>
         <p class="origin">{words.origin(game.current, it.family)}</p>
+        <button class="link end" on.click={family.open(it.family)}>"Family notes"</button>
       </header>
       <Leaves of={it} is_potted={place is :pot(_)}/>
+      if game.row(it.family) is some(row) { <Strip row={row}/> }
       <Actions place={place}/>
     } else {
       <p class="nothing">"Choose a plant in the bed, or a pot on the tram."</p>
@@ -44,6 +50,15 @@ view Run(of: Plant, growth: Growth) {
     <span class="shown" aria-hidden="true">{words.charms(@form)}</span>
     <Charms form={@form}/>
   </li>
+}
+
+// The family's row of the chart, so that it's to hand while choosing.
+view Strip(row: Row) {
+  <div class="strip" role="group" aria-label="This family at each stop">
+    for station in Station.all {
+      <div><Planting station={station} cell={row.at(station)}/>{station.title}</div>
+    }
+  </div>
 }
 
 view Actions(place: Place) {

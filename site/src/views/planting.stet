@@ -14,7 +14,7 @@ pub view Planting(station: Station, cell: Form?, is_large: Bool = false) {
       role="img"
       aria-label="{station.title}: {words.verdict(form)}"
     >
-      <svg viewBox={if is_large { "-112 -112 224 132" } else { "-92 -92 184 106" }}>
+      <svg viewBox={if is_large { "-112 -112 224 132" } else { "-88 -84 176 96" }}>
         <plants.Specimen form={form} leaves={if is_large { 24 } else { 14 }}/>
       </svg>
       <Charms form={form}/>

@@ -1,0 +1,75 @@
+// A family's page in the conductor's notebook: how it looks at each stop, and what that tells us.
+import widgets/dialog
+import ../game
+import ../rules/chart { Row }
+import ../rules/genes { Charm }
+import ../rules/names
+import ../rules/plant { FamilyId }
+import ../rules/stations { Station }
+import ../words
+import ./charms { Badge }
+import ./planting { Planting }
+
+var opened: FamilyId? = none
+
+pub fn open(family: FamilyId) { @opened = family }
+
+pub view Notebook() {
+  if @opened is some(family) and game.row(family) is some(row) {
+    <dialog.Dialog class="notebook" aria-label="Family notes" on.close={@opened = none}>
+      <header>
+        <h2>{game.current.families[family].name}</h2>
+        <p class="origin">{words.origin(game.current, family)}</p>
+        <button autofocus on.click={@opened = none}>"Close"</button>
+      </header>
+      <Gallery row={row}/>
+      <Findings row={row}/>
+      <footer>
+        <p class="whereabouts">{words.whereabouts(game.current, family)}</p>
+        <Rename key={family} family={family}/>
+      </footer>
+    </dialog.Dialog>
+  }
+}
+
+pub view Gallery(row: Row) {
+  <ul class="gallery">
+    for station in Station.all {
+      <li>
+        <Planting station={station} cell={row.at(station)} is_large/>
+        <strong>{station.title}</strong>
+        <small>{words.climate(station)}</small>
+      </li>
+    }
+  </ul>
+}
+
+view Findings(row: Row) {
+  <dl class="findings">
+    for charm in Charm.all {
+      <div>
+        <dt><Badge charm={charm}/>{charm.title}</dt>
+        <dd>{words.finding(row.finding(charm), row.tried().size)}</dd>
+      </div>
+    }
+  </dl>
+}
+
+view Rename(family: FamilyId) {
+  var typed = ""
+
+  fn submit() {
+    game.rename(family, @typed) catch _ { return }
+    @typed = ""
+  }
+
+  <form on.submit={submit()}>
+    <input
+      aria-label="New name"
+      placeholder="A name of your own"
+      maxlength={names.longest_name}
+      value={edit @typed}
+    />
+    <button disabled={names.tidy(@typed) is none}>"Rename"</button>
+  </form>
+}

@@ -1,0 +1,64 @@
+import test_tabs { css, open_tab }
+import ../helpers { bed, ride }
+
+with test_tabs
+
+test "one stop can't tell the plant from the place" {
+  tab = open_tab("/")
+  tab.click("Family notes")
+  undecided = "Seen at the one stop tried. Is that the plant, or the place?"
+  expect tab.texts(css(".findings dd")) == [undecided, undecided, "Not seen so far.", undecided]
+  expect tab.count(css(".gallery .untried")) == 4 and tab.count(css(".strip .untried")) == 4
+  expect tab.texts(css(".gallery small"))
+    == ["warm and sunny", "warm and foggy", "sunny", "cold and foggy", "cold and sunny"]
+}
+
+test "a trial down the whole line settles which charms are the plant's own" {
+  tab = open_tab("/")
+  ride(tab, "Larch Meadow")
+  for stop in ["Cloud Gate", "Summit", "Fern Bridge", "Orchard Halt"] {
+    tab.click("Take a cutting")
+    ride(tab, stop)
+    tab.click("Plant in plot 1")
+    tab.click("Wait a day")
+    if stop != "Cloud Gate" { continue }
+    tab.click("Family notes")
+    expect tab.texts(css(".findings dd"))[..2] == [
+      "Seen at each of the 2 stops tried. It may be the plant's own.",
+      "It belongs to the altitude, and may come where it's sunny.",
+    ]
+    expect tab.is_visible("Find it at: Larch Meadow, Cloud Gate.")
+    tab.click("Close")
+  }
+
+  tab.click(css("tbody .name", text: "Meadow Button"))
+  expect tab.texts(css(".findings dd")) == [
+    "The plant's own. It shows at every stop.",
+    "It belongs to the altitude, and comes where it's sunny.",
+    "It shows this at no stop.",
+    "It shows this at no stop.",
+  ]
+}
+
+test "a family takes a new name everywhere, but not a blank one" {
+  tab = open_tab("/")
+  tab.click("Take a cutting")
+  tab.click("Family notes")
+  expect tab.is_visible("Find it at: Summit, the tram.")
+  tab.type("New name", "   ")
+  expect tab.is_disabled("Rename")
+  tab.type("New name", " Granny's Pincushion ")
+  tab.press("enter")
+  tab.click("Close")
+  expect bed(tab) == ["Granny's Pincushion"]
+  expect tab.texts(css("tbody .name"))[0] == "Granny's Pincushion"
+}
+
+test "a name that's left half typed isn't offered to the next family" {
+  tab = open_tab("/")
+  tab.click("Family notes")
+  tab.type("New name", "Gran")
+  tab.press("escape")
+  tab.click(css("tbody .name", text: "Maiden Lace"))
+  expect tab.value("New name") == "" and tab.texts(css(".notebook h2")) == ["Maiden Lace"]
+}
