@@ -7,6 +7,7 @@ import ./views/comparison { Comparison }
 import ./views/family { Notebook }
 import ./views/inspector { Inspector }
 import ./views/line { Line }
+import ./views/prize { PrizeGiving }
 import ./views/stop { Stop }
 import ./views/tram { Tram }
 
@@ -24,6 +25,7 @@ view Page() {
     <Comparison/>
     <p class="sr-only" role="status">{tending.news}</p>
     <Notebook/>
+    <PrizeGiving/>
     <toasts.ToastList/>
     <dialog.ConfirmDialog/>
   </main>

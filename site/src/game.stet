@@ -2,7 +2,7 @@
 import storage
 import widgets/toasts
 import ./rules/chart
-import ./rules/garden { Garden, Refusal }
+import ./rules/garden { Garden, Refusal, Trial }
 import ./rules/places { Place }
 import ./rules/plant { FamilyId }
 import ./rules/stations { Station }
@@ -15,13 +15,22 @@ const time_between_stops = 650ms
 live saved = storage.slot("garden", Garden(), on.outside_change: ride.stop())
 
 pub live current = @saved.value
+pub live rows = chart.rows(@current)
+
+// The families that have just earned a rosette, and are waiting to be given it.
+pub var winners: List<FamilyId> = []
+
+pub fn applaud() {
+  if not @winners.is_empty() { _ = @winners.remove(0) }
+}
 
 // Each stop on the way is a day, and is saved as it's reached. So a ride that's cut short, by a
 // reload or by choosing another stop, leaves the tram at a station.
 pub action ride(goal: Station) {
   restart if running
 
-  while @current.tram != goal {
+  // The tram stops for a prize-giving.
+  while @current.tram != goal and @winners.is_empty() {
     pass_day(goal)
     if @current.tram != goal { await sleep(time_between_stops) }
   }
@@ -33,12 +42,20 @@ pub fn wait_a_day() { pass_day(@current.tram) }
 fn pass_day(goal: Station) {
   known = copy @current.trials
   @saved.change(it => it.pass_day(goal))
-  for trial in @current.trials {
-    if known.has(trial) { continue }
-    name = @current.families[trial.family].name
-    form = @current.leaf_form(trial.family, trial.station)
-    toasts.show("{name} at {trial.station.title}: {words.verdict(form)}")
+  for trial in copy @current.trials {
+    if not known.has(trial) { announce(trial) }
   }
+}
+
+fn announce(trial: Trial) {
+  if chart.row(@current, trial.family).rosette() is not none {
+    if not @winners.has(trial.family) { @winners.push(trial.family) }
+    return
+  }
+
+  name = @current.families[trial.family].name
+  form = @current.leaf_form(trial.family, trial.station)
+  toasts.show("{name} at {trial.station.title}: {words.verdict(form)}")
 }
 
 pub fn move(from: Place, to: Place) { @saved.change(it => it.move(from, to)) }

@@ -1,5 +1,7 @@
 // Steps and questions that the page's tests share.
-import test_tabs { BrowserTab, css, wait }
+import json
+import test_tabs { BrowserTab, css, open_tab, wait }
+import ./rules/garden { Garden }
 
 pub fn ride(tab: BrowserTab, stop: Str) {
   tab.click("Ride to {stop}")
@@ -36,4 +38,12 @@ pub fn chart_row(tab: BrowserTab, row: Int) -> List<Text> {
   List.filled_by(5, stop => {
     tab.name_of(css("tbody tr:nth-of-type({row}) td:nth-child({stop + 2}) .planting"))
   })
+}
+
+// Opens the page on a garden that was saved earlier.
+pub fn open_saved(saved: Garden) -> BrowserTab {
+  tab = open_tab("/")
+  tab.store(:local, "garden", json.encode(saved))
+  tab.reload()
+  tab
 }

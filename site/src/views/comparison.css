@@ -13,10 +13,10 @@ h2 { font-size: 1.5rem }
 .comparison :global(:is(td, th):first-child) { width: 19%; text-align: left }
 .comparison :global(:is(td, th):last-child) { width: 100px }
 
-.family { display: grid; justify-items: start; white-space: normal; overflow-wrap: anywhere }
+.family { display: flex; flex-wrap: wrap; align-items: center; gap: 0 6px; white-space: normal; overflow-wrap: anywhere }
 .climate { display: block; padding-top: 2px; font: 0.78rem var(--font-sans) }
 .name { height: auto; padding: 0; color: var(--ink); text-align: left; text-decoration: underline dotted; white-space: normal; font: italic 700 1.15rem/1.15 var(--font-heading) }
-small { color: var(--faint-ink); line-height: 1.3 }
+small { width: 100%; color: var(--faint-ink); line-height: 1.3 }
 .score { font: 700 1.15rem var(--font-heading) }
 
 /* On a phone the five stops still fit side by side, since comparing them is the point. */

@@ -1,6 +1,7 @@
 // The comparison chart, with a row for each family and a column for each station.
 import fields
 import extra/data_table { Query }
+import ../art/prizes { Rosette }
 import ../game
 import ../rules/chart
 import ../rules/genes { Charm }
@@ -31,7 +32,7 @@ pub view Comparison() {
   var shows_lost = false
   var query = Query { page_size: rows_to_a_page }
 
-  live entries = chart.rows(game.current).reversed().map(row => entry(row))
+  live entries = game.rows.reversed().map(row => entry(row))
   live lost = @entries.count(it => it.living == 0)
   live listed = @entries.filter(it => @shows_lost or it.living > 0)
   live columns = [data_table.column("name", "Family")]
@@ -81,6 +82,7 @@ view Cell(entry: Entry, field: Str) {
   } else if field == "name" {
     <div class="family">
       <button class="name link" on.click={family.open(entry.family)}>{entry.name}</button>
+      if game.row(entry.family)?.rosette() is some(kind) { <Rosette kind={kind} size={22}/> }
       <small class="origin">{words.origin(game.current, entry.family)}</small>
       <small class="living">{entry.living.with_noun("plant", "plants")}</small>
     </div>

@@ -1,6 +1,5 @@
-import json
 import test_tabs { css, open_tab }
-import ../helpers { chart_row, cross_at_cloud_gate, ride }
+import ../helpers { chart_row, cross_at_cloud_gate, open_saved, ride }
 import ../rules/garden { Garden }
 
 with test_tabs
@@ -69,8 +68,7 @@ test "a long chart is in pages, and can be sorted" {
     bred.compost(:bed(:summit, 1))
   }
 
-  tab = open_tab("/")
-  tab.store(:local, "garden", json.encode(bred))
+  tab = open_saved(bred)
   tab.click("Show 30 lost families")
   expect tab.count(css("tbody .name")) == 10
   tab.click("Lovely at")

@@ -5,7 +5,7 @@ header button { grid-area: 1 / 2 / 3 }
 h2 { font-size: 1.8rem; font-style: italic; overflow-wrap: anywhere }
 .origin, .whereabouts, small { color: var(--faint-ink) }
 
-.gallery { display: grid; grid-template-columns: repeat(5, minmax(0, 1fr)); gap: 8px; margin: 14px 0; padding: 0; list-style: none; text-align: center; --planting-height: 160px }
+.gallery { display: grid; width: 100%; grid-template-columns: repeat(5, minmax(0, 1fr)); gap: 8px; margin: 14px 0; padding: 0; list-style: none; text-align: center; --planting-height: 160px }
 .gallery li { display: grid; align-content: start; margin: 0; line-height: 1.25 }
 .gallery strong { margin-top: 5px; font-family: var(--font-heading); font-size: 1.05em }
 

@@ -1,6 +1,7 @@
 // The station where the tram stands, with its sign and its flower bed.
 import icons { Icon }
 import ../art/plants
+import ../art/prizes { Bunting }
 import ../art/scenery { Scenery }
 import ../game
 import ../rules/places { Place }
@@ -13,6 +14,7 @@ pub view Stop() {
 
   <section class="stop at-{@station.name}" aria-label="This stop">
     <Scenery station={@station}/>
+    if game.rows.any(row => row.rosette() is not none) { <Bunting/> }
     <Sign station={@station}/>
     <ul class="bed" aria-label="Flower bed" tabindex="-1">
       for place in places.bed_at(@station) key place { <Plot place={place}/> }

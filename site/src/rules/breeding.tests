@@ -1,0 +1,53 @@
+// Gardens from late in a game, which are reached by legal moves alone.
+import ./garden { Garden }
+import ./places { Place }
+import ./stations { Station }
+
+// These tosses hand down the mother's second gene for frills, and the father's second for flowers.
+const best_luck: u16 = (1 << 4) | (1 << 7)
+
+fn travel(edit it: Garden, goal: Station) {
+  while it.tram != goal { it.pass_day(goal) }
+}
+
+// Plants what's in a pot in the first free plot at `stop`, and waits until it's grown.
+fn raise(edit it: Garden, pot: Place, stop: Station) -> Place {
+  travel(edit it, stop)
+  plot = it.first_free(places.bed_at(stop)) else panic("the bed is full")
+  it.move(pot, plot)
+  while not it.plants[plot].is_grown() { it.pass_day(stop) }
+  plot
+}
+
+fn spread(edit it: Garden, from: Place, stop: Station) -> Place {
+  travel(edit it, from.station() else panic("a pot gives no cutting"))
+  pot = it.take_cutting(from)
+  raise(edit it, pot, stop)
+}
+
+// Takes a cutting of one plant to the other's bed, and raises their seed there.
+fn breed(edit it: Garden, visitor: Place, host: Place, luck: u16 = 0) -> Place {
+  stop = host.station() else panic("a pot gives no seed")
+  mother = spread(edit it, visitor, stop)
+  seed = it.cross(mother, host, luck)
+  it.compost(mother)
+  raise(edit it, seed, stop)
+}
+
+// The newest family has been tried everywhere but the summit, where the tram now stands with a
+// cutting of it. It's lovely at every stop, and with `is_flawless` it has every charm too.
+pub fn one_stop_from_a_rosette(is_flawless: Bool) -> Garden {
+  var it = Garden()
+  sunny = breed(edit it, :bed(:meadow, 2), :bed(:orchard, 2))
+  mate: Place = if is_flawless {
+    breed(edit it, :bed(:clouds, 2), :bed(:ferns, 2))
+  } else {
+    :bed(:ferns, 2)
+  }
+
+  var latest = breed(edit it, mate, sunny, luck: best_luck)
+  for stop in Station.all[1..4] { latest = spread(edit it, latest, stop) }
+  _ = it.take_cutting(latest)
+  travel(edit it, :summit)
+  it
+}
