@@ -29,4 +29,4 @@ h1, h2, h3 { font-family: var(--font-heading) }
 .at-summit { --sky: #3f6fc0; --horizon: #c5def5; --tint: #cddcf6 }
 
 /* Notices go in the sky, where they cover no plant and no button. */
-.toasts { --toasts-inset: 4.4rem 2rem auto auto }
+.toasts { --toasts-inset: 8rem 2rem auto auto }

@@ -1,8 +1,10 @@
-.page { display: grid; grid-template-columns: minmax(0, 1fr); gap: 12px; max-width: 1360px; margin: 0 auto; padding: 12px 20px 48px }
+.page { display: grid; grid-template-columns: minmax(0, 1fr); gap: 10px; max-width: 1360px; margin: 0 auto; padding: 12px 20px 48px }
 
 .masthead { display: flex; flex-wrap: wrap; align-items: center; gap: 6px 10px }
 h1 { margin-right: auto; font-size: 1.75rem }
-.day { margin-right: 4px; font: 700 1.25rem var(--font-heading) }
+.wait { background: var(--ink); color: var(--paper) }
+.wait:hover { background: #3a5747 }
+.day { margin: 0 4px 0 10px; font: 700 1.25rem var(--font-heading) }
 
 .board { display: grid; grid-template-columns: minmax(270px, 29%) minmax(0, 1fr); gap: 14px }
 .work { display: flex; flex-direction: column; gap: 12px; min-width: 0; margin: 0; padding: 0; border: 0 }
@@ -15,5 +17,7 @@ h1 { margin-right: auto; font-size: 1.75rem }
 @media (max-width: 700px) {
   .page { padding-inline: 10px }
   h1 { width: 100%; font-size: 1.55rem }
-  .day { margin-right: auto }
+  .masthead { gap: 4px 0 }
+  .masthead .ghost { padding-inline: 0 12px }
+  .day { margin: 0 8px 0 auto; font-size: 1.05rem }
 }

@@ -5,15 +5,20 @@ import ./game
 import ./tending
 import ./views/comparison { Comparison }
 import ./views/family { Notebook }
+import ./views/guide { Guide, Instructions }
 import ./views/inspector { Inspector }
 import ./views/line { Line }
 import ./views/prize { PrizeGiving }
 import ./views/stop { Stop }
 import ./views/tram { Tram }
 
+// A garden is never thrown away without asking.
+claim before game.erase() { dialog.confirm returned true }
+
 view Page() {
   <main class="page light">
     <Masthead/>
+    <Guide/>
     <div class="board">
       <Line/>
       // Nothing can be tended while the tram is moving.
@@ -32,12 +37,27 @@ view Page() {
 }
 
 view Masthead() {
+  var is_explaining = false
+
   <header class="masthead">
     <h1>"Gardens Along the Tramline"</h1>
+    <button class="ghost" on.click={@is_explaining = true}>"How to play"</button>
+    <button class="ghost" on.click={start_over()}>"New game"</button>
     <p class="day">"Day {game.current.day}"</p>
-    <button disabled={game.ride.running} on.click={game.wait_a_day()}>
+    <button class="wait" disabled={game.ride.running} on.click={game.wait_a_day()}>
       <Icon name={icons.sunrise}/>
       "Wait a day"
     </button>
   </header>
+  if @is_explaining { <Instructions on.close={@is_explaining = false}/> }
+}
+
+action start_over() {
+  skip if running
+
+  detail = "Your families and your chart will be gone for good."
+  if await dialog.confirm("Start a new game?", detail, accept: "Start over", is_destructive: true) {
+    game.erase()
+    tending.put_down()
+  }
 }

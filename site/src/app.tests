@@ -1,4 +1,6 @@
-import test_tabs { css, open_tab, role }
+import test_tabs { css, open_tab, role, wait }
+import ./helpers { open_saved, pots, whereabouts }
+import ./rules/breeding { one_stop_from_a_rosette }
 
 with test_tabs
 
@@ -10,4 +12,37 @@ test "the game opens at the summit, with a silver cushion in flower" {
   expect tab.is_visible("Moon Cushion")
   expect tab.count(css(".plot .leaf.silver.cushion")) == 24
   expect tab.count(css(".plot .flower")) == 10 and tab.count(css(".plot .frill")) == 0
+}
+
+test "a new game is started only after asking, and stops a ride" {
+  tab = open_tab("/")
+  tab.click("Take a cutting")
+  tab.click("New game")
+  tab.press("escape")
+  expect pots(tab) == ["Moon Cushion"]
+
+  tab.click("Moon Cushion, pot 1")
+  tab.click("Ride to Orchard Halt")
+  tab.click("New game")
+  tab.click("Start over")
+  wait(5s)
+  expect whereabouts(tab) == "Day 1 at Summit" and pots(tab) == []
+  expect tab.is_enabled("Take a cutting")
+}
+
+test "a new game in another tab takes away the notes of a family that's no more" {
+  tab = open_saved(one_stop_from_a_rosette(false))
+  tab.click(css("tbody .name", text: "Little Bonnet"))
+  other = open_tab("/")
+  other.click("New game")
+  other.click("Start over")
+  expect tab.count(css(".notebook")) == 0 and tab.count(css("tbody .name")) == 5
+}
+
+test "a save that can't be read gives a new game" {
+  tab = open_tab("/")
+  tab.store(:local, "garden", `{"day": "soon"}`)
+  tab.reload()
+  tab.click("Wait a day")
+  expect whereabouts(tab) == "Day 2 at Summit"
 }

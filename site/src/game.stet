@@ -36,6 +36,12 @@ pub action ride(goal: Station) {
   }
 }
 
+pub fn erase() {
+  ride.stop()
+  @winners = []
+  @saved.set(Garden())
+}
+
 pub fn wait_a_day() { pass_day(@current.tram) }
 
 // Tells the player of each planting that the day adds to the chart.

@@ -33,6 +33,8 @@ fn first_filled(among: [Place]) -> Place? { among.first_where(it => game.current
 
 pub fn select(place: Place) { @chosen = place }
 
+pub fn put_down() { @chosen = none }
+
 pub fn take_cutting(from: Place) {
   pot = game.take_cutting(from) catch refusal { return refuse(refusal) }
   @news = "A cutting of {game.name_at(pot)} is in {words.place(pot)}."

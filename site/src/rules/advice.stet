@@ -1,0 +1,63 @@
+// What a player might do next. It goes only by what they can see, and never looks at a gene.
+import ./chart { Rosette }
+import ./garden { Garden, Trial }
+import ./places
+import ./plant { FamilyId }
+import ./stations { Station }
+
+// After this many plantings, the wild five included, it's time to mention crosses.
+const plantings_before_crossing = 9
+
+pub type Advice =
+  | take_a_cutting
+  | ride_away
+  | plant_it(FamilyId)
+  | let_it_grow(FamilyId)
+  | compare_more
+  | make_a_cross
+  | cross_again
+  | follow_up(FamilyId)
+  | keep_breeding
+  | won(Rosette)
+
+pub fn next(of: Garden) -> Advice {
+  rows = chart.rows(of)
+  if rows.any(row => row.rosette() == :flawless) { return :won(:flawless) }
+  if rows.any(row => row.rosette() == :lovely) { return :won(:lovely) }
+  if untried_here(of, in_a_pot: false) is some(family) { return :let_it_grow(family) }
+  if untried_here(of, in_a_pot: true) is some(family) { return :plant_it(family) }
+  if of.seedling_count() == 0 { return before_any_cross(of) }
+
+  hopeful = rows.filter(row => is_hopeful(of, row)).max_by(row => row.lovely_stops())
+  if hopeful is some(row) { return :follow_up(row.family) }
+  if has_grandchild(of) { :keep_breeding } else { :cross_again }
+}
+
+fn before_any_cross(of: Garden) -> Advice {
+  if of.trials.size >= plantings_before_crossing { return :make_a_cross }
+  if of.trials.size > Station.all.size { return :compare_more }
+  if places.pots.any(pot => of.plants.has(pot)) { :ride_away } else { :take_a_cutting }
+}
+
+// A family that's on the tram, or else in the bed beside it, and isn't yet charted at this stop.
+fn untried_here(of: Garden, in_a_pot: Bool = false) -> FamilyId? {
+  within_reach = if in_a_pot { places.pots } else { places.bed_at(of.tram) }
+  within_reach
+    .filter_map(place => of.plants.get(place)?.family)
+    .first_where(family => not of.trials.has(Trial { family, station: of.tram }))
+}
+
+// A living seedling that has been lovely wherever it's been tried.
+fn is_hopeful(of: Garden, row: chart.Row) -> Bool {
+  is_bred(of, row.family)
+    and row.lovely_stops() == row.tried().size
+    and of.plants.any((_, it) => it.family == row.family)
+}
+
+fn is_bred(of: Garden, family: FamilyId) -> Bool { of.families[family].parents is not none }
+
+fn has_grandchild(of: Garden) -> Bool {
+  of.families.any(it => {
+    it.parents is some(parents) and (is_bred(of, parents.mother) or is_bred(of, parents.father))
+  })
+}
