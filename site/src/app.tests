@@ -1,5 +1,6 @@
+import json
 import test_tabs { css, open_tab, role, wait }
-import ./helpers { open_saved, pots, whereabouts }
+import ./helpers { open_saved, pots, ride, whereabouts }
 import ./rules/breeding { one_stop_from_a_rosette }
 
 with test_tabs
@@ -37,6 +38,25 @@ test "a new game in another tab takes away the notes of a family that's no more"
   other.click("New game")
   other.click("Start over")
   expect tab.count(css(".notebook")) == 0 and tab.count(css("tbody .name")) == 5
+  tab.store(:local, "garden", json.encode(one_stop_from_a_rosette(false)))
+  expect tab.count(css(".notebook")) == 0 and tab.count(css("tbody .name")) == 7
+}
+
+test "a new game in another tab ends a prize-giving, and the tram runs again" {
+  tab = open_saved(one_stop_from_a_rosette(false))
+  tab.click("Plant in plot 1")
+  tab.click("Wait a day")
+  other = open_tab("/")
+  other.click("New game")
+  other.click("Start over")
+  ride(tab, "Cloud Gate")
+  expect whereabouts(tab) == "Day 2 at Cloud Gate"
+}
+
+test "nothing that's pressed at random breaks the page" {
+  set_time_limit(120s)
+  tab = open_saved(one_stop_from_a_rosette(false))
+  expect tab.run_random_steps(150) succeeds
 }
 
 test "a save that can't be read gives a new game" {

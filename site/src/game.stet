@@ -11,8 +11,7 @@ import ./words
 // This is how long the tram takes to slide between two stops, in views/line.css.
 const time_between_stops = 650ms
 
-// When another tab takes over, this one's ride ends, or the two could pull the tram to and fro.
-live saved = storage.slot("garden", Garden(), on.outside_change: ride.stop())
+live saved = storage.slot("garden", Garden(), on.outside_change: halt())
 
 pub live current = @saved.value
 pub live rows = chart.rows(@current)
@@ -36,9 +35,15 @@ pub action ride(goal: Station) {
   }
 }
 
-pub fn erase() {
+// Drops what was under way, when the garden has been replaced or another tab has taken it over. Two
+// tabs' rides could otherwise pull the tram to and fro for ever.
+fn halt() {
   ride.stop()
   @winners = []
+}
+
+pub fn erase() {
+  halt()
   @saved.set(Garden())
 }
 

@@ -14,6 +14,13 @@ var opened: FamilyId? = none
 
 pub fn open(family: FamilyId) { @opened = family }
 
+// A new game in another tab may do away with the family, and later give its id to another.
+task close_if_gone {
+  run while @opened is some(family) and game.row(family) is none
+
+  @opened = none
+}
+
 pub view Notebook() {
   if @opened is some(family) and game.row(family) is some(row) {
     <dialog.Dialog class="notebook" aria-label="Family notes" on.close={@opened = none}>
