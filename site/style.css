@@ -16,7 +16,11 @@
   --lift: 0 1px 2px rgb(60 45 10 / 0.12), 0 6px 18px rgb(60 45 10 / 0.1);
 }
 
-:root, .light { --background: var(--paper); --foreground: var(--ink); --muted-foreground: var(--faint-ink) }
+:root, .light {
+  --background: var(--paper);
+  --foreground: var(--ink);
+  --muted-foreground: var(--faint-ink);
+}
 
 h1, h2, h3, p { margin: 0 }
 h1, h2, h3 { font-family: var(--font-heading) }
@@ -30,3 +34,7 @@ h1, h2, h3 { font-family: var(--font-heading) }
 
 /* Notices go in the sky, where they cover no plant and no button. */
 .toasts { --toasts-inset: 8rem 2rem auto auto }
+
+@media (max-width: 900px) {
+  .toasts { --toasts-inset: 0.5rem 0.5rem auto auto }
+}

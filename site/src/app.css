@@ -1,4 +1,11 @@
-.page { display: grid; grid-template-columns: minmax(0, 1fr); gap: 10px; max-width: 1360px; margin: 0 auto; padding: 12px 20px 48px }
+.page {
+  display: grid;
+  grid-template-columns: minmax(0, 1fr);
+  gap: 10px;
+  max-width: 1360px;
+  margin: 0 auto;
+  padding: 12px 20px 48px;
+}
 
 .masthead { display: flex; flex-wrap: wrap; align-items: center; gap: 6px 10px }
 h1 { margin-right: auto; font-size: 1.75rem }
@@ -7,7 +14,17 @@ h1 { margin-right: auto; font-size: 1.75rem }
 .day { margin: 0 4px 0 10px; font: 700 1.25rem var(--font-heading) }
 
 .board { display: grid; grid-template-columns: minmax(270px, 29%) minmax(0, 1fr); gap: 14px }
-.work { display: flex; flex-direction: column; gap: 12px; min-width: 0; margin: 0; padding: 0; border: 0 }
+
+.work {
+  display: flex;
+  flex-direction: column;
+  gap: 12px;
+  min-width: 0;
+  margin: 0;
+  padding: 0;
+  border: 0;
+}
+
 .bench { display: flex; flex: 1; flex-wrap: wrap-reverse; gap: 12px }
 
 @media (max-width: 900px) {

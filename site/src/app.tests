@@ -66,3 +66,13 @@ test "a save that can't be read gives a new game" {
   tab.click("Wait a day")
   expect whereabouts(tab) == "Day 2 at Summit"
 }
+
+test "the page and all five stops of the chart fit the screen" {
+  width = each(320, 390, 920, 1280)
+  tab = open_saved(one_stop_from_a_rosette(false))
+  tab.resize(width, 800)
+  expect not tab.overflows_horizontally(css("html"))
+  expect tab.bounding_boxes(css("tbody .planting")).all(it => it.x + it.width <= F64(width))
+  cells = tab.bounding_boxes(css("tbody .planting"))
+  expect tab.bounding_boxes(css("tbody .name")).all(name => not cells.any(it => it.overlaps(name)))
+}

@@ -113,11 +113,11 @@ pub fn shade(silver: Level, seat: Seat) -> Shade {
 }
 
 pub table petal_color(hue: Hue) -> Literal {
-  :white  => "#fffaf0"
+  :coral  => "#f4683f"
   :gold   => "#ffc23c"
-  :rose   => "#f2709c"
+  :rose   => "#f784b4"
   :violet => "#a46be0"
-  :blue   => "#5a95f0"
+  :blue   => "#4482ec"
 }
 
 // Only some leaves carry a flower, so that the foliage can still be seen. Each day's growth has
@@ -132,8 +132,8 @@ pub fn has_flower(form: Form, seat: Seat) -> Bool {
 pub const petals: Text = List
   .filled_by(5, petal => {
     degrees = 72.0 * F64(petal)
-    left = Point { x: -12.0, y: -14.0 }.turned(degrees)
-    right = Point { x: 12.0, y: -14.0 }.turned(degrees)
+    left = Point { x: -13.5, y: -16.0 }.turned(degrees)
+    right = Point { x: 13.5, y: -16.0 }.turned(degrees)
     "M0 0C{left.text()} {right.text()} 0 0"
   })
   .join("")

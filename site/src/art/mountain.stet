@@ -6,7 +6,7 @@ pub const width = 360.0
 pub const height = 640.0
 
 pub table position(station: Station) -> (F64, F64) {
-  :orchard => (70.0, 566.0)
+  :orchard => (86.0, 562.0)
   :ferns   => (268.0, 456.0)
   :meadow  => (104.0, 342.0)
   :clouds  => (236.0, 228.0)

@@ -4,7 +4,7 @@
 .blade { stroke: #27522b; stroke-width: 0.7; stroke-linejoin: round }
 .silver .blade { stroke: #47696f }
 .frill .blade { stroke: #d5ec8e; stroke-width: 2; paint-order: stroke }
-.frill.silver .blade { stroke: #755491; stroke-width: 1.7 }
+.frill.silver .blade { stroke: #5d7896; stroke-width: 1.3 }
 
 .petals { stroke: rgb(70 30 50 / 0.45); stroke-width: 0.6 }
 .eye { fill: #ffe27a; stroke: #a8641a; stroke-width: 0.8 }

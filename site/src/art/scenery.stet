@@ -19,9 +19,16 @@ pub view Scenery(station: Station) {
   </svg>
 }
 
-// The ground just behind the bed is plain, so that the plants stand out against it.
+// The ground just behind the bed is nearly plain, so that the plants stand out against it.
 view Bank(color: Literal) {
   <path d="M0 196Q250 172 520 190T1000 180V350H0Z" fill={color}/>
+  for pebble in 0..26 {
+    <path
+      d="M{pebble * 157 % 1000} {212 + pebble * pebble * 17 % 59}q7 -{5 + pebble % 5} {15 + pebble % 9} 0Z"
+      fill={if pebble % 2 == 0 { "#fff" } else { "#000" }}
+      opacity="0.13"
+    />
+  }
 }
 
 view Orchard() {

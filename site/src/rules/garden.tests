@@ -64,7 +64,7 @@ test "a cross starts a new family, as a seed in a pot" {
   expect garden.plants[pot] == Plant { family: 5 }
   expect garden.families[5].name == "Morning Bell"
   expect garden.families[5].parents == Parents { mother: moon, father: 3 }
-  expect garden.families[5].genes.petals == genes.Pair { first: :rose, second: :white }
+  expect garden.families[5].genes.petals == genes.Pair { first: :rose, second: :coral }
 }
 
 test "anything can be composted but the last plant of a wild family" {

@@ -15,7 +15,7 @@ pub const charms_to_be_lovely = 3
 // A gene isn't a charm, but a way of responding to the weather.
 pub type Response = absent | steady | follows(Weather)
 
-pub type Hue = white | gold | rose | violet | blue
+pub type Hue = coral | gold | rose | violet | blue
 pub type Breadth = narrow | oval | round
 
 // A plant has two of each gene, one from each of its parents.

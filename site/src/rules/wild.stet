@@ -45,7 +45,7 @@ pub fn genes_of(home: Station) -> Genes {
       silver: both(Response.follows(:sun)),
     }
     :clouds => Genes {
-      ..plain(:white, :round),
+      ..plain(:coral, :round),
       silver: both(Response.follows(:fog)),
       frill: Pair { first: :follows(:cold), second: :follows(:fog) },
     }

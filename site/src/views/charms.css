@@ -1,6 +1,16 @@
 .charms { display: inline-flex; gap: calc(var(--badge, 22px) / 8) }
 
-.charm { display: inline-grid; flex: none; place-content: center; width: var(--badge, 22px); height: var(--badge, 22px); border-radius: 50%; color: #fff; font-size: calc(var(--badge, 22px) * 0.6) }
+.charm {
+  display: inline-grid;
+  flex: none;
+  place-content: center;
+  width: var(--badge, 22px);
+  height: var(--badge, 22px);
+  border-radius: 50%;
+  color: #fff;
+  font-size: calc(var(--badge, 22px) * 0.6);
+}
+
 .charm :global(svg) { width: 1em; height: 1em }
 
 .is-cushion { background: #3f7d3c }

@@ -1,20 +1,63 @@
 .notebook { width: min(980px, 100vw - 16px); max-width: none; background: var(--sheet) }
 
-header { display: grid; grid-template-columns: minmax(0, 1fr) auto; align-items: start; gap: 0 12px }
+header {
+  display: grid;
+  grid-template-columns: minmax(0, 1fr) auto;
+  align-items: start;
+  gap: 0 12px;
+}
+
 header button { grid-area: 1 / 2 / 3 }
 h2 { font-size: 1.8rem; font-style: italic; overflow-wrap: anywhere }
 .origin, .whereabouts, small { color: var(--faint-ink) }
 
-.gallery { display: grid; width: 100%; grid-template-columns: repeat(5, minmax(0, 1fr)); gap: 8px; margin: 14px 0; padding: 0; list-style: none; text-align: center; --planting-height: 160px }
+.gallery {
+  display: grid;
+  width: 100%;
+  grid-template-columns: repeat(5, minmax(0, 1fr));
+  gap: 8px;
+  margin: 14px 0;
+  padding: 0;
+  list-style: none;
+  text-align: center;
+  --planting-height: 160px;
+}
+
 .gallery li { display: grid; align-content: start; margin: 0; line-height: 1.25 }
 .gallery strong { margin-top: 5px; font-family: var(--font-heading); font-size: 1.05em }
 
 .findings { display: block; margin: 0 }
-.findings div { display: flex; align-items: start; gap: 10px; padding: 8px 0; border-top: 1px solid var(--rule) }
-dt { display: flex; flex: 0 0 100px; align-items: center; gap: 8px; color: var(--ink); font-weight: 600 }
+
+.findings div {
+  display: flex;
+  align-items: start;
+  gap: 10px;
+  padding: 8px 0;
+  border-top: 1px solid var(--rule);
+}
+
+dt {
+  display: flex;
+  flex: 0 0 100px;
+  align-items: center;
+  gap: 8px;
+  color: var(--ink);
+  font-weight: 600;
+}
+
 dd { margin: 0 }
 
-footer { display: flex; flex-wrap: wrap; align-items: center; justify-content: space-between; gap: 10px; margin: 0; padding-top: 12px; border-top: 1px solid var(--rule) }
+footer {
+  display: flex;
+  flex-wrap: wrap;
+  align-items: center;
+  justify-content: space-between;
+  gap: 10px;
+  margin: 0;
+  padding-top: 12px;
+  border-top: 1px solid var(--rule);
+}
+
 .whereabouts { flex: 1 1 260px }
 form { display: flex; flex-direction: row; gap: 6px; margin: 0 }
 

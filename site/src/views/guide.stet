@@ -27,7 +27,7 @@ fn name(family: Size) -> Text { game.current.families[family].name }
 
 fn say(next: Advice) -> Text {
   match next {
-    :take_a_cutting => "Is a plant's beauty its own, or does it belong to the altitude? "
+    :take_a_cutting => "Three charms make this plant lovely. Are they its own, or the altitude's? "
       + "Take a cutting, and find out."
     :ride_away => "The cutting is aboard. Choose a stop on the line with very different weather."
     :plant_it(family) => "{name(family)} hasn't been tried at this stop. You could plant it here."

@@ -20,8 +20,8 @@ pub view Inspector() {
         <p class="origin">{words.origin(game.current, it.family)}</p>
         <button class="link end" on.click={family.open(it.family)}>"Family notes"</button>
       </header>
-      <Leaves of={it} is_potted={place is :pot(_)}/>
       if game.row(it.family) is some(row) { <Strip row={row}/> }
+      <Leaves of={it} is_potted={place is :pot(_)}/>
       <Actions place={place}/>
     } else {
       <p class="nothing">"Choose a plant in the bed, or a pot on the tram."</p>

@@ -41,7 +41,15 @@ svg { display: block; width: 100% }
 
 /* A phone has no room for the mountain, so the stops are in a row, from the valley up. */
 @media (max-width: 900px) {
-  .line { display: flex; flex-direction: row-reverse; gap: 4px; overflow: visible; background: none; box-shadow: none }
+  .line {
+    display: flex;
+    flex-direction: row-reverse;
+    gap: 4px;
+    overflow: visible;
+    background: none;
+    box-shadow: none;
+  }
+
   svg { display: none }
 
   .halt {

@@ -12,9 +12,18 @@
   background: var(--tint);
 }
 
-svg { display: block; width: 100%; height: calc(var(--planting-height, 104px) - var(--badge, 22px) - 13px) }
+svg {
+  display: block;
+  width: 100%;
+  height: calc(var(--planting-height, 104px) - var(--badge, 22px) - 13px);
+}
 
 .lovely { border-color: var(--gold) }
 .heart { position: absolute; top: 1px; right: 5px; color: #c9426f; font: 1.05em/1.1 serif }
 
-.untried { border: 2px dashed var(--rule); background: none; color: #8a8064; font: italic 1.4rem var(--font-heading) }
+.untried {
+  border: 2px dashed var(--rule);
+  background: none;
+  color: #8a8064;
+  font: italic 1.4rem var(--font-heading);
+}

@@ -33,7 +33,15 @@ h2 small { margin-left: 10px; font-size: 0.95rem; font-weight: 400; color: #d5dc
 .pips i { width: 7px; height: 7px; border-radius: 50%; background: #54685b }
 .pips .lit { background: var(--gold) }
 
-.bed { position: relative; outline: none; display: flex; flex-wrap: wrap; margin: 0; padding: 0; list-style: none }
+.bed {
+  position: relative;
+  outline: none;
+  display: flex;
+  flex-wrap: wrap;
+  margin: 0;
+  padding: 0;
+  list-style: none;
+}
 
 /* Each plot paints its own length of soil and wall, so the bed can wrap into terraces. */
 .plot {
@@ -49,7 +57,15 @@ h2 small { margin-left: 10px; font-size: 0.95rem; font-weight: 400; color: #d5dc
   background-repeat: no-repeat, repeat-x, repeat-x, no-repeat, no-repeat;
 }
 
-.plot button { display: block; width: 100%; padding: 0; border-radius: 12px; opacity: 1; cursor: pointer }
+.plot button {
+  display: block;
+  width: 100%;
+  padding: 0;
+  border-radius: 12px;
+  opacity: 1;
+  cursor: pointer;
+}
+
 .plot button:hover { background: none }
 .plot button:focus-visible { outline-offset: -3px }
 .plot svg { display: block; width: 100%; height: 130px; overflow: visible; pointer-events: none }
@@ -81,8 +97,11 @@ h2 small { margin-left: 10px; font-size: 0.95rem; font-weight: 400; color: #d5dc
 }
 
 @media (max-width: 700px) {
+  .stop { min-height: 384px }
+  .sign { margin: 8px; padding: 6px 12px 8px }
+  h2 { font-size: 1.2rem }
   .plot { flex-basis: 33% }
-  .plot:nth-child(n + 4) { background-color: #5a3f2b }
-  .plot svg { height: 84px }
+  .plot:nth-child(n + 4) { background-color: #8c7a55 }
+  .plot svg { height: 76px }
   .tag { font-size: 0.85rem }
 }

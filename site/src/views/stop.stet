@@ -54,7 +54,7 @@ view Plot(place: Place) {
         aria-pressed={tending.selected == place}
         on.click={tending.select(place)}
       >
-        <svg viewBox="-85 -115 170 125" aria-hidden="true">
+        <svg viewBox="-85 -115 170 125" preserveAspectRatio="xMidYMax" aria-hidden="true">
           <plants.Living garden={game.current} plant={plant}/>
         </svg>
         <span class="tag name">{game.name_at(place)}</span>
@@ -72,7 +72,7 @@ view EmptyPlot(place: Place) {
     aria-label="Plant in {words.place(place)}"
     on.click={tending.plant_in(place)}
   >
-    <svg viewBox="-85 -115 170 125" aria-hidden="true">
+    <svg viewBox="-85 -115 170 125" preserveAspectRatio="xMidYMax" aria-hidden="true">
       <ellipse class="hole" rx="26" ry="6"/>
       <path class="plus" d="M0 -56v22M-11 -45h22M0 -68a23 23 0 1 0 0.1 0"/>
     </svg>
