@@ -28,8 +28,8 @@ pub fn next(of: Garden) -> Advice {
   if untried_here(of, in_a_pot: true) is some(family) { return :plant_it(family) }
   if of.seedling_count() == 0 { return before_any_cross(of) }
 
-  hopeful = rows.filter(row => is_hopeful(of, row)).max_by(row => row.lovely_stops())
-  if hopeful is some(row) { return :follow_up(row.family) }
+  hopefuls = rows.filter(row => is_hopeful(of, row))
+  if hopefuls.max_by(row => row.lovely_stops()) is some(row) { return :follow_up(row.family) }
   if has_grandchild(of) { :keep_breeding } else { :cross_again }
 }
 

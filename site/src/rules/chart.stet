@@ -32,6 +32,8 @@ pub fn row(of: Garden, family: FamilyId) -> Row {
 
 // A row for each family that has been tried anywhere, with the oldest first.
 pub fn rows(of: Garden) -> List<Row> {
+  claim every it in result { it.family < of.families.size and it == row(of, it.family) }
+
   List.filled_by(of.families.size, family => row(of, family)).filter(it => it.tried().size > 0)
 }
 

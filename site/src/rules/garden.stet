@@ -47,6 +47,11 @@ pub type Garden {
       any _, it in @plants { it.family == id }
     }
   }
+  // The chart misses nothing: every leaf on every plant is from a planting that's on record.
+  // allow(slow-guard): There are at most 28 plants, each with 24 leaves.
+  claim every _, it in @plants {
+    every station in it.leaves { @trials.has(Trial { family: it.family, station }) }
+  }
   // Nothing that anyone does changes a family's genes.
   claim every method { keeps_genes(old @families, @families) }
   // A planting is tried only by letting a day pass.
@@ -60,6 +65,8 @@ spec fn keeps_genes(before: [Family], after: [Family]) -> Bool {
 
 // The tram is at the summit, and each wild plant is in the middle of the bed at its own stop.
 pub fn Garden.new() -> Garden {
+  claim every trial in result.trials { is_under_way(trial, result.plants) }
+
   var families = List<Family>(), plants = Map<Place, Plant>(), trials = Set<Trial>()
   for id, home in Station.all {
     families.push(Family { name: wild.name(home), genes: wild.genes_of(home) })

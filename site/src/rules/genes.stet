@@ -80,7 +80,11 @@ pub fn Form.shows(self, charm: Charm) -> Bool {
 
 pub fn Form.charms(self) -> List<Charm> { Charm.all.filter(charm => @shows(charm)) }
 
-pub fn Form.is_lovely(self) -> Bool { @charms().size >= charms_to_be_lovely }
+pub fn Form.is_lovely(self) -> Bool {
+  claim result == ([@cushion, @silver, @frill, @bloom].count(level => level >= 3) >= 3)
+
+  @charms().size >= charms_to_be_lovely
+}
 
 // A seed's genes. Each bit of `luck` is the toss of a coin between one parent's two genes.
 pub fn cross(mother: Genes, father: Genes, luck: u16) -> Genes {
