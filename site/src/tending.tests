@@ -160,3 +160,26 @@ test "a yes doesn't compost a plant that another tab has put there since" {
   tab.click("Compost it")
   expect tab.is_visible("That plant isn't there any more.") and pots(tab) == ["Ghost Velvet"]
 }
+
+test "seeds of one cross differ" {
+  tab = open_tab("/")
+  ride(tab, "Orchard Halt")
+  tab.click("Take a cutting")
+  tab.click("Plant in plot 1")
+  tab.click("Wait a day")
+
+  // Orchard Star has one gene for frills, so a quarter of its own seedlings have none.
+  var seen = Set<Text>()
+  for _ in 0..16 {
+    tab.click("Orchard Star, plot 1")
+    tab.click("Cross with…")
+    tab.click("Orchard Star in plot 3")
+    tab.click("Plant in plot 5")
+    tab.click("Wait a day")
+    seen.add(tab.texts(css(".inspector .shown"))[0])
+    tab.click("Compost")
+    tab.click("Compost it")
+  }
+
+  expect seen == Set.of([Text("Frills, Flowers"), Text("Flowers")])
+}

@@ -38,6 +38,12 @@ test "a seedling is worth following up until it disappoints" {
   tab.click("Plant in plot 1")
   tab.click("Wait a day")
   expect advises(tab, "One cross won't be enough")
+  tab.click("Cross with…")
+  tab.click("Meadow Button in plot 3")
+  tab.click("Little Bonnet, pot 1")
+  tab.click("Compost")
+  tab.click("Compost it")
+  expect advises(tab, "Seeds of one cross can differ")
 }
 
 test "the hearts count the best family's lovely stops" {

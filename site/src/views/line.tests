@@ -1,4 +1,4 @@
-import test_tabs { css, open_tab, wait }
+import test_tabs { css, open_tab, role, wait }
 import ../helpers { ride, whereabouts }
 
 with test_tabs
@@ -9,8 +9,16 @@ test "each stop on a ride takes a day, and so does waiting" {
   expect whereabouts(tab) == "Day 4 at Fern Bridge"
   expect tab.texts(css(".halt[aria-current]")) == ["Fern Bridge"]
   expect tab.texts(css(".bed .name")) == ["Maiden Lace"]
+  expect tab.attribute(css(".little-tram"), "style")?.contains("268px 456px") == true
+  expect ["Cold: 1 of 4", "Fog: 3 of 4", "Sun: 1 of 4"].all(it => tab.is_visible(role(:img, it)))
   tab.click("Wait a day")
   expect whereabouts(tab) == "Day 5 at Fern Bridge"
+}
+
+test "the sign tells cold from sun" {
+  tab = open_tab("/")
+  ride(tab, "Cloud Gate")
+  expect ["Cold: 3 of 4", "Fog: 4 of 4", "Sun: 0 of 4"].all(it => tab.is_visible(role(:img, it)))
 }
 
 test "a press on the stop where the tram is takes no time" {
