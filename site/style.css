@@ -33,7 +33,7 @@ h1, h2, h3 { font-family: var(--font-heading) }
 .at-summit { --sky: #3f6fc0; --horizon: #c5def5; --tint: #cddcf6 }
 
 /* Notices go in the sky, where they cover no plant and no button. */
-.toasts { --toasts-inset: 8rem 2rem auto auto }
+.toasts { --toasts-inset: 8rem max(2rem, 50vw - 650px) auto auto }
 
 @media (max-width: 900px) {
   .toasts { --toasts-inset: 0.5rem 0.5rem auto auto }

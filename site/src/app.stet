@@ -1,6 +1,7 @@
 import icons { Icon }
 import widgets/dialog
 import widgets/toasts
+import widgets/tooltips
 import ./game
 import ./tending
 import ./views/comparison { Comparison }
@@ -31,6 +32,7 @@ view Page() {
     <p class="sr-only" role="status">{tending.news}</p>
     <Notebook/>
     <PrizeGiving/>
+    <tooltips.Tooltips/>
     <toasts.ToastList/>
     <dialog.ConfirmDialog/>
   </main>

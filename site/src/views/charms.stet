@@ -10,7 +10,7 @@ pub view Charms(form: Form) {
 }
 
 pub view Badge(charm: Charm, is_lit: Bool = true) {
-  <span class="charm is-{charm.name}" class.unlit={not is_lit} title={charm.title}>
+  <span class="charm is-{charm.name}" class.unlit={not is_lit} data-tip={charm.title}>
     match charm {
       :cushion => <Icon name={icons.shell}/>
       :silver => <Icon name={icons.sparkles}/>

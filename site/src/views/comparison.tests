@@ -1,4 +1,4 @@
-import test_tabs { css, open_tab }
+import test_tabs { css, open_tab, role, wait }
 import ../helpers { chart_row, cross_at_cloud_gate, open_saved, ride }
 import ../rules/garden { Garden }
 
@@ -76,4 +76,11 @@ test "a long chart is in pages, and can be sorted" {
   tab.click("Next page")
   tab.click("Show 30 lost families")
   expect tab.count(css("tbody .name")) == 5
+}
+
+test "a badge says which charm it stands for" {
+  tab = open_tab("/")
+  tab.hover(css("tbody .at-summit .is-silver"))
+  wait(1s)
+  expect tab.texts(role(:tooltip)) == ["Silver"]
 }

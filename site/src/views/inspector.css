@@ -49,6 +49,10 @@ li {
 .actions { display: flex; flex-wrap: wrap; gap: 6px }
 .end { margin-left: auto }
 
+@media (min-width: 1360px) {
+  .strip { --planting-height: 88px; --badge: 16px }
+}
+
 /* On a narrow screen the buttons come first, to be near the bed, and the badges speak for themselves. */
 @media (max-width: 1150px) {
   .inspector { padding-inline: 10px }
