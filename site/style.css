@@ -32,9 +32,9 @@ h1, h2, h3 { font-family: var(--font-heading) }
 .at-clouds { --sky: #bcc4cd; --horizon: #e4e7ea; --tint: #e4e2ea }
 .at-summit { --sky: #3f6fc0; --horizon: #c5def5; --tint: #cddcf6 }
 
-/* Notices go in the sky, where they cover no plant and no button. */
+/* Notices go in the sky, or on a phone over the advice, to keep clear of the buttons. */
 .toasts { --toasts-inset: 8rem max(2rem, 50vw - 650px) auto auto }
 
 @media (max-width: 900px) {
-  .toasts { --toasts-inset: 0.5rem 0.5rem auto auto }
+  .toasts { --toasts-inset: 6.5rem 0.5rem auto auto }
 }

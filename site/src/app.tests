@@ -76,3 +76,13 @@ test "the page and all five stops of the chart fit the screen" {
   cells = tab.bounding_boxes(css("tbody .planting"))
   expect tab.bounding_boxes(css("tbody .name")).all(name => not cells.any(it => it.overlaps(name)))
 }
+
+test "on a phone, the day's news doesn't cover the button that brought it" {
+  tab = open_tab("/")
+  tab.resize(390, 1000)
+  tab.click("Take a cutting")
+  ride(tab, "Cloud Gate")
+  tab.click("Plant in plot 1")
+  tab.click("Wait a day")
+  expect not tab.bounding_box(css(".toast")).overlaps(tab.bounding_box("Wait a day"))
+}

@@ -69,7 +69,7 @@ small { width: 100%; color: var(--faint-ink); line-height: 1.3 }
 
 /* On a phone the five stops still fit side by side, since comparing them is the point. */
 @media (max-width: 700px) {
-  .comparison { padding: 14px 6px; --planting-height: 62px; --badge: 10px }
+  .comparison { padding: 14px 6px; overflow: clip; --planting-height: 62px; --badge: 10px }
   header, .legend { padding-inline: 8px; --badge: 20px }
   .comparison :global(:is(td, th)) { padding: 4px 1px }
   .comparison :global(th) { font-size: 0.72rem }
