@@ -62,3 +62,30 @@ test "the instructions open and close" {
   tab.click("Close")
   expect tab.count(css(".instructions")) == 0
 }
+
+test "the first advice calls a plant lovely only where it is" {
+  tab = open_tab("/")
+  expect advises(tab, "Take a cutting") and advises(tab, "Three charms") and advises(tab, "lovely")
+  for stop in ["Cloud Gate", "Larch Meadow", "Fern Bridge", "Orchard Halt"] {
+    ride(tab, stop)
+    expect advises(tab, "Take a cutting")
+    expect not advises(tab, "lovely") and not advises(tab, "Three charms")
+  }
+}
+
+test "with nothing selected, the advice names the plant that it means" {
+  tab = open_tab("/")
+  tab.click("Take a cutting")
+  ride(tab, "Cloud Gate")
+  tab.click("Moon Cushion, pot 1")
+  tab.click("Compost")
+  expect tab.is_visible("Choose a plant in the bed, or a pot on the tram.")
+  expect not advises(tab, "this plant")
+  expect advises(tab, "Ghost Velvet") and advises(tab, "Take a cutting")
+}
+
+test "a plant that's been dug up isn't called a cutting" {
+  tab = open_tab("/")
+  tab.click("Dig up")
+  expect advises(tab, "Choose a stop") and not advises(tab, "cutting")
+}
