@@ -1,4 +1,5 @@
 // How the page puts things.
+import ./rules/advice
 import ./rules/chart { Finding }
 import ./rules/garden { Garden, Refusal }
 import ./rules/genes { Form }
@@ -84,5 +85,33 @@ pub fn refusal(why: Refusal) -> Text {
     :same_plant => "A cross takes two plants."
     :last_wild_plant => "That's the last of a wild family, so the conductor won't part with it."
     :unfit_name => "A name needs 1 to {names.longest_name} letters."
+  }
+}
+
+fn name(of: Garden, family: FamilyId) -> Text { of.families[family].name }
+
+// What the yellow ticket says.
+pub fn ticket(of: Garden) -> Text {
+  match advice.next(of) {
+    :take_a_cutting => "Three charms make this plant lovely. Are they its own, or the altitude's? "
+      + "Take a cutting, and find out."
+    :ride_away => "The cutting is aboard. Choose a stop on the line with very different weather."
+    :plant_it(family) =>
+      "{name(of, family)} hasn't been tried at this stop. You could plant it here."
+    :let_it_grow(family) =>
+      "Wait a day or ride on, and {name(of, family)} will grow leaves to suit this stop."
+    :compare_more => "Same genes, different weather! Try the other wild plants away from home, "
+      + "and look in the chart for charms that hold."
+    :make_a_cross => "No wild plant is lovely everywhere. Grow two with different charms in one "
+      + "bed, and cross them."
+    :cross_again =>
+      "One cross won't be enough. Cross a seedling with a plant that has the charm it lacks."
+    :follow_up(family) => "{name(of, family)} has been lovely wherever you've tried it. "
+      + "Take cuttings to the other stops."
+    :keep_breeding =>
+      "Seeds of one cross can differ, so raise a few. Test each where its parents did worst."
+    :won(:lovely) => "The bunting is up! For the gold rosette, find all four charms at every stop. "
+      + "Two fickle genes can cover for each other."
+    :won(:flawless) => "You've won the gold rosette. The line is yours to plant as you please."
   }
 }

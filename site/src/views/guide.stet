@@ -1,9 +1,9 @@
 // The aim of the game, the conductor's advice, and the page of instructions.
 import widgets/dialog
 import ../game
-import ../rules/advice { Advice }
 import ../rules/genes { Charm }
 import ../rules/stations { Station }
+import ../words
 import ./charms { Badge }
 
 pub view Guide() {
@@ -19,34 +19,8 @@ pub view Guide() {
         <span class="best">"Your best so far: {@best} of {Station.all.size}"</span>
       </p>
     </div>
-    <p class="advice">{say(advice.next(game.current))}</p>
+    <p class="advice">{words.ticket(game.current)}</p>
   </section>
-}
-
-fn name(family: Size) -> Text { game.current.families[family].name }
-
-fn say(next: Advice) -> Text {
-  match next {
-    :take_a_cutting => "Three charms make this plant lovely. Are they its own, or the altitude's? "
-      + "Take a cutting, and find out."
-    :ride_away => "The cutting is aboard. Choose a stop on the line with very different weather."
-    :plant_it(family) => "{name(family)} hasn't been tried at this stop. You could plant it here."
-    :let_it_grow(family) =>
-      "Wait a day or ride on, and {name(family)} will grow leaves to suit this stop."
-    :compare_more => "Same genes, different weather! Try the other wild plants away from home, "
-      + "and look in the chart for charms that hold."
-    :make_a_cross => "No wild plant is lovely everywhere. Grow two with different charms in one "
-      + "bed, and cross them."
-    :cross_again =>
-      "One cross won't be enough. Cross a seedling with a plant that has the charm it lacks."
-    :follow_up(family) => "{name(family)} has been lovely wherever you've tried it. "
-      + "Take cuttings to the other stops."
-    :keep_breeding =>
-      "Seeds of one cross can differ, so raise a few. Test each where its parents did worst."
-    :won(:lovely) => "The bunting is up! For the gold rosette, find all four charms at every stop. "
-      + "Two fickle genes can cover for each other."
-    :won(:flawless) => "You've won the gold rosette. The line is yours to plant as you please."
-  }
 }
 
 table looks(charm: Charm) -> Str {

@@ -1,0 +1,58 @@
+// These read the ticket as a player would, and hold its words against the garden.
+import ./rules/chart
+import ./rules/places
+import ./rules/wandering
+
+// Something that the ticket can say of a family, in these words.
+table Remark   | wording: Str {
+  lovely_here  | "lovely here"
+  three_charms | "Three charms"
+  aboard       | "aboard"
+  untried_here | "hasn't been tried at this stop"
+  growing_here | "will grow leaves"
+  never_plain  | "lovely wherever you've tried it"
+}
+
+fn is_so(remark: Remark, of: Garden, family: FamilyId) -> Bool {
+  row = chart.row(of, family)
+  homes = of.plants.keys().filter(it => of.plants[it].family == family).map(it => it.station())
+  match remark {
+    :lovely_here => row.at(of.tram) is some(form) and form.is_lovely()
+    :three_charms => row.at(of.tram) is some(form) and form.charms().size == 3
+    :aboard => homes.has(none)
+    :untried_here => row.at(of.tram) is none
+    :growing_here => homes.has(of.tram)
+    :never_plain => row.cells.has(none) and row.lovely_stops() == row.tried().size > 0
+  }
+}
+
+// The ticket doesn't know what's selected, so a remark has to name its family.
+fn untruths(said: Str, of: Garden) -> List<Remark> {
+  named = List.filled_by(of.families.size, id => id).filter(id => said.contains(name(of, id)))
+  Remark.all.filter(remark => {
+    said.contains(remark.wording) and not named.any(family => is_so(remark, of, family))
+  })
+}
+
+test "whatever the ticket says of a plant is true of the one that it names" {
+  var heard = Set<Remark>()
+  for seed in 0..200 {
+    for it in wandering.gardens(seed) {
+      said = ticket(it)
+      expect untruths(said, it).map(remark => "{remark.name} in: {said}") == []
+      for remark in Remark.all {
+        if said.contains(remark.wording) { heard.add(remark) }
+      }
+    }
+  }
+
+  // A remark that has been reworded would otherwise go unchecked.
+  expect Remark.all.filter(remark => not heard.has(remark)) == []
+}
+
+test "the ticket has a sentence or two" {
+  for seed in 0..200 {
+    tickets = wandering.gardens(seed).map(it => ticket(it))
+    expect tickets.filter(said => said.bytes.count(byte => byte is '.' | '?' | '!') > 2) == []
+  }
+}
