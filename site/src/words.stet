@@ -93,9 +93,9 @@ fn name(of: Garden, family: FamilyId) -> Text { of.families[family].name }
 // What the yellow ticket says.
 pub fn ticket(of: Garden) -> Text {
   match advice.next(of) {
-    :take_a_cutting => "Three charms make this plant lovely. Are they its own, or the altitude's? "
-      + "Take a cutting, and find out."
-    :ride_away => "The cutting is aboard. Choose a stop on the line with very different weather."
+    :take_a_cutting(family) => "{first_question(of, family)} Take a cutting, and find out."
+    :ride_away(family) =>
+      "{name(of, family)} is aboard. Choose a stop on the line with very different weather."
     :plant_it(family) =>
       "{name(of, family)} hasn't been tried at this stop. You could plant it here."
     :let_it_grow(family) =>
@@ -110,8 +110,16 @@ pub fn ticket(of: Garden) -> Text {
       + "Take cuttings to the other stops."
     :keep_breeding =>
       "Seeds of one cross can differ, so raise a few. Test each where its parents did worst."
-    :won(:lovely) => "The bunting is up! For the gold rosette, find all four charms at every stop. "
-      + "Two fickle genes can cover for each other."
+    :won(:lovely) => "The bunting is up! For the gold rosette, find all four charms at every stop, "
+      + "and remember that two fickle genes can cover for each other."
     :won(:flawless) => "You've won the gold rosette. The line is yours to plant as you please."
+  }
+}
+
+fn first_question(of: Garden, family: FamilyId) -> Text {
+  if chart.row(of, family).at(of.tram) is some(form) and form.charms().size == 3 {
+    "Three charms make {name(of, family)} lovely here, but are they its own, or the altitude's?"
+  } else {
+    "Are {name(of, family)}'s charms its own, or the altitude's?"
   }
 }

@@ -1,7 +1,7 @@
 // What a player might do next. It goes only by what they can see, and never looks at a gene.
 import ./chart { Rosette }
 import ./garden { Garden, Trial }
-import ./places
+import ./places { Place }
 import ./plant { FamilyId }
 import ./stations { Station }
 
@@ -9,8 +9,8 @@ import ./stations { Station }
 const plantings_before_crossing = 9
 
 pub type Advice =
-  | take_a_cutting
-  | ride_away
+  | take_a_cutting(FamilyId)
+  | ride_away(FamilyId)
   | plant_it(FamilyId)
   | let_it_grow(FamilyId)
   | compare_more
@@ -36,14 +36,21 @@ pub fn next(of: Garden) -> Advice {
 fn before_any_cross(of: Garden) -> Advice {
   if of.trials.size >= plantings_before_crossing { return :make_a_cross }
   if of.trials.size > Station.all.size { return :compare_more }
-  if places.pots.any(pot => of.plants.has(pot)) { :ride_away } else { :take_a_cutting }
+  if families_in(of, places.pots).first() is some(family) { return :ride_away(family) }
+  if families_in(of, places.bed_at(of.tram)).first() is some(family) {
+    return :take_a_cutting(family)
+  }
+
+  :compare_more
+}
+
+fn families_in(of: Garden, among: [Place]) -> List<FamilyId> {
+  among.filter_map(place => of.plants.get(place)?.family)
 }
 
 // A family that's on the tram, or else in the bed beside it, and isn't yet charted at this stop.
 fn untried_here(of: Garden, in_a_pot: Bool = false) -> FamilyId? {
-  within_reach = if in_a_pot { places.pots } else { places.bed_at(of.tram) }
-  within_reach
-    .filter_map(place => of.plants.get(place)?.family)
+  families_in(of, if in_a_pot { places.pots } else { places.bed_at(of.tram) })
     .first_where(family => not of.trials.has(Trial { family, station: of.tram }))
 }
 
