@@ -1,4 +1,4 @@
-import test_tabs { BrowserTab, css, open_tab }
+import test_tabs { BrowserTab, css, open_tab, wait }
 import ../helpers { cross_at_cloud_gate, open_saved, ride }
 import ../rules/breeding { one_stop_from_a_rosette }
 
@@ -88,4 +88,78 @@ test "a plant that's been dug up isn't called a cutting" {
   tab = open_tab("/")
   tab.click("Dig up")
   expect advises(tab, "Choose a stop") and not advises(tab, "cutting")
+}
+
+test "a full bed needs room before anything can be planted" {
+  tab = open_tab("/")
+  for plot in [1, 2, 4, 5] {
+    tab.click("Moon Cushion, plot 3")
+    tab.click("Take a cutting")
+    tab.click("Plant in plot {plot}")
+  }
+
+  ride(tab, "Cloud Gate")
+  tab.click("Take a cutting")
+  ride(tab, "Summit")
+  expect not advises(tab, "plant it here")
+  expect advises(tab, "the bed is full") and advises(tab, "Compost Moon Cushion in plot 1")
+  tab.click("Moon Cushion, plot 1")
+  tab.click("Compost")
+  expect advises(tab, "Ghost Velvet hasn't been tried") and advises(tab, "plant it here")
+}
+
+test "with no seedling left, the advice is to make a cross" {
+  tab = open_tab("/")
+  cross_at_cloud_gate(tab)
+  tab.click("Morning Bell, pot 1")
+  tab.click("Compost")
+  tab.click("Compost it")
+  expect not advises(tab, "seedling") and advises(tab, "cross them")
+}
+
+test "a first cutting is asked only of a plant that's big enough" {
+  tab = open_tab("/")
+  tab.click("Take a cutting")
+  tab.click("Plant in plot 1")
+  expect advises(tab, "Take a cutting from plot 3")
+  tab.click("Moon Cushion, plot 3")
+  tab.click("Compost")
+  expect not advises(tab, "Take a cutting") and advises(tab, "Wait a day")
+  tab.click("Wait a day")
+  expect advises(tab, "Take a cutting from plot 1")
+}
+
+test "a promising seedling is grown, fetched or carried, as it needs" {
+  tab = open_tab("/")
+  cross_at_cloud_gate(tab)
+  tab.click("Plant in plot 5")
+  tab.click("Wait a day")
+  expect advises(tab, "Morning Bell has been lovely") and advises(tab, "Wait a day")
+  ride(tab, "Summit")
+  expect advises(tab, "Morning Bell has been lovely") and advises(tab, "Ride to Cloud Gate")
+  ride(tab, "Cloud Gate")
+  expect advises(tab, "Take cuttings from plot 5")
+  tab.click("Dig up")
+  expect advises(tab, "Morning Bell has been lovely") and advises(tab, "Carry it")
+}
+
+test "full pots are mentioned before a cutting or a cross is asked for" {
+  tab = open_tab("/")
+  cross_at_cloud_gate(tab)
+  tab.click("Plant in plot 5")
+  for _ in 0..2 { tab.click("Wait a day") }
+  tab.click("Ghost Velvet, plot 3")
+  for _ in 0..3 { tab.click("Take a cutting") }
+  expect advises(tab, "All three pots are full") and advises(tab, "Plant one here")
+  tab.click("Plant in plot 2")
+  expect advises(tab, "Take cuttings from plot 5")
+}
+
+test "nothing is asked for while the tram is moving" {
+  tab = open_tab("/")
+  tab.click("Take a cutting")
+  tab.click("Ride to Larch Meadow")
+  expect tab.is_disabled("Plant in plot 1") and not advises(tab, "plant it here")
+  wait(1s)
+  expect tab.is_enabled("Plant in plot 1") and advises(tab, "plant it here")
 }
