@@ -1,6 +1,5 @@
 // These read the ticket as a player would, and hold its words against the garden.
 import ./rules/chart
-import ./rules/places
 import ./rules/wandering
 
 // Something that the ticket can say of a family, in these words.

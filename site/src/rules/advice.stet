@@ -20,7 +20,34 @@ pub type Advice =
   | keep_breeding
   | won(Rosette)
 
+// The player has each plant that the advice sends them to use, and the garden will allow what it
+// asks. What it can't see to, such as the size of two parents not yet chosen, its words mention.
+spec fn can_be_followed(advice: Advice, of: Garden) -> Bool {
+  match advice {
+    :take_a_cutting(family) | :follow_up(family) => of.has_free_pot()
+      and (any place, it in of.plants { it.family == family and of.can_breed_from(place) })
+    :ride_away(family) => has_plant(of, family, none)
+    :plant_it(family) => has_plant(of, family, none) and has_free_plot(of)
+    :let_it_grow(family) => has_plant(of, family, of.tram)
+    :compare_more | :make_a_cross => of.has_free_pot()
+    :cross_again | :keep_breeding =>
+      of.has_free_pot() and (any _, it in of.plants { of.families[it.family].parents is not none })
+    :won(_) => true
+  }
+}
+
+// In that station's bed, or with none in a pot.
+spec fn has_plant(of: Garden, family: FamilyId, station: Station?) -> Bool {
+  any place, it in of.plants { it.family == family and place.station() == station }
+}
+
+spec fn has_free_plot(of: Garden) -> Bool {
+  any plot: places.Plot { not of.plants.has(:bed(of.tram, plot)) }
+}
+
 pub fn next(of: Garden) -> Advice {
+  claim can_be_followed(result, of)
+
   rows = chart.rows(of)
   if rows.any(row => row.rosette() == :flawless) { return :won(:flawless) }
   if rows.any(row => row.rosette() == :lovely) { return :won(:lovely) }

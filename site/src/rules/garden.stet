@@ -212,11 +212,11 @@ spec fn is_same_except(
   every place: Place { place == changed or after.get(place) == before.get(place) }
 }
 
-spec fn Garden.has_free_pot(self) -> Bool {
+pub spec fn Garden.has_free_pot(self) -> Bool {
   any pot: places.Pot { not @plants.has(:pot(pot)) }
 }
 
-spec fn Garden.can_breed_from(self, place: Place) -> Bool {
+pub spec fn Garden.can_breed_from(self, place: Place) -> Bool {
   place.station() == @tram and @plants.has(place) and @plants[place].is_grown()
 }
 
