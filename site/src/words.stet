@@ -1,5 +1,5 @@
 // How the page puts things.
-import ./rules/advice
+import ./rules/advice { Remedy }
 import ./rules/chart { Finding }
 import ./rules/garden { Garden, Refusal }
 import ./rules/genes { Form }
@@ -98,6 +98,8 @@ pub fn ticket(of: Garden) -> Text {
       "{name(of, family)} is aboard. Choose a stop on the line with very different weather."
     :plant_it(family) =>
       "{name(of, family)} hasn't been tried at this stop. You could plant it here."
+    :make_room(family, how) => "{name(of, family)} hasn't been tried at this stop, but the bed is "
+      + "full. {remedy(of, how)}"
     :let_it_grow(family) =>
       "Wait a day or ride on, and {name(of, family)} will grow leaves to suit this stop."
     :compare_more => "Same genes, different weather! Try the other wild plants away from home, "
@@ -113,6 +115,15 @@ pub fn ticket(of: Garden) -> Text {
     :won(:lovely) => "The bunting is up! For the gold rosette, find all four charms at every stop, "
       + "and remember that two fickle genes can cover for each other."
     :won(:flawless) => "You've won the gold rosette. The line is yours to plant as you please."
+  }
+}
+
+fn remedy(of: Garden, how: Remedy) -> Text {
+  match how {
+    :compost(spare) =>
+      "Compost {name(of, of.plants[spare].family)} in {place(spare)} to make room first."
+    :dig_up => "Dig up a plant to make room first."
+    :ride_on => "Ride on, and look for room at another stop."
   }
 }
 

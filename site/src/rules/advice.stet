@@ -12,6 +12,7 @@ pub type Advice =
   | take_a_cutting(FamilyId)
   | ride_away(FamilyId)
   | plant_it(FamilyId)
+  | make_room(FamilyId, Remedy)
   | let_it_grow(FamilyId)
   | compare_more
   | make_a_cross
@@ -19,6 +20,9 @@ pub type Advice =
   | follow_up(FamilyId)
   | keep_breeding
   | won(Rosette)
+
+// What to do about a full bed.
+pub type Remedy = compost(Place) | dig_up | ride_on
 
 // The player has each plant that the advice sends them to use, and the garden will allow what it
 // asks. What it can't see to, such as the size of two parents not yet chosen, its words mention.
@@ -28,11 +32,24 @@ spec fn can_be_followed(advice: Advice, of: Garden) -> Bool {
       and (any place, it in of.plants { it.family == family and of.can_breed_from(place) })
     :ride_away(family) => has_plant(of, family, none)
     :plant_it(family) => has_plant(of, family, none) and has_free_plot(of)
+    :make_room(family, remedy) =>
+      has_plant(of, family, none) and not has_free_plot(of) and helps(remedy, of, of.tram)
     :let_it_grow(family) => has_plant(of, family, of.tram)
     :compare_more | :make_a_cross => of.has_free_pot()
     :cross_again | :keep_breeding =>
       of.has_free_pot() and (any _, it in of.plants { of.families[it.family].parents is not none })
     :won(_) => true
+  }
+}
+
+// The remedy isn't refused, and never costs the player a family. `full` is none for the pots.
+spec fn helps(remedy: Remedy, of: Garden, full: Station?) -> Bool {
+  match remedy {
+    :compost(spare) => spare.station() == full
+      and of.can_compost(spare)
+      and (any place, it in of.plants { place != spare and it.family == of.plants[spare].family })
+    :dig_up => of.has_free_pot()
+    :ride_on => true
   }
 }
 
@@ -52,7 +69,11 @@ pub fn next(of: Garden) -> Advice {
   if rows.any(row => row.rosette() == :flawless) { return :won(:flawless) }
   if rows.any(row => row.rosette() == :lovely) { return :won(:lovely) }
   if untried_here(of, in_a_pot: false) is some(family) { return :let_it_grow(family) }
-  if untried_here(of, in_a_pot: true) is some(family) { return :plant_it(family) }
+  if untried_here(of, in_a_pot: true) is some(family) {
+    if has_room(of, places.bed_at(of.tram)) { return :plant_it(family) }
+    return :make_room(family, for_a_full_bed(of))
+  }
+
   if of.seedling_count() == 0 { return before_any_cross(of) }
 
   hopefuls = rows.filter(row => is_hopeful(of, row))
@@ -69,6 +90,18 @@ fn before_any_cross(of: Garden) -> Advice {
   }
 
   :compare_more
+}
+
+fn has_room(of: Garden, among: [Place]) -> Bool { of.first_free(among) is not none }
+
+fn for_a_full_bed(of: Garden) -> Remedy {
+  if spare(of, places.bed_at(of.tram)) is some(plot) { return :compost(plot) }
+  if has_room(of, places.pots) { :dig_up } else { :ride_on }
+}
+
+// A plant whose family would live on without it.
+fn spare(of: Garden, among: [Place]) -> Place? {
+  among.first_where(place => of.plants.has(place) and not of.is_last_of_family(place))
 }
 
 fn families_in(of: Garden, among: [Place]) -> List<FamilyId> {

@@ -6,7 +6,7 @@ import ./stations { Station }
 // These tosses hand down the mother's second gene for frills, and the father's second for flowers.
 const best_luck: u16 = (1 << 4) | (1 << 7)
 
-fn travel(edit it: Garden, goal: Station) {
+pub fn travel(edit it: Garden, goal: Station) {
   while it.tram != goal { it.pass_day(goal) }
 }
 

@@ -177,6 +177,7 @@ pub fn Garden.cross(edit self, one: Place, other: Place, luck: u16) -> Place {
 
 // Throws a plant away. Its family stays on record.
 pub fn Garden.compost(edit self, place: Place) {
+  claim succeeds == old @can_compost(place)
   claim if fails { identical(self, old self) } else { not @plants.has(place) }
   claim is_same_except(old @plants, @plants, place)
 
@@ -218,6 +219,12 @@ pub spec fn Garden.has_free_pot(self) -> Bool {
 
 pub spec fn Garden.can_breed_from(self, place: Place) -> Bool {
   place.station() == @tram and @plants.has(place) and @plants[place].is_grown()
+}
+
+pub spec fn Garden.can_compost(self, place: Place) -> Bool {
+  place.is_within_reach(@tram)
+    and @plants.get(place) is some(it)
+    and (@families[it.family].parents is not none or not @is_last_of_family(place))
 }
 
 pub fn Garden.first_free(self, among: [Place]) -> Place? {

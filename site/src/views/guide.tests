@@ -1,6 +1,8 @@
 import test_tabs { BrowserTab, css, open_tab, wait }
 import ../helpers { cross_at_cloud_gate, open_saved, ride }
-import ../rules/breeding { one_stop_from_a_rosette }
+import ../rules/breeding { one_stop_from_a_rosette, travel }
+import ../rules/garden { Garden }
+import ../rules/places
 
 with test_tabs
 
@@ -162,4 +164,25 @@ test "nothing is asked for while the tram is moving" {
   expect tab.is_disabled("Plant in plot 1") and not advises(tab, "plant it here")
   wait(1s)
   expect tab.is_enabled("Plant in plot 1") and advises(tab, "plant it here")
+}
+
+test "the last of a family is never offered for the compost heap" {
+  var it = Garden()
+  for home in Station.all[..4] {
+    travel(edit it, home)
+    it.move(:bed(home, 2), :pot(0))
+    travel(edit it, :summit)
+    it.move(:pot(0), it.first_free(places.bed_at(:summit)) else panic("the bed is full"))
+  }
+
+  it.pass_day(:summit)
+  _ = it.cross(:bed(:summit, 0), :bed(:summit, 1), 0)
+  tab = open_saved(it)
+  expect advises(tab, "the bed is full. Dig up a plant")
+  for _ in 0..2 {
+    tab.click("Cross with…")
+    tab.click("Maiden Lace in plot 2")
+  }
+
+  expect advises(tab, "the bed is full. Ride on")
 }
