@@ -75,6 +75,7 @@ pub fn next(of: Garden) -> Advice {
   }
 
   if of.seedling_count() == 0 { return before_any_cross(of) }
+  if not of.plants.any((_, it) => is_bred(of, it.family)) { return :make_a_cross }
 
   hopefuls = rows.filter(row => is_hopeful(of, row))
   if hopefuls.max_by(row => row.lovely_stops()) is some(row) { return :follow_up(row.family) }
