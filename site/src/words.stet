@@ -1,5 +1,5 @@
 // How the page puts things.
-import ./rules/advice { Remedy }
+import ./rules/advice { Remedy, Source }
 import ./rules/chart { Finding }
 import ./rules/garden { Garden, Refusal }
 import ./rules/genes { Form }
@@ -93,7 +93,9 @@ fn name(of: Garden, family: FamilyId) -> Text { of.families[family].name }
 // What the yellow ticket says.
 pub fn ticket(of: Garden) -> Text {
   match advice.next(of) {
-    :take_a_cutting(family) => "{first_question(of, family)} Take a cutting, and find out."
+    :take_a_cutting(family, :ready(plot)) =>
+      "{first_question(of, family)} Take a cutting from {place(plot)}, and find out."
+    :take_a_cutting(family, source) => "{first_question(of, family)} {errand(source)}"
     :ride_away(family) =>
       "{name(of, family)} is aboard. Choose a stop on the line with very different weather."
     :plant_it(family) =>
@@ -104,17 +106,26 @@ pub fn ticket(of: Garden) -> Text {
       "Wait a day or ride on, and {name(of, family)} will grow leaves to suit this stop."
     :compare_more => "Same genes, different weather! Try the other wild plants away from home, "
       + "and look in the chart for charms that hold."
-    :make_a_cross => "No wild plant is lovely everywhere. Grow two with different charms in one "
-      + "bed, and cross them."
-    :cross_again =>
-      "One cross won't be enough. Cross a seedling with a plant that has the charm it lacks."
-    :follow_up(family) => "{name(of, family)} has been lovely wherever you've tried it. "
-      + "Take cuttings to the other stops."
-    :keep_breeding =>
-      "Seeds of one cross can differ, so raise a few. Test each where its parents did worst."
+    :make_a_cross => "No wild plant is lovely everywhere. Grow two with different charms to "
+      + "{plant.leaves_when_grown} leaves in one bed, and cross them."
+    :cross_again => "One cross won't be enough. Cross a seedling with a plant that has the charm "
+      + "it lacks, once both have {plant.leaves_when_grown} leaves in one bed."
+    :follow_up(family, source) =>
+      "{name(of, family)} has been lovely wherever you've tried it. {errand(source)}"
+    :keep_breeding => "Seeds of one cross can differ, so raise a few from two plants with "
+      + "{plant.leaves_when_grown} leaves in one bed. Test each where its parents did worst."
     :won(:lovely) => "The bunting is up! For the gold rosette, find all four charms at every stop, "
       + "and remember that two fickle genes can cover for each other."
     :won(:flawless) => "You've won the gold rosette. The line is yours to plant as you please."
+  }
+}
+
+fn errand(source: Source) -> Text {
+  match source {
+    :aboard => "Carry it to the other stops."
+    :ready(plot) => "Take cuttings from {place(plot)} to the other stops."
+    :too_small => "Wait a day, since it needs {plant.leaves_when_grown} leaves to give a cutting."
+    :away(station) => "Ride to {station.title} to fetch a cutting."
   }
 }
 

@@ -9,7 +9,7 @@ import ./stations { Station }
 const plantings_before_crossing = 9
 
 pub type Advice =
-  | take_a_cutting(FamilyId)
+  | take_a_cutting(FamilyId, Source)
   | ride_away(FamilyId)
   | plant_it(FamilyId)
   | make_room(FamilyId, Remedy)
@@ -17,9 +17,12 @@ pub type Advice =
   | compare_more
   | make_a_cross
   | cross_again
-  | follow_up(FamilyId)
+  | follow_up(FamilyId, Source)
   | keep_breeding
   | won(Rosette)
+
+// Where a plant of some family can be had, to try at another stop.
+pub type Source = aboard | ready(Place) | too_small | away(Station)
 
 // What to do about a full bed.
 pub type Remedy = compost(Place) | dig_up | ride_on
@@ -28,8 +31,8 @@ pub type Remedy = compost(Place) | dig_up | ride_on
 // asks. What it can't see to, such as the size of two parents not yet chosen, its words mention.
 spec fn can_be_followed(advice: Advice, of: Garden) -> Bool {
   match advice {
-    :take_a_cutting(family) | :follow_up(family) => of.has_free_pot()
-      and (any place, it in of.plants { it.family == family and of.can_breed_from(place) })
+    :take_a_cutting(family, source) | :follow_up(family, source) =>
+      is_found_at(source, of, family) and (source == :aboard or of.has_free_pot())
     :ride_away(family) => has_plant(of, family, none)
     :plant_it(family) => has_plant(of, family, none) and has_free_plot(of)
     :make_room(family, remedy) =>
@@ -39,6 +42,16 @@ spec fn can_be_followed(advice: Advice, of: Garden) -> Bool {
     :cross_again | :keep_breeding =>
       of.has_free_pot() and (any _, it in of.plants { of.families[it.family].parents is not none })
     :won(_) => true
+  }
+}
+
+spec fn is_found_at(source: Source, of: Garden, family: FamilyId) -> Bool {
+  match source {
+    :aboard => has_plant(of, family, none)
+    :ready(plot) => of.can_breed_from(plot) and of.plants[plot].family == family
+    :too_small => has_plant(of, family, of.tram)
+      and (every place, it in of.plants { it.family != family or not of.can_breed_from(place) })
+    :away(station) => station != of.tram and has_plant(of, family, station)
   }
 }
 
@@ -78,7 +91,10 @@ pub fn next(of: Garden) -> Advice {
   if not of.plants.any((_, it) => is_bred(of, it.family)) { return :make_a_cross }
 
   hopefuls = rows.filter(row => is_hopeful(of, row))
-  if hopefuls.max_by(row => row.lovely_stops()) is some(row) { return :follow_up(row.family) }
+  if hopefuls.max_by(row => row.lovely_stops()) is some(row) {
+    return :follow_up(row.family, source_of(of, row.family))
+  }
+
   if has_grandchild(of) { :keep_breeding } else { :cross_again }
 }
 
@@ -87,10 +103,21 @@ fn before_any_cross(of: Garden) -> Advice {
   if of.trials.size > Station.all.size { return :compare_more }
   if families_in(of, places.pots).first() is some(family) { return :ride_away(family) }
   if families_in(of, places.bed_at(of.tram)).first() is some(family) {
-    return :take_a_cutting(family)
+    return :take_a_cutting(family, source_of(of, family))
   }
 
   :compare_more
+}
+
+// The handiest plant of a family that's still alive.
+fn source_of(of: Garden, family: FamilyId) -> Source {
+  homes = of.plants.keys().filter(place => of.plants[place].family == family)
+  if homes.any(place => place is :pot(_)) { return :aboard }
+
+  here = homes.filter(place => place.station() == of.tram)
+  if here.first_where(plot => of.plants[plot].is_grown()) is some(plot) { return :ready(plot) }
+  if not here.is_empty() { return :too_small }
+  :away(homes[0].station() else panic("none of them is in a pot"))
 }
 
 fn has_room(of: Garden, among: [Place]) -> Bool { of.first_free(among) is not none }
