@@ -102,6 +102,8 @@ pub fn ticket(of: Garden) -> Text {
       "{name(of, family)} hasn't been tried at this stop. You could plant it here."
     :make_room(family, how) => "{name(of, family)} hasn't been tried at this stop, but the bed is "
       + "full. {remedy(of, how)}"
+    :free_a_pot(how) =>
+      "All three pots are full, and a cutting or a seed will need one. {remedy(of, how)}"
     :let_it_grow(family) =>
       "Wait a day or ride on, and {name(of, family)} will grow leaves to suit this stop."
     :compare_more => "Same genes, different weather! Try the other wild plants away from home, "
@@ -134,6 +136,7 @@ fn remedy(of: Garden, how: Remedy) -> Text {
     :compost(spare) =>
       "Compost {name(of, of.plants[spare].family)} in {place(spare)} to make room first."
     :dig_up => "Dig up a plant to make room first."
+    :plant_out => "Plant one here to make room first."
     :ride_on => "Ride on, and look for room at another stop."
   }
 }

@@ -13,6 +13,7 @@ pub type Advice =
   | ride_away(FamilyId)
   | plant_it(FamilyId)
   | make_room(FamilyId, Remedy)
+  | free_a_pot(Remedy)
   | let_it_grow(FamilyId)
   | compare_more
   | make_a_cross
@@ -24,8 +25,8 @@ pub type Advice =
 // Where a plant of some family can be had, to try at another stop.
 pub type Source = aboard | ready(Place) | too_small | away(Station)
 
-// What to do about a full bed.
-pub type Remedy = compost(Place) | dig_up | ride_on
+// What to do about a full bed, or full pots.
+pub type Remedy = compost(Place) | dig_up | plant_out | ride_on
 
 // The player has each plant that the advice sends them to use, and the garden will allow what it
 // asks. What it can't see to, such as the size of two parents not yet chosen, its words mention.
@@ -37,6 +38,7 @@ spec fn can_be_followed(advice: Advice, of: Garden) -> Bool {
     :plant_it(family) => has_plant(of, family, none) and has_free_plot(of)
     :make_room(family, remedy) =>
       has_plant(of, family, none) and not has_free_plot(of) and helps(remedy, of, of.tram)
+    :free_a_pot(remedy) => not of.has_free_pot() and helps(remedy, of, none)
     :let_it_grow(family) => has_plant(of, family, of.tram)
     :compare_more | :make_a_cross => of.has_free_pot()
     :cross_again | :keep_breeding =>
@@ -61,7 +63,8 @@ spec fn helps(remedy: Remedy, of: Garden, full: Station?) -> Bool {
     :compost(spare) => spare.station() == full
       and of.can_compost(spare)
       and (any place, it in of.plants { place != spare and it.family == of.plants[spare].family })
-    :dig_up => of.has_free_pot()
+    :dig_up => full is not none and of.has_free_pot()
+    :plant_out => full is none and has_free_plot(of)
     :ride_on => true
   }
 }
@@ -87,7 +90,14 @@ pub fn next(of: Garden) -> Advice {
     return :make_room(family, for_a_full_bed(of))
   }
 
-  if of.seedling_count() == 0 { return before_any_cross(of) }
+  aim = if of.seedling_count() == 0 { before_any_cross(of) } else { after_a_cross(of, rows) }
+  if needs_a_pot(aim) and not has_room(of, places.pots) { return :free_a_pot(for_full_pots(of)) }
+  aim
+}
+
+fn needs_a_pot(aim: Advice) -> Bool { aim is not (:ride_away(_) | :follow_up(_, :aboard)) }
+
+fn after_a_cross(of: Garden, rows: [chart.Row]) -> Advice {
   if not of.plants.any((_, it) => is_bred(of, it.family)) { return :make_a_cross }
 
   hopefuls = rows.filter(row => is_hopeful(of, row))
@@ -100,7 +110,7 @@ pub fn next(of: Garden) -> Advice {
 
 fn before_any_cross(of: Garden) -> Advice {
   if of.trials.size >= plantings_before_crossing { return :make_a_cross }
-  if of.trials.size > Station.all.size { return :compare_more }
+  if of.trials.size > Station.all.size and has_room(of, places.pots) { return :compare_more }
   if families_in(of, places.pots).first() is some(family) { return :ride_away(family) }
   if families_in(of, places.bed_at(of.tram)).first() is some(family) {
     return :take_a_cutting(family, source_of(of, family))
@@ -125,6 +135,11 @@ fn has_room(of: Garden, among: [Place]) -> Bool { of.first_free(among) is not no
 fn for_a_full_bed(of: Garden) -> Remedy {
   if spare(of, places.bed_at(of.tram)) is some(plot) { return :compost(plot) }
   if has_room(of, places.pots) { :dig_up } else { :ride_on }
+}
+
+fn for_full_pots(of: Garden) -> Remedy {
+  if has_room(of, places.bed_at(of.tram)) { return :plant_out }
+  if spare(of, places.pots) is some(pot) { :compost(pot) } else { :ride_on }
 }
 
 // A plant whose family would live on without it.
