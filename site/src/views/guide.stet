@@ -19,7 +19,13 @@ pub view Guide() {
         <span class="best">"Your best so far: {@best} of {Station.all.size}"</span>
       </p>
     </div>
-    <p class="advice">{words.ticket(game.current)}</p>
+    <p class="advice">
+      if game.ride.running {
+        "Hold tight! The gardening can wait until the tram stops."
+      } else {
+        {words.ticket(game.current)}
+      }
+    </p>
   </section>
 }
 
