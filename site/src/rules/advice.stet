@@ -121,6 +121,8 @@ fn before_any_cross(of: Garden) -> Advice {
 
 // The handiest plant of a family that's still alive.
 fn source_of(of: Garden, family: FamilyId) -> Source {
+  claim is_found_at(result, of, family)
+
   homes = of.plants.keys().filter(place => of.plants[place].family == family)
   if homes.any(place => place is :pot(_)) { return :aboard }
 
@@ -133,11 +135,15 @@ fn source_of(of: Garden, family: FamilyId) -> Source {
 fn has_room(of: Garden, among: [Place]) -> Bool { of.first_free(among) is not none }
 
 fn for_a_full_bed(of: Garden) -> Remedy {
+  claim helps(result, of, of.tram)
+
   if spare(of, places.bed_at(of.tram)) is some(plot) { return :compost(plot) }
   if has_room(of, places.pots) { :dig_up } else { :ride_on }
 }
 
 fn for_full_pots(of: Garden) -> Remedy {
+  claim helps(result, of, none)
+
   if has_room(of, places.bed_at(of.tram)) { return :plant_out }
   if spare(of, places.pots) is some(pot) { :compost(pot) } else { :ride_on }
 }
@@ -153,6 +159,10 @@ fn families_in(of: Garden, among: [Place]) -> List<FamilyId> {
 
 // A family that's on the tram, or else in the bed beside it, and isn't yet charted at this stop.
 fn untried_here(of: Garden, in_a_pot: Bool = false) -> FamilyId? {
+  claim if result is some(family) {
+    has_plant(of, family, if in_a_pot { none } else { some(of.tram) })
+  }
+
   families_in(of, if in_a_pot { places.pots } else { places.bed_at(of.tram) })
     .first_where(family => not of.trials.has(Trial { family, station: of.tram }))
 }
