@@ -1,5 +1,8 @@
 // These read the ticket as a player would, and hold its words against the garden.
+import random { Rng }
 import ./rules/chart
+import ./rules/garden { with_genes }
+import ./rules/genes { Charm, Genes, Pair, Response }
 import ./rules/wandering
 
 // Something that the ticket can say of a family, in these words.
@@ -54,4 +57,44 @@ test "the ticket has a sentence or two" {
     tickets = wandering.gardens(seed).map(it => ticket(it))
     expect tickets.filter(said => said.bytes.count(byte => byte is '.' | '?' | '!') > 2) == []
   }
+}
+
+// A garden that the player couldn't tell from this one, though its untried plantings may differ.
+fn lookalike(of: Garden, edit rng: Rng) -> Garden {
+  responses = Weather.all.map(it => Response.follows(it)) + [:absent, :steady]
+  var other = of
+  for row in chart.rows(of) {
+    for _ in 0..20 {
+      pair = Pair { first: responses[rng.below(6)], second: responses[rng.below(6)] }
+      before = other.families[row.family].genes
+      after = match Charm.all[rng.below(4)] {
+        :cushion => Genes { ..before, cushion: pair }
+        :silver => Genes { ..before, silver: pair }
+        :frill => Genes { ..before, frill: pair }
+        :bloom => Genes { ..before, bloom: pair }
+      }
+
+      if row.tried().all(station => after.form_at(station) == row.at(station)) {
+        other = with_genes(other, row.family, after)
+      }
+    }
+  }
+
+  other
+}
+
+test "the ticket is the same, whatever the untried plantings would show" {
+  var rng = random.new(1), surprises = 0
+  for seed in 0..200 {
+    for turn, it in wandering.gardens(seed) {
+      if turn % 10 != 0 { continue }
+      other = lookalike(it, edit rng)
+      expect chart.rows(other) == chart.rows(it) and ticket(other) == ticket(it)
+      surprises += Station.all.count(station => {
+        other.leaf_form(0, station).is_lovely() != it.leaf_form(0, station).is_lovely()
+      })
+    }
+  }
+
+  expect surprises > 100
 }

@@ -78,8 +78,21 @@ spec fn has_free_plot(of: Garden) -> Bool {
   any plot: places.Plot { not of.plants.has(:bed(of.tram, plot)) }
 }
 
+spec fn agrees_with_the_chart(advice: Advice, of: Garden) -> Bool {
+  match advice {
+    :plant_it(family) | :make_room(family, _) | :let_it_grow(family) =>
+      not of.trials.has(Trial { family, station: of.tram })
+    :follow_up(family, _) => every station: Station {
+      not of.trials.has(Trial { family, station }) or of.leaf_form(family, station).is_lovely()
+    }
+    :won(rosette) => any row in chart.rows(of) { row.rosette() == rosette }
+    else => true
+  }
+}
+
 pub fn next(of: Garden) -> Advice {
   claim can_be_followed(result, of)
+  claim agrees_with_the_chart(result, of)
 
   rows = chart.rows(of)
   if rows.any(row => row.rosette() == :flawless) { return :won(:flawless) }
@@ -169,6 +182,10 @@ fn untried_here(of: Garden, in_a_pot: Bool = false) -> FamilyId? {
 
 // A living seedling that has been lovely wherever it's been tried.
 fn is_hopeful(of: Garden, row: chart.Row) -> Bool {
+  claim if result {
+    every station: Station { if row.at(station) is some(form) { form.is_lovely() } }
+  }
+
   is_bred(of, row.family)
     and row.lovely_stops() == row.tried().size
     and of.plants.any((_, it) => it.family == row.family)

@@ -47,6 +47,12 @@ test "a cutting needs a day in a bed before it can give another" {
   expect garden.take_cutting(:bed(:summit, 0)) == pot
 }
 
+// No move does this. It's for asking what would change if the genes were different.
+pub fn with_genes(take garden: Garden, family: FamilyId, others: Genes) -> Garden {
+  garden.families[family].genes = others
+  garden
+}
+
 // A garden at Cloud Gate, with a grown Moon Cushion in plot 0 and Ghost Velvet in plot 2.
 fn ready_to_cross() -> Garden {
   var garden = Garden()
