@@ -21,7 +21,7 @@ pub view Scenery(station: Station) {
 
 // The ground just behind the bed is nearly plain, so that the plants stand out against it.
 view Bank(color: Literal) {
-  <path d="M0 196Q250 172 520 190T1000 180V350H0Z" fill={color}/>
+  <path class="bank" d="M0 196Q250 172 520 190T1000 180V350H0Z" fill={color}/>
   for pebble in 0..26 {
     <path
       d="M{pebble * 157 % 1000} {212 + pebble * pebble * 17 % 59}q7 -{5 + pebble % 5} {15 + pebble % 9} 0Z"
