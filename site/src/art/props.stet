@@ -57,6 +57,20 @@ pub view Chalet(x: Int, y: Int, scale: F64, roof: Literal = "#a8342a") {
   </g>
 }
 
+// Its cap is snow, moss or damp.
+pub view Boulder(x: Int, y: Int, scale: F64, color: Literal, cap: Literal) {
+  <g transform="translate({x} {y}) scale({scale})">
+    <path d="M-50 0L-38 -34L-10 -54L24 -46L42 -26L50 0Z" fill={color}/>
+    <path d="M-38 -34L-10 -54L24 -46L35 -34L14 -28L-4 -36L-20 -26Z" fill={cap}/>
+    <path d="M8 -50L24 -46L42 -26L50 0H16L18 -24Z" fill="#1c2c55" opacity="0.14"/>
+  </g>
+}
+
+// A tuft, about a quarter of the others' size.
+pub view Grass(x: Int, y: Int, color: Literal) {
+  <path d="M{x - 7} {y}l-6 -17l9 10l2 -19l5 18l8 -14l-3 14l8 -5l-8 13Z" fill={color}/>
+}
+
 pub view Peak(x: Int, y: Int, scale: F64, color: Literal) {
   <g transform="translate({x} {y}) scale({scale})">
     <path d="M-90 0L-38 -58L-26 -64L0 -100L24 -68L40 -60L92 0Z" fill={color}/>

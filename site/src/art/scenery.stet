@@ -1,6 +1,6 @@
 // The view from each station. The sky behind it is a gradient in style.css.
 import ../rules/stations { Station }
-import ./props { AppleTree, Chalet, Cloud, Conifer, Peak, Sun }
+import ./props { AppleTree, Boulder, Chalet, Cloud, Conifer, Grass, Peak, Sun }
 
 pub view Scenery(station: Station) {
   <svg
@@ -19,17 +19,26 @@ pub view Scenery(station: Station) {
   </svg>
 }
 
-// The ground just behind the bed is nearly plain, so that the plants stand out against it.
+// The ground just behind the bed is nearly plain, so that the plants stand out against it. It runs
+// on below the view, to a terrace that shows only where the bed wraps into two rows.
 view Bank(color: Literal) {
-  <path class="bank" d="M0 196Q250 172 520 190T1000 180V350H0Z" fill={color}/>
+  <path class="bank" d="M0 196Q250 172 520 190T1000 180V600H0Z" fill={color}/>
+  <Pebbles y={212}/>
+  <Pebbles y={360}/>
+}
+
+view Pebbles(y: Int) {
   for pebble in 0..26 {
     <path
-      d="M{pebble * 157 % 1000} {212 + pebble * pebble * 17 % 59}q7 -{5 + pebble % 5} {15 + pebble % 9} 0Z"
+      d="M{pebble * 157 % 1000} {y + pebble * pebble * 17 % 59}q7 -{5 + pebble % 5} {15 + pebble % 9} 0Z"
       fill={if pebble % 2 == 0 { "#fff" } else { "#000" }}
       opacity="0.13"
     />
   }
 }
+
+// Where the terrace has a rock or a tuft. The gaps are where a phone has the second row's plants.
+const terrace = [(170, 396), (310, 404), (440, 390), (548, 402), (738, 388), (782, 406), (972, 398)]
 
 view Orchard() {
   <Sun x={905} y={52} scale={0.9}/>
@@ -42,6 +51,10 @@ view Orchard() {
   }
   <Chalet x={800} y={188} scale={1.15}/>
   <Bank color="#e3d893"/>
+  for (x, y) in terrace key x {
+    <Grass x={x} y={y} color="#b3bd68"/>
+    <circle cx={x + 17} cy={y - 3} r="4.5" fill="#d9573f"/>
+  }
 }
 
 view Gorge() {
@@ -58,6 +71,10 @@ view Gorge() {
   <Cloud x={470} y={192} scale={1.7} opacity={0.4}/>
   <Cloud x={790} y={84} scale={1.5} opacity={0.4}/>
   <Bank color="#a5bf9c"/>
+  for (x, y) in terrace key x {
+    <Boulder x={x} y={y} scale={0.36 + F64(x % 7) / 40.0} color="#8a8f80" cap="#6b9768"/>
+    <Grass x={x - 20} y={y + 2} color="#5d8a69"/>
+  }
 }
 
 view Meadow() {
@@ -71,6 +88,10 @@ view Meadow() {
   }
   <Chalet x={780} y={190} scale={0.9} roof="#6b4a30"/>
   <Bank color="#cbd993"/>
+  for (x, y) in terrace key x {
+    <Grass x={x - 10} y={y - 6} color="#a3bf72"/>
+    <Grass x={x + 8} y={y} color="#c9ae52"/>
+  }
 }
 
 view Pass() {
@@ -87,6 +108,10 @@ view Pass() {
   for x in [90, 350, 610, 950] { <Cloud x={x} y={200} scale={2.3} opacity={0.5}/> }
   <Cloud x={560} y={84} scale={1.9} opacity={0.5}/>
   <Bank color="#8b9a9b"/>
+  for (x, y) in terrace key x {
+    <Boulder x={x} y={y} scale={0.4 + F64(x % 7) / 40.0} color="#737f8c" cap="#a9b2bc"/>
+  }
+  for x in [280, 590, 900] { <Cloud x={x} y={418} scale={1.4} opacity={0.22}/> }
 }
 
 view Summit() {
@@ -103,4 +128,7 @@ view Summit() {
   <path d="M925 142V52" stroke="#4b4f60" stroke-width="3"/>
   <path d="M926 54l40 11l-40 12Z" fill="#a8342a"/>
   <Bank color="#6f7a96"/>
+  for (x, y) in terrace key x {
+    <Boulder x={x} y={y} scale={0.42 + F64(x % 7) / 36.0} color="#8890a6" cap="#fff"/>
+  }
 }

@@ -101,7 +101,6 @@ h2 small { margin-left: 10px; font-size: 0.95rem; font-weight: 400; color: #d5dc
   .sign { margin: 8px; padding: 6px 12px 8px }
   h2 { font-size: 1.2rem }
   .plot { flex-basis: 33% }
-  .plot:nth-child(n + 4) { background-color: #8c7a55 }
   .plot svg { height: 76px }
   .tag { font-size: 0.85rem }
 }

@@ -1,4 +1,4 @@
-import test_tabs { browser_only, css, open_tab }
+import test_tabs { css, open_tab }
 import ../helpers { bed, ride }
 
 with test_tabs
@@ -26,7 +26,8 @@ test "on a phone, each plot of both rows can be planted at every stop" {
   set_time_limit(120s)
   tab = open_tab("/")
   tab.resize(390, 900)
-  browser_only()
+  plots = tab.bounding_boxes(css(".plot"))
+  expect plots.count(plot => plot.y > plots[0].y) == 2
   for station in Station.all.reversed() {
     ride(tab, station.title)
     wild = bed(tab)[0]
