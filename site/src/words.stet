@@ -116,8 +116,8 @@ pub fn ticket(of: Garden) -> Text {
       "{name(of, family)} has been lovely wherever you've tried it. {errand(source)}"
     :keep_breeding => "Seeds of one cross can differ, so raise a few from two plants with "
       + "{plant.leaves_when_grown} leaves in one bed. Test each where its parents did worst."
-    :won(:lovely) => "The bunting is up! For the gold rosette, find all four charms at every stop, "
-      + "and remember that two fickle genes can cover for each other."
+    :won(:lovely) => "The bunting is up! For the gold rosette, find all four charms at every stop: "
+      + "two fickle genes can cover for each other."
     :won(:flawless) => "You've won the gold rosette. The line is yours to plant as you please."
   }
 }

@@ -59,6 +59,18 @@ test "the ticket has a sentence or two" {
   }
 }
 
+test "a hint about crossing says what the two parents need" {
+  var hints = Set<Text>()
+  for seed in 0..200 {
+    for it in wandering.gardens(seed) {
+      if ticket(it).contains("cross") { hints.add(ticket(it)) }
+    }
+  }
+
+  expect hints.size == 3
+  for hint in hints { expect hint.contains("8 leaves in one bed") }
+}
+
 // A garden that the player couldn't tell from this one, though its untried plantings may differ.
 fn lookalike(of: Garden, edit rng: Rng) -> Garden {
   responses = Weather.all.map(it => Response.follows(it)) + [:absent, :steady]
