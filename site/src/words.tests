@@ -1,6 +1,8 @@
 // These read the ticket as a player would, and hold its words against the garden.
 import random { Rng }
+import ./rules/breeding { travel }
 import ./rules/chart
+import ./rules/places
 import ./rules/garden { with_genes }
 import ./rules/genes { Charm, Genes, Pair, Response }
 import ./rules/wandering
@@ -69,6 +71,24 @@ test "a hint about crossing says what the two parents need" {
 
   expect hints.size == 3
   for hint in hints { expect hint.contains("8 leaves in one bed") }
+}
+
+test "after a thousand crosses, with every plot and pot full, there's still something to do" {
+  var it = Garden()
+  for station in Station.all {
+    travel(edit it, station)
+    for plot in places.bed_at(station).filter(plot => plot != :bed(station, 2)) {
+      it.move(it.take_cutting(:bed(station, 2)), plot)
+    }
+  }
+
+  it.pass_day(:summit)
+  for _ in 0..1000 { it.compost(it.cross(:bed(:summit, 0), :bed(:summit, 1), 0)) }
+  for _ in places.pots { _ = it.take_cutting(:bed(:summit, 0)) }
+  expect it.plants.size == 28
+  expect ticket(it)
+    == "All three pots are full, and a cutting or a seed will need one. "
+      + "Compost Moon Cushion in pot 1 to make room first."
 }
 
 // A garden that the player couldn't tell from this one, though its untried plantings may differ.

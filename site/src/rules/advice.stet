@@ -78,6 +78,7 @@ spec fn has_free_plot(of: Garden) -> Bool {
   any plot: places.Plot { not of.plants.has(:bed(of.tram, plot)) }
 }
 
+// What the advice says of a planting is what the chart shows.
 spec fn agrees_with_the_chart(advice: Advice, of: Garden) -> Bool {
   match advice {
     :plant_it(family) | :make_room(family, _) | :let_it_grow(family) =>
@@ -129,6 +130,7 @@ fn before_any_cross(of: Garden) -> Advice {
     return :take_a_cutting(family, source_of(of, family))
   }
 
+  // Only a save that has been edited gets here, with nothing tried and no plant within reach.
   :compare_more
 }
 
