@@ -20,7 +20,10 @@ It's written in Stet, whose pages are experimental. It has been tried only in Ch
   lovely. A family that's lovely at all five stops wins a rosette, and one that has every charm at
   all five wins gold.
 
-The yellow ticket suggests what to do next. The game is saved in the browser as you go.
+The yellow ticket suggests what to do next, in a sentence or two. It names the plant that it means,
+whichever is selected. If a full bed, full pots or a small plant is in the way, it says what to do
+about that first, and while the tram moves it asks for nothing. The game is saved in the browser as
+you go.
 
 ## What the brief left open
 
@@ -49,8 +52,18 @@ These are proved of the code in site/src/rules, for every garden and every move.
 - Of each pair of genes, a seed has one from its mother and one from its father.
 - A move, a cutting or a cross is refused just when its conditions aren't met, and a refusal changes
   nothing. None of them disturbs any other plant.
-- A wild family never dies out.
+- Composting is refused just when there's no such plant within reach, or it's the last of a wild
+  family. A wild family never dies out.
 - A row of the chart earns a rosette just when it shows three or more charms at all five stops.
+- A plant that the ticket sends you to use is one that you have, and is where the ticket says. It
+  suggests crossing a seedling only while you have one.
+- The ticket suggests planting only with a plot free, a cutting or a cross only with a pot free, and
+  a cutting from a plot only if that plant can give one. It calls a bed or the pots full only when
+  they are, and its way to make room isn't refused and never costs you a family.
+- When the ticket says that a family is untried here, or lovely wherever it's been tried, or that
+  you've won a rosette, the chart agrees.
+
+Those last three are about which advice is chosen. Putting it into words is only tested.
 
 The types allow only three pots, five plots to a bed and one plant to a place. It's also proved that
 New game erases nothing unless you've said yes, which rests on Stet's experimental model of a page.
@@ -61,8 +74,13 @@ These are only tested.
 - All that's drawn or written on the page. That includes drawing each leaf in the form of the
   station where it grew, and showing the chart's rows and the notes that follow from them.
 - That the game can be won, and won with gold, and that no wild plant or first cross wins it.
-- That seeds of one cross differ, and the advice on the ticket.
-- Saving, reloading, playing in two tabs at once, and fitting a phone's screen.
+- That seeds of one cross differ.
+- The ticket's words, in 200 games played at random: that what they say of a plant is true, such as
+  that it's lovely here, that a hint about crossing says what the parents need, and that they're the
+  same whatever an untried planting would show. Which advice comes first is tested only
+  by example, as is what it says on a ride.
+- Saving, reloading, playing in two tabs at once, and fitting a phone's screen, where the bed has two
+  rows and the stop's own ground runs behind both.
 
 ## The code
 
@@ -71,7 +89,7 @@ These are only tested.
 | rules/ | Stations, genes, plants, the garden, the chart and the advice, with no vars or views |
 | game.stet | The saved garden, the ride and the day's news |
 | tending.stet | The selected plant, and what the buttons do with it |
-| words.stet | The sentences that several views share |
+| words.stet | The ticket's sentences, and those that several views share |
 | views/ | The map, the stop, the tram, the chart and the dialogs |
 | art/ | The SVG. Plants are drawn leaf by leaf from their genes, in botany.stet and plants.stet |
 
