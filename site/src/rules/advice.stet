@@ -185,7 +185,9 @@ fn untried_here(of: Garden, in_a_pot: Bool = false) -> FamilyId? {
 // A living seedling that has been lovely wherever it's been tried.
 fn is_hopeful(of: Garden, row: chart.Row) -> Bool {
   claim if result {
-    every station: Station { if row.at(station) is some(form) { form.is_lovely() } }
+    every station: Station {
+      if row.at(station) is some(form) { form.is_lovely() }
+    }
   }
 
   is_bred(of, row.family)

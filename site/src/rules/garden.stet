@@ -224,7 +224,8 @@ pub spec fn Garden.can_breed_from(self, place: Place) -> Bool {
 pub spec fn Garden.can_compost(self, place: Place) -> Bool {
   place.is_within_reach(@tram)
     and @plants.get(place) is some(it)
-    and (@families[it.family].parents is not none or not @is_last_of_family(place))
+    and (@families[it.family].parents is not none
+      or (any other, kin in @plants { other != place and kin.family == it.family }))
 }
 
 pub fn Garden.first_free(self, among: [Place]) -> Place? {
