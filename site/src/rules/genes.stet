@@ -57,6 +57,14 @@ fn stronger(pair: Pair<Response>, station: Station) -> Level {
 
 // The form of every leaf that these genes grow at that station.
 pub fn Genes.form_at(self, station: Station) -> Form {
+  claim every charm: Charm {
+    result.level(charm)
+      == max(strength(@pair(charm).first, station), strength(@pair(charm).second, station))
+  }
+
+  claim every charm: Charm { result.shows(charm) == @bring(charm, station) }
+  claim result.petals == @petals and result.blade == @blade
+
   Form {
     cushion: stronger(@cushion, station),
     silver: stronger(@silver, station),
@@ -67,7 +75,55 @@ pub fn Genes.form_at(self, station: Station) -> Form {
   }
 }
 
+spec fn strength(gene: Response, station: Station) -> Int {
+  match gene {
+    :absent => 0
+    :steady => 4
+    :follows(:cold) => station.cold
+    :follows(:warmth) => 4 - station.cold
+    :follows(:fog) => station.fog
+    :follows(:sun) => station.sun
+  }
+}
+
+// Either gene of the two is enough.
+pub spec fn Genes.bring(self, charm: Charm, station: Station) -> Bool {
+  brings(@pair(charm).first, station) or brings(@pair(charm).second, station)
+}
+
+// The stops are named here, so that a slip in the table of stations can't pass.
+pub spec fn brings(gene: Response, station: Station) -> Bool {
+  match gene {
+    :absent => false
+    :steady => true
+    :follows(:cold) => station is :clouds | :summit
+    :follows(:warmth) => station is :orchard | :ferns
+    :follows(:fog) => station is :ferns | :clouds
+    :follows(:sun) => station is :orchard | :meadow | :summit
+  }
+}
+
+pub spec fn Genes.pair(self, charm: Charm) -> Pair<Response> {
+  match charm {
+    :cushion => @cushion
+    :silver => @silver
+    :frill => @frill
+    :bloom => @bloom
+  }
+}
+
+spec fn Form.level(self, charm: Charm) -> Level {
+  match charm {
+    :cushion => @cushion
+    :silver => @silver
+    :frill => @frill
+    :bloom => @bloom
+  }
+}
+
 pub fn Form.shows(self, charm: Charm) -> Bool {
+  claim result == (@level(charm) >= 3)
+
   level = match charm {
     :cushion => @cushion
     :silver => @silver
@@ -78,7 +134,12 @@ pub fn Form.shows(self, charm: Charm) -> Bool {
   level >= strong
 }
 
-pub fn Form.charms(self) -> List<Charm> { Charm.all.filter(charm => @shows(charm)) }
+pub fn Form.charms(self) -> List<Charm> {
+  claim every charm: Charm { result.has(charm) == @shows(charm) }
+  claim result.size == Charm.all.count(charm => @shows(charm))
+
+  Charm.all.filter(charm => @shows(charm))
+}
 
 pub fn Form.is_lovely(self) -> Bool {
   claim result == ([@cushion, @silver, @frill, @bloom].count(level => level >= 3) >= 3)
