@@ -25,7 +25,11 @@ pub data Plant {
 
 pub Plant is Json
 
-pub fn Plant.is_grown(self) -> Bool { @leaves.size >= leaves_when_grown }
+pub fn Plant.is_grown(self) -> Bool {
+  claim result == (@leaves.size >= 8)
+
+  @leaves.size >= leaves_when_grown
+}
 
 // Spends a day in the bed at `station`.
 pub fn Plant.grow(edit self, station: Station) {
@@ -37,12 +41,13 @@ pub fn Plant.grow(edit self, station: Station) {
   @fallen += dropped
 }
 
-// The day's new leaves are all of this station. Those that were there before are as they were,
-// except that the oldest drop once the plant is at its full size.
+// The day's four new leaves are all of this station. Those that were there before are as they were,
+// except that the oldest drop beyond 24. Those are counted, or the rest would move in the drawing.
 pub spec fn has_grown_a_day(before: Plant, after: Plant, station: Station) -> Bool {
-  kept = after.leaves.size - leaves_a_day
+  kept = after.leaves.size - 4
   after.family == before.family
-    and kept == min(before.leaves.size, most_leaves - leaves_a_day)
+    and kept == min(before.leaves.size, 24 - 4)
+    and after.fallen == before.fallen + before.leaves.size - kept
     and after.leaves[..kept] == before.leaves[before.leaves.size - kept..]
     and (every leaf in after.leaves[kept..] { leaf == station })
 }
@@ -51,7 +56,7 @@ pub spec fn has_grown_a_day(before: Plant, after: Plant, station: Station) -> Bo
 pub fn Plant.cutting(self) -> Plant {
   require @is_grown()
   claim result.family == @family
-  claim result.leaves == @leaves[@leaves.size - leaves_on_a_cutting..]
+  claim result.leaves == @leaves[@leaves.size - 4..] and result.fallen == 0
 
   Plant { family: @family, leaves: @leaves[@leaves.size - leaves_on_a_cutting..] }
 }
