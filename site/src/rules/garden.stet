@@ -52,15 +52,25 @@ pub type Garden {
   claim every _, it in @plants {
     every station in it.leaves { @trials.has(Trial { family: it.family, station }) }
   }
-  // Nothing that anyone does changes a family's genes.
-  claim every method { keeps_genes(old @families, @families) }
-  // A planting is tried only by letting a day pass.
+  // Nothing that anyone does changes a family's genes or its parents.
+  claim every method { keeps_descent(old @families, @families) }
+  claim every method except [rename] { keeps_names(old @families, @families) }
+  claim every method except [cross] { @families.size == old @families.size }
+  // A planting is tried only by letting a day pass, and nothing else takes time or moves the tram.
   claim every method except [pass_day] { @trials == old @trials }
+  claim every method except [pass_day] { @day == old @day and @tram == old @tram }
 
 pub Garden is Json
 
-spec fn keeps_genes(before: [Family], after: [Family]) -> Bool {
-  before.size <= after.size and (every id in 0..before.size { after[id].genes == before[id].genes })
+spec fn keeps_descent(before: [Family], after: [Family]) -> Bool {
+  before.size <= after.size
+    and (every id, it in before {
+      after[id].genes == it.genes and after[id].parents == it.parents
+    })
+}
+
+spec fn keeps_names(before: [Family], after: [Family]) -> Bool {
+  before.size <= after.size and (every id, it in before { after[id].name == it.name })
 }
 
 // The tram is at the summit, and each wild plant is in the middle of the bed at its own stop.
@@ -159,6 +169,12 @@ pub fn Garden.cross(edit self, one: Place, other: Place, luck: u16) -> Place {
   claim if fails { identical(self, old self) }
   claim if succeeds { result is :pot(_) and not old @plants.has(result) }
   claim if succeeds { @plants[result] == Plant { family: old @families.size } }
+  claim if succeeds { @families.size == old @families.size + 1 }
+  claim if succeeds {
+    @families[@plants[result].family].parents
+      == Parents { mother: old @plants[one].family, father: old @plants[other].family }
+  }
+
   claim if succeeds {
     genes.is_child(@genes_at(result), old @genes_at(one), old @genes_at(other))
   }
@@ -190,6 +206,9 @@ pub fn Garden.compost(edit self, place: Place) {
 }
 
 pub fn Garden.rename(edit self, family: FamilyId, typed: Str) {
+  claim succeeds == (family < @families.size and names.tidy(typed) is not none)
+  claim if fails { identical(self, old self) } else { names.tidy(typed) == @families[family].name }
+  claim every id, it in old @families { id == family or @families[id].name == it.name }
   claim @plants == old @plants
 
   if family >= @families.size { fail Refusal.nothing_there }

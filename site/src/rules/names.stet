@@ -23,6 +23,9 @@ pub fn for_seedling(number: Size) -> Text {
 
 // A name as someone typed it, without the spaces round it, or none if it's blank or too long.
 pub fn tidy(typed: Str) -> Text? {
+  claim (result is not none) == (1 <= unicode.trim(typed).char_count() <= 24)
+  claim if result is some(name) { name == unicode.trim(typed) }
+
   name = unicode.trim(typed)
   if 1 <= name.char_count() <= longest_name { Text(name) } else { none }
 }
