@@ -40,6 +40,8 @@ pub type Garden {
   claim every id, family in @families {
     if family.parents is some(parents) { parents.mother < id and parents.father < id }
   }
+  claim @families.size >= 5
+    and (every id, family in @families { (family.parents is none) == (id < 5) })
   // No wild family ever dies out, so no gene is lost for good.
   // allow(slow-guard): The inner loop runs for five families, over at most 28 plants.
   claim every id, family in @families {
@@ -75,6 +77,14 @@ spec fn keeps_names(before: [Family], after: [Family]) -> Bool {
 
 // The tram is at the summit, and each wild plant is in the middle of the bed at its own stop.
 pub fn Garden.new() -> Garden {
+  claim result.day == 1 and result.tram == :summit and result.families.size == 5
+  claim every home: Station { result.families[Int(home)].genes == wild.genes_of(home) }
+  claim every place: Place { result.plants.has(place) == (place is :bed(_, 2)) }
+  claim every home: Station { result.plants[:bed(home, 2)].family == Int(home) }
+  claim every trial: Trial {
+    result.trials.has(trial) == (trial.family == Int(trial.station))
+  }
+
   claim every trial in result.trials { is_under_way(trial, result.plants) }
 
   var families = List<Family>(), plants = Map<Place, Plant>(), trials = Set<Trial>()

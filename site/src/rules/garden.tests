@@ -99,3 +99,11 @@ test "a saved garden whose plant has no family is turned away" {
   damaged = json.encode(Garden()).replace(`"family":4,"leaves"`, `"family":9,"leaves"`)
   expect json.try_decode<Garden>(damaged) is none
 }
+
+test "a saved garden with a sixth wild family is turned away" {
+  var garden = ready_to_cross()
+  _ = garden.cross(:bed(:clouds, 0), :bed(:clouds, 2), 0)
+  damaged = json.encode(garden).replace(`"parents":{"mother":4,"father":3}`, `"parents":null`)
+  expect damaged != json.encode(garden)
+  expect json.try_decode<Garden>(damaged) is none
+}
