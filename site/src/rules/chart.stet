@@ -33,15 +33,43 @@ pub fn row(of: Garden, family: FamilyId) -> Row {
 // A row for each family that has been tried anywhere, with the oldest first.
 pub fn rows(of: Garden) -> List<Row> {
   claim every it in result { it.family < of.families.size and it == row(of, it.family) }
+  claim every trial in of.trials {
+    any it in result { it.family == trial.family }
+  }
+
+  claim every it in result {
+    any station: Station { it.at(station) is not none }
+  }
+
+  claim every later in 1..result.size { result[later - 1].family < result[later].family }
 
   List.filled_by(of.families.size, family => row(of, family)).filter(it => it.tried().size > 0)
 }
 
+// The most stops at which any one family has been seen to be lovely.
+pub fn hearts(rows: [Row]) -> Int {
+  claim every it in rows { it.lovely_stops() <= result }
+  claim if rows.is_empty() {
+    result == 0
+  } else {
+    any it in rows { it.lovely_stops() == result }
+  }
+
+  rows.map(it => it.lovely_stops()).max() else 0
+}
+
 pub fn Row.at(self, station: Station) -> Form? { @cells[Int(station)] }
 
-pub fn Row.tried(self) -> List<Station> { Station.all.filter(station => @at(station) is not none) }
+pub fn Row.tried(self) -> List<Station> {
+  claim every station: Station { result.has(station) == (@at(station) is not none) }
+  claim result.size == Station.all.count(station => @at(station) is not none)
+
+  Station.all.filter(station => @at(station) is not none)
+}
 
 pub fn Row.lovely_stops(self) -> Int {
+  claim result == Station.all.count(station => @at(station) is some(form) and form.is_lovely())
+
   @cells.count(cell => cell is some(form) and form.is_lovely())
 }
 

@@ -1,13 +1,14 @@
 // The aim of the game, the conductor's advice, and the page of instructions.
 import widgets/dialog
 import ../game
+import ../rules/chart
 import ../rules/genes { Charm }
 import ../rules/stations { Station }
 import ../words
 import ./charms { Badge }
 
 pub view Guide() {
-  live best = game.rows.map(row => row.lovely_stops()).max() else 0
+  live best = chart.hearts(game.rows)
 
   <section class="guide" aria-label="What to do">
     <div class="aim">
