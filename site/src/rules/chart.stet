@@ -1,7 +1,7 @@
 // What the player has found out. A row has no genes in it, so nothing that's worked out from one
 // can give away a planting that hasn't been tried.
 import ./garden { Garden, Trial }
-import ./genes { Charm, Form }
+import ./genes { Charm, Form, Genes }
 import ./plant { FamilyId }
 import ./stations { Station, Weather, strong }
 
@@ -74,6 +74,8 @@ pub fn Row.lovely_stops(self) -> Int {
 }
 
 fn Row.shows(self, charm: Charm, station: Station) -> Bool {
+  claim result == (@at(station) is some(form) and form.shows(charm))
+
   @at(station) is some(form) and form.shows(charm)
 }
 
@@ -97,7 +99,20 @@ pub fn Row.rosette(self) -> Rosette? {
 pub type Finding = unseen | seen_at_only_stop | holds_so_far | inherited | varies(List<Weather>)
 
 pub fn Row.finding(self, charm: Charm) -> Finding {
+  spec seen = Station.all.count(station => @at(station) is some(form) and form.shows(charm))
+  spec missed = Station.all.count(station => @is_without(charm, station))
   claim (result is :inherited) == (every station: Station { @shows(charm, station) })
+  claim match result {
+    :unseen => seen == 0
+    :seen_at_only_stop => seen == 1 and missed == 0
+    :holds_so_far => 2 <= seen <= 4 and missed == 0
+    :inherited => seen == 5
+    :varies(_) => seen > 0 and missed > 0
+  }
+
+  claim if result is :varies(suspects) {
+    every weather: Weather { suspects.has(weather) == @fits(weather, charm) }
+  }
 
   tried = @tried()
   showing = tried.count(station => @shows(charm, station))
@@ -110,8 +125,59 @@ pub fn Row.finding(self, charm: Charm) -> Finding {
   if showing == 1 { :seen_at_only_stop } else { :holds_so_far }
 }
 
+spec fn Row.is_without(self, charm: Charm, station: Station) -> Bool {
+  @at(station) is some(form) and not form.shows(charm)
+}
+
+// A gene that followed this weather would explain a planting, and be contradicted by none.
+spec fn Row.fits(self, weather: Weather, charm: Charm) -> Bool {
+  (any station: Station {
+    genes.brings(:follows(weather), station) and @shows(charm, station)
+  })
+    and (every station: Station {
+      not (genes.brings(:follows(weather), station) and @is_without(charm, station))
+    })
+}
+
 // The charm has been tried where this weather is strong, and has shown there each time.
 fn Row.could_bring(self, weather: Weather, charm: Charm) -> Bool {
+  claim result == @fits(weather, charm)
+
   tested = @tried().filter(station => station.level(weather) >= strong)
   not tested.is_empty() and tested.all(station => @shows(charm, station))
+}
+
+// The notes never mislead a player about the genes that they can't see, however few stops have been
+// tried.
+pub proof fn notes_are_true(of: Garden, family: FamilyId, charm: Charm) {
+  require family < of.families.size
+
+  spec hidden = of.families[family].genes
+  spec pair = hidden.pair(charm)
+  spec known = row(of, family)
+  claim if known.finding(charm) is :inherited {
+    every station: Station { hidden.bring(charm, station) }
+  }
+
+  // A charm is put down to the altitude only if no gene brings it always. Wherever it's been seen,
+  // the weather that really brought it is among those that are named.
+  claim if known.finding(charm) is :varies(suspects) {
+    pair.first != :steady
+      and pair.second != :steady
+      and (every station: Station {
+        not known.shows(charm, station)
+          or (any weather in suspects {
+            (pair.first == :follows(weather) or pair.second == :follows(weather))
+              and genes.brings(:follows(weather), station)
+          })
+      })
+  }
+
+  // Once all five stops are tried, the charm comes just where the named weather is.
+  claim if known.tried().size == 5 and known.finding(charm) is :varies(suspects) {
+    every station: Station {
+      hidden.bring(charm, station)
+        == (any weather in suspects { genes.brings(:follows(weather), station) })
+    }
+  }
 }
