@@ -3,7 +3,7 @@ import random { Rng }
 import ./rules/breeding { travel }
 import ./rules/chart
 import ./rules/places
-import ./rules/garden { with_genes }
+import ./rules/garden { hidden_genes, with_genes }
 import ./rules/genes { Charm, Genes, Pair, Response }
 import ./rules/wandering
 
@@ -98,7 +98,7 @@ fn lookalike(of: Garden, edit rng: Rng) -> Garden {
   for row in chart.rows(of) {
     for _ in 0..20 {
       pair = Pair { first: responses[rng.below(6)], second: responses[rng.below(6)] }
-      before = other.families[row.family].genes
+      before = hidden_genes(other, row.family)
       after = match Charm.all[rng.below(4)] {
         :cushion => Genes { ..before, cushion: pair }
         :silver => Genes { ..before, silver: pair }
@@ -123,7 +123,8 @@ test "the ticket is the same, whatever the untried plantings would show" {
       other = lookalike(it, edit rng)
       expect chart.rows(other) == chart.rows(it) and ticket(other) == ticket(it)
       surprises += Station.all.count(station => {
-        other.leaf_form(0, station).is_lovely() != it.leaf_form(0, station).is_lovely()
+        hidden_genes(other, 0).form_at(station).is_lovely()
+          != hidden_genes(it, 0).form_at(station).is_lovely()
       })
     }
   }

@@ -84,7 +84,8 @@ spec fn agrees_with_the_chart(advice: Advice, of: Garden) -> Bool {
     :plant_it(family) | :make_room(family, _) | :let_it_grow(family) =>
       not of.trials.has(Trial { family, station: of.tram })
     :follow_up(family, _) => every station: Station {
-      not of.trials.has(Trial { family, station }) or of.leaf_form(family, station).is_lovely()
+      not of.trials.has(Trial { family, station })
+        or of.genes_of(family).form_at(station).is_lovely()
     }
     :won(rosette) => any row in chart.rows(of) { row.rosette() == rosette }
     else => true

@@ -13,21 +13,13 @@ pub fn row(of: Garden, family: FamilyId) -> Row {
   claim result.family == family
   claim every station: Station {
     if of.trials.has(Trial { family, station }) {
-      result.at(station) == of.families[family].genes.form_at(station)
+      result.at(station) == of.genes_of(family).form_at(station)
     } else {
       result.at(station) is none
     }
   }
 
-  cells = Station.all.map(station => {
-    if of.trials.has(Trial { family, station }) {
-      some(of.leaf_form(family, station))
-    } else {
-      none
-    }
-  })
-
-  Row { family, cells }
+  Row { family, cells: Station.all.map(station => of.form_seen(family, station)) }
 }
 
 // A row for each family that has been tried anywhere, with the oldest first.
@@ -152,7 +144,7 @@ fn Row.could_bring(self, weather: Weather, charm: Charm) -> Bool {
 pub proof fn notes_are_true(of: Garden, family: FamilyId, charm: Charm) {
   require family < of.families.size
 
-  spec hidden = of.families[family].genes
+  spec hidden = of.genes_of(family)
   spec pair = hidden.pair(charm)
   spec known = row(of, family)
   claim if known.finding(charm) is :inherited {

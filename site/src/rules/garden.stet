@@ -9,8 +9,11 @@ import ./wild
 
 pub data Parents { mother: FamilyId, father: FamilyId }
 
-// A wild family has no parents.
-pub data Family { name: Text, genes: Genes, parents: Parents? = none }
+// A wild family has no parents. The genes are private, so that nothing outside this file can work
+// out an untried planting from them.
+pub type Family { pub name: Text, genes: Genes, pub parents: Parents? = none }
+
+pub Family is Json
 
 // A family has spent at least one day in a station's bed.
 pub data Trial { family: FamilyId, station: Station }
@@ -97,9 +100,24 @@ pub fn Garden.new() -> Garden {
   Garden { day: 1, tram: :summit, families, plants, trials }
 }
 
+// How a family looked at a station, or none if it hasn't been tried there. It's all that the rest
+// of the page learns of the genes.
+pub fn Garden.form_seen(self, family: FamilyId, station: Station) -> Form? {
+  claim (result is not none) == @trials.has(Trial { family, station })
+  claim if result is some(form) { form == @genes_of(family).form_at(station) }
+
+  if @trials.has(Trial { family, station }) {
+    @families[family].genes.form_at(station)
+  } else {
+    none
+  }
+}
+
 // The form of a leaf that this family grew at that station.
 pub fn Garden.leaf_form(self, family: FamilyId, leaf: Station) -> Form {
-  @families[family].genes.form_at(leaf)
+  claim @form_seen(family, leaf) == result
+
+  @form_seen(family, leaf) else panic("every leaf is from a planting that's on record")
 }
 
 // The tram goes one stop toward `goal`, or waits if it's there. Meanwhile each plant in a bed grows
@@ -231,6 +249,9 @@ pub fn Garden.is_last_of_family(self, place: Place) -> Bool {
 }
 
 pub fn Garden.seedling_count(self) -> Size { @families.count(family => family.parents is not none) }
+
+// Only a claim can ask this.
+pub spec fn Garden.genes_of(self, family: FamilyId) -> Genes { @families[family].genes }
 
 spec fn Garden.genes_at(self, place: Place) -> Genes { @families[@plants[place].family].genes }
 

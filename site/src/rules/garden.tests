@@ -47,6 +47,8 @@ test "a cutting needs a day in a bed before it can give another" {
   expect garden.take_cutting(:bed(:summit, 0)) == pot
 }
 
+pub fn hidden_genes(garden: Garden, family: FamilyId) -> Genes { garden.families[family].genes }
+
 // No move does this. It's for asking what would change if the genes were different.
 pub fn with_genes(take garden: Garden, family: FamilyId, others: Genes) -> Garden {
   garden.families[family].genes = others
@@ -106,4 +108,8 @@ test "a saved garden with a sixth wild family is turned away" {
   damaged = json.encode(garden).replace(`"parents":{"mother":4,"father":3}`, `"parents":null`)
   expect damaged != json.encode(garden)
   expect json.try_decode<Garden>(damaged) is none
+}
+
+test "the garden won't say how a family would look where it hasn't been tried" {
+  expect Station.all.filter(station => Garden().form_seen(moon, station) is not none) == [:summit]
 }
