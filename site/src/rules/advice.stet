@@ -95,6 +95,7 @@ spec fn agrees_with_the_chart(advice: Advice, of: Garden) -> Bool {
 pub fn next(of: Garden) -> Advice {
   claim can_be_followed(result, of)
   claim agrees_with_the_chart(result, of)
+  claim never panics
 
   rows = chart.rows(of)
   if rows.any(row => row.rosette() == :flawless) { return :won(:flawless) }
@@ -137,6 +138,7 @@ fn before_any_cross(of: Garden) -> Advice {
 
 // The handiest plant of a family that's still alive.
 fn source_of(of: Garden, family: FamilyId) -> Source {
+  require of.plants.any((_, it) => it.family == family)
   claim is_found_at(result, of, family)
 
   homes = of.plants.keys().filter(place => of.plants[place].family == family)
@@ -202,4 +204,19 @@ fn has_grandchild(of: Garden) -> Bool {
   of.families.any(it => {
     it.parents is some(parents) and (is_bred(of, parents.mother) or is_bred(of, parents.father))
   })
+}
+
+// The advice is the same, whatever the untried plantings would show.
+pub proof fn gives_nothing_away(one: Garden, other: Garden) {
+  require garden.look_alike(one, other)
+  claim next(one) == next(other)
+
+  chart.gives_nothing_away(one, other)
+  prove one.seedling_count() == other.seedling_count()
+  prove has_grandchild(one) == has_grandchild(other)
+  prove every row in chart.rows(one) { is_hopeful(one, row) == is_hopeful(other, row) }
+  filter_same(chart.rows(one), row => is_hopeful(one, row), row => is_hopeful(other, row))
+  prove chart.rows(one).filter(row => is_hopeful(one, row))
+    == chart.rows(other).filter(row => is_hopeful(other, row))
+  prove before_any_cross(one) == before_any_cross(other)
 }

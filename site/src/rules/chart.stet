@@ -173,3 +173,11 @@ pub proof fn notes_are_true(of: Garden, family: FamilyId, charm: Charm) {
     }
   }
 }
+
+// The chart is the same, whatever the untried plantings would show. So are the notes, the hearts
+// and the rosettes, which are worked out from its rows.
+pub proof fn gives_nothing_away(one: Garden, other: Garden) {
+  require garden.look_alike(one, other)
+  claim every family in 0..one.families.size { row(one, family) == row(other, family) }
+  claim rows(one) == rows(other)
+}

@@ -294,3 +294,19 @@ fn Garden.parent_at(self, place: Place) -> read Plant {
   if not parent.is_grown() { fail Refusal.too_small }
   parent
 }
+
+// Nothing that a player has seen could tell these two gardens apart, though their genes may differ.
+pub spec fn look_alike(one: Garden, other: Garden) -> Bool {
+  one.day == other.day
+    and one.tram == other.tram
+    and identical(one.plants, other.plants)
+    and identical(one.trials, other.trials)
+    and one.families.size == other.families.size
+    and (every id, it in one.families {
+      other.families[id].name == it.name and other.families[id].parents == it.parents
+    })
+    and (every trial in one.trials {
+      one.genes_of(trial.family).form_at(trial.station)
+        == other.genes_of(trial.family).form_at(trial.station)
+    })
+}
