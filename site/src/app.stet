@@ -3,6 +3,7 @@ import widgets/dialog
 import widgets/toasts
 import widgets/tooltips
 import ./game
+import ./rules/garden { Garden }
 import ./tending
 import ./views/comparison { Comparison }
 import ./views/family { Notebook }
@@ -13,8 +14,9 @@ import ./views/prize { PrizeGiving }
 import ./views/stop { Stop }
 import ./views/tram { Tram }
 
-// A garden is never thrown away without asking.
+// A garden is never thrown away without asking. The only other new one is for when none is saved.
 claim before game.erase() { dialog.confirm returned true }
+claim never uses Garden.new except [game.erase, game.saved]
 
 view Page() {
   <main class="page light">

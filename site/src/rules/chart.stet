@@ -34,6 +34,7 @@ pub fn rows(of: Garden) -> List<Row> {
   }
 
   claim every later in 1..result.size { result[later - 1].family < result[later].family }
+  claim never panics
 
   List.filled_by(of.families.size, family => row(of, family)).filter(it => it.tried().size > 0)
 }
@@ -105,6 +106,8 @@ pub fn Row.finding(self, charm: Charm) -> Finding {
   claim if result is :varies(suspects) {
     every weather: Weather { suspects.has(weather) == @fits(weather, charm) }
   }
+
+  claim never panics
 
   tried = @tried()
   showing = tried.count(station => @shows(charm, station))

@@ -168,6 +168,8 @@ pub fn Garden.move(edit self, from: Place, to: Place) {
     place == from or place == to or @plants.get(place) == old @plants.get(place)
   }
 
+  claim never panics
+
   moved = copy @plant_at(from)
   if not to.is_within_reach(@tram) { fail Refusal.out_of_reach }
   if @plants.has(to) { fail Refusal.occupied }
@@ -183,6 +185,7 @@ pub fn Garden.take_cutting(edit self, from: Place) -> Place {
   claim if succeeds { @genes_at(result) == old @genes_at(from) }
   claim if succeeds { @plants[result] == old @plants[from].cutting() }
   claim if succeeds { is_same_except(old @plants, @plants, result) }
+  claim never panics
 
   cutting = @parent_at(from).cutting()
   pot = @first_free(places.pots) else fail Refusal.no_free_pot
@@ -208,6 +211,7 @@ pub fn Garden.cross(edit self, one: Place, other: Place, luck: u16) -> Place {
   }
 
   claim if succeeds { is_same_except(old @plants, @plants, result) }
+  claim never panics
 
   if one == other { fail Refusal.same_plant }
   parents = Parents { mother: @parent_at(one).family, father: @parent_at(other).family }
@@ -224,6 +228,7 @@ pub fn Garden.compost(edit self, place: Place) {
   claim succeeds == old @can_compost(place)
   claim if fails { identical(self, old self) } else { not @plants.has(place) }
   claim is_same_except(old @plants, @plants, place)
+  claim never panics
 
   family = @plant_at(place).family
   if @families[family].parents is none and @is_last_of_family(place) {
@@ -238,6 +243,7 @@ pub fn Garden.rename(edit self, family: FamilyId, typed: Str) {
   claim if fails { identical(self, old self) } else { names.tidy(typed) == @families[family].name }
   claim every id, it in old @families { id == family or @families[id].name == it.name }
   claim @plants == old @plants
+  claim never panics
 
   if family >= @families.size { fail Refusal.nothing_there }
   @families[family].name = names.tidy(typed) else fail Refusal.unfit_name
