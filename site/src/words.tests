@@ -1,10 +1,10 @@
 // These read the ticket as a player would, and hold its words against the garden.
-import random { Rng }
+import random
 import ./rules/breeding { travel }
 import ./rules/chart
 import ./rules/places
-import ./rules/garden { hidden_genes, with_genes }
-import ./rules/genes { Charm, Genes, Pair, Response }
+import ./rules/garden { hidden_genes }
+import ./rules/lookalikes { lookalike }
 import ./rules/wandering
 
 // Something that the ticket can say of a family, in these words.
@@ -89,30 +89,6 @@ test "after a thousand crosses, with every plot and pot full, there's still some
   expect ticket(it)
     == "All three pots are full, and a cutting or a seed will need one. "
       + "Compost Moon Cushion in pot 1 to make room first."
-}
-
-// A garden that the player couldn't tell from this one, though its untried plantings may differ.
-fn lookalike(of: Garden, edit rng: Rng) -> Garden {
-  responses = Weather.all.map(it => Response.follows(it)) + [:absent, :steady]
-  var other = of
-  for row in chart.rows(of) {
-    for _ in 0..20 {
-      pair = Pair { first: responses[rng.below(6)], second: responses[rng.below(6)] }
-      before = hidden_genes(other, row.family)
-      after = match Charm.all[rng.below(4)] {
-        :cushion => Genes { ..before, cushion: pair }
-        :silver => Genes { ..before, silver: pair }
-        :frill => Genes { ..before, frill: pair }
-        :bloom => Genes { ..before, bloom: pair }
-      }
-
-      if row.tried().all(station => after.form_at(station) == row.at(station)) {
-        other = with_genes(other, row.family, after)
-      }
-    }
-  }
-
-  other
 }
 
 test "the ticket is the same, whatever the untried plantings would show" {

@@ -1,0 +1,136 @@
+// These open the page on two gardens that differ only in their untried plantings, and expect that
+// nothing on it tells them apart.
+import random
+import test_tabs { BrowserTab, css }
+import ./helpers { open_saved }
+import ./rules/breeding { travel }
+import ./rules/garden { Garden }
+import ./rules/lookalikes { lookalike, lookalike_until_tomorrow, surprises }
+import ./rules/places
+import ./rules/wandering
+import ./words
+
+with test_tabs
+
+// All that can be read on the page, with each plant selected in turn and its family's notes open.
+fn readings(of: Garden) -> List<Text> {
+  tab = open_saved(of)
+  var screens: List<Text> = [tab.screen()]
+  for place in places.bed_at(of.tram) + places.pots {
+    plant = of.plants.get(place) else continue
+    tab.click("{of.families[plant.family].name}, {words.place(place)}")
+    screens.push(tab.screen())
+    tab.click("Family notes")
+    screens.push(tab.screen())
+    tab.click("Close")
+  }
+
+  tab.close()
+  screens
+}
+
+// How many notices the next day brings, and the page with those on it.
+fn news(of: Garden) -> (Int, Text) {
+  tab = open_saved(of)
+  tab.click("Wait a day")
+  heard = (tab.count(css(".toast")), tab.screen())
+  tab.close()
+  heard
+}
+
+// Each garden in a game from which a day's wait would add to the chart.
+fn eves_of_news(seed: Int) -> List<Garden> {
+  wandering.gardens(seed).filter(today => {
+    var tomorrow = today
+    tomorrow.pass_day(today.tram)
+    tomorrow.trials.size > today.trials.size
+  })
+}
+
+test "the chart, the hearts and the notes read the same, whatever the untried plantings would show" {
+  set_time_limit(120s)
+  var rng = random.new(1), compared = 0
+  for seed in 0..12 {
+    it = eves_of_news(seed).last() else continue
+    expect readings(lookalike(it, edit rng)) == readings(it)
+    compared += 1
+  }
+
+  expect compared >= 8
+}
+
+test "the day's news tells of that day's plantings, and of no others" {
+  set_time_limit(120s)
+  var rng = random.new(1), notices = 0
+  for seed in 0..12 {
+    it = eves_of_news(seed).last() else continue
+    heard = news(it)
+    expect news(lookalike_until_tomorrow(it, edit rng)) == heard
+    notices += heard.0
+  }
+
+  expect notices >= 8
+}
+
+const looks: List<Text> = ["class", "d", "fill", "stroke", "transform", "style", "data-tip"]
+
+// What an element and all those inside it look like. A day's four leaves share a form, so of a big
+// plant's parts it takes every fourth.
+fn markup(tab: BrowserTab, path: Str) -> List<Text> {
+  var lines =
+    looks.filter_map(name => tab.attribute(css(path), name).map(it => "{path} {name}={it}"))
+  children = tab.count(css("{path} > *"))
+  stride = if children > 8 and tab.count(css("{path}.foliage")) == 1 { 4 } else { 1 }
+  lines.push("{path} has {children}")
+  for child in 0..children by stride {
+    lines.append(markup(tab, "{path} > :nth-child({child + 1})"))
+  }
+
+  lines
+}
+
+// The tram has just come to Larch Meadow with a seed and two cuttings of Moon Cushion, and has
+// planted one of those. So the bed and the pots both hold plants that are untried here.
+fn just_arrived() -> Garden {
+  var it = Garden()
+  it.move(it.take_cutting(:bed(:summit, 2)), :bed(:summit, 0))
+  it.pass_day(:summit)
+  _ = it.cross(:bed(:summit, 0), :bed(:summit, 2), 0)
+  for _ in 0..2 { _ = it.take_cutting(:bed(:summit, 2)) }
+  travel(edit it, :meadow)
+  it.move(:pot(2), :bed(:meadow, 0))
+  it
+}
+
+fn drawings(of: Garden) -> List<Text> {
+  tab = open_saved(of)
+  var lines = List<Text>()
+  for part in [".hearts", ".tram", ".bed", ".at-meadow .tufts", ".inspector", "tbody"] {
+    lines.append(markup(tab, part))
+  }
+
+  tab.click("Family notes")
+  lines.append(markup(tab, ".notebook"))
+  tab.click("Close")
+  tab.click("Morning Bell, pot 1")
+  tab.click("Plant in plot 2")
+  for part in [".plot:nth-child(2)", ".at-meadow .tufts", ".inspector"] {
+    lines.append(markup(tab, part))
+  }
+
+  tab.close()
+  lines
+}
+
+test "seeds, cuttings and the chart's pictures are drawn the same, whatever the hidden genes" {
+  set_time_limit(120s)
+  (it, moon, seed) = (just_arrived(), 4, 5)
+  var rng = random.new(1), other = it
+  while [moon, seed].any(family => surprises(it, other, family, :meadow) < 3) {
+    other = lookalike(it, edit rng)
+  }
+
+  (ours, theirs) = (drawings(it), drawings(other))
+  for part in ["class=seed", "class=leaf"] { expect ours.any(line => line.contains(part)) }
+  expect theirs.filter(line => not ours.has(line)) == [] and theirs.size == ours.size
+}
