@@ -126,7 +126,9 @@ test "seeds, cuttings and the chart's pictures are drawn the same, whatever the 
   set_time_limit(120s)
   (it, moon, seed) = (just_arrived(), 4, 5)
   var rng = random.new(1), other = it
-  while [moon, seed].any(family => surprises(it, other, family, :meadow) < 3) {
+
+  // No gene could bring Moon Cushion frills here, and none at all at the summit.
+  while surprises(it, other, moon, :meadow) < 3 or surprises(it, other, seed, :meadow) < 4 {
     other = lookalike(it, edit rng)
   }
 

@@ -1,5 +1,5 @@
 // The geometry and colors of a leaf. A plant stands on the origin, and up is negative.
-import ../rules/genes { Breadth, Form, Hue }
+import ../rules/genes { Breadth, Form, Hue, Pair }
 import ../rules/plant { most_leaves }
 import ../rules/stations { Level, strong }
 
@@ -141,4 +141,21 @@ pub const petals: Text = List
 test "in every seat, a cushion's stalk is shorter than a sprawl's" (seat: Seat) {
   (tight, loose) = (stalk(seat, 4).tip, stalk(seat, 0).tip)
   expect tight.x.hypot(tight.y) < loose.x.hypot(loose.y)
+}
+
+test "a charm is drawn boldly just when it counts" (level: Level) {
+  expect if level >= 3 { amount(level) > 0.8 } else { amount(level) < 0.2 }
+}
+
+test "each day's four leaves carry a flower just when flowers count" (form: Form) {
+  for day in 0..6 {
+    expect [0, 1, 2, 3].any(leaf => has_flower(form, 4 * day + leaf)) == form.shows(:bloom)
+  }
+}
+
+test "each of a leaf's two genes for breadth changes its outline" (form: Form) {
+  (first, second) = (form.blade.first, form.blade.second)
+  by_mother = Breadth.all.map(it => blade(Form { ..form, blade: Pair { first: it, second } }))
+  by_father = Breadth.all.map(it => blade(Form { ..form, blade: Pair { first, second: it } }))
+  expect Set.of(by_mother).size == 3 and Set.of(by_father).size == 3
 }

@@ -46,3 +46,20 @@ test "a flower has its mother's color outside, and its father's inside" {
   expect tab.attribute(css("{flower} path:nth-child(1)"), "fill") == botany.petal_color(:blue)
   expect tab.attribute(css("{flower} path:nth-child(2)"), "fill") == botany.petal_color(:gold)
 }
+
+test "a silver sprawl's leaves are frosted, and a plain one's green" {
+  tab = open_tab("/")
+  outermost = css(".plot .leaf:first-child .blade")
+  ride(tab, "Cloud Gate")
+  expect tab.attribute(outermost, "fill") == "hsl(184 19% 74%)"
+  ride(tab, "Orchard Halt")
+  expect tab.attribute(outermost, "fill") == "hsl(122 48% 33%)"
+}
+
+test "a flower sits at the tip of its leaf's stalk" {
+  tab = open_saved(one_stop_from_a_rosette(false))
+  ride(tab, "Orchard Halt")
+  (x, y) = points(tab, ".plot:nth-child(1) .leaf:nth-child(24) .stalk")[2]
+  placement = tab.attribute(css(".plot:nth-child(1) .flower:last-child > g"), "transform")
+  expect placement?.starts_with("translate({x.to_fixed(1)} {y.to_fixed(1)})") == true
+}

@@ -89,3 +89,9 @@ test "a full plant drops its oldest leaves as it grows new ones" {
 }
 
 expect Plant { family: 0 }.history().is_empty()
+
+test "a plant's history has every leaf, in order" (leaves: List<Station>) {
+  runs = Plant { family: 0, leaves }.history()
+  expect runs.flat_map(run => List.filled(run.leaves, run.station)) == leaves.reversed()
+  for later in 1..runs.size { expect runs[later].station != runs[later - 1].station }
+}

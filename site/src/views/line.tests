@@ -19,6 +19,10 @@ test "the sign tells cold from sun" {
   tab = open_tab("/")
   ride(tab, "Cloud Gate")
   expect ["Cold: 3 of 4", "Fog: 4 of 4", "Sun: 0 of 4"].all(it => tab.is_visible(role(:img, it)))
+  ride(tab, "Larch Meadow")
+  expect ["Cold: 2 of 4", "Fog: 1 of 4", "Sun: 3 of 4"].all(it => tab.is_visible(role(:img, it)))
+  ride(tab, "Orchard Halt")
+  expect ["Cold: 0 of 4", "Fog: 1 of 4", "Sun: 3 of 4"].all(it => tab.is_visible(role(:img, it)))
 }
 
 test "a press on the stop where the tram is takes no time" {
@@ -59,4 +63,15 @@ test "a ride ends even if it can't be saved" {
   tab.set_storage_full(true)
   ride(tab, "Fern Bridge")
   expect whereabouts(tab) == "Day 4 at Fern Bridge" and tab.is_enabled("Wait a day")
+}
+
+test "a tuft on the map has the color of its plant's newest leaf" {
+  tab = open_tab("/")
+  tab.click("Take a cutting")
+  ride(tab, "Orchard Halt")
+  tab.click("Plant in plot 1")
+  expect tab.count(css(".halt.at-orchard .silver")) == 1
+  tab.click("Wait a day")
+  expect tab.count(css(".halt.at-orchard .planted")) == 2
+  expect tab.count(css(".halt.at-orchard .silver")) == 0
 }
