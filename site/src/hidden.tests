@@ -38,20 +38,11 @@ fn news(of: Garden) -> (Int, Text) {
   heard
 }
 
-// Each garden in a game from which a day's wait would add to the chart.
-fn eves_of_news(seed: Int) -> List<Garden> {
-  wandering.gardens(seed).filter(today => {
-    var tomorrow = today
-    tomorrow.pass_day(today.tram)
-    tomorrow.trials.size > today.trials.size
-  })
-}
-
 test "the chart, the hearts and the notes read the same, whatever the untried plantings would show" {
   set_time_limit(120s)
   var rng = random.new(1), compared = 0
   for seed in 0..12 {
-    it = eves_of_news(seed).last() else continue
+    it = wandering.eve_of_news(seed) else continue
     expect readings(lookalike(it, edit rng)) == readings(it)
     compared += 1
   }
@@ -63,7 +54,7 @@ test "the day's news tells of that day's plantings, and of no others" {
   set_time_limit(120s)
   var rng = random.new(1), notices = 0
   for seed in 0..12 {
-    it = eves_of_news(seed).last() else continue
+    it = wandering.eve_of_news(seed) else continue
     heard = news(it)
     expect news(lookalike_until_tomorrow(it, edit rng)) == heard
     notices += heard.0

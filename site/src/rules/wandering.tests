@@ -23,6 +23,18 @@ pub fn gardens(seed: Int) -> List<Garden> {
   seen
 }
 
+// The garden in a game from which a day's wait would add the most to the chart, if any would add to
+// it. Of those that tie, it's the latest.
+pub fn eve_of_news(seed: Int) -> Garden? {
+  gardens(seed).filter(it => news_due(it) > 0).max_by(it => (news_due(it), it.day))
+}
+
+fn news_due(today: Garden) -> Int {
+  var tomorrow = copy today
+  tomorrow.pass_day(today.tram)
+  tomorrow.trials.size - today.trials.size
+}
+
 fn make(move: Move, edit it: Garden, edit rng: Rng) {
   bed = places.bed_at(it.tram)
   (plot, other) = (bed[rng.below(bed.size)], bed[rng.below(bed.size)])

@@ -1,6 +1,9 @@
 import test_tabs { css, open_tab, role, wait }
 import ../helpers { chart_row, cross_at_cloud_gate, open_saved, ride }
-import ../rules/garden { Garden }
+import ../rules/garden { Garden, Trial, hidden_genes }
+import ../rules/genes { Charm }
+import ../rules/plant { FamilyId }
+import ../rules/wandering
 
 with test_tabs
 
@@ -83,4 +86,76 @@ test "a badge says which charm it stands for" {
   tab.hover(css("tbody .at-summit .is-silver"))
   wait(1s)
   expect tab.texts(role(:tooltip)) == ["Silver"]
+}
+
+// This model of the page goes straight from the genes, and uses neither the chart nor its words.
+fn charms_at(of: Garden, family: FamilyId, station: Station) -> List<Text> {
+  form = hidden_genes(of, family).form_at(station)
+  Charm.all.filter(charm => form.shows(charm)).map(charm => Text(charm.title))
+}
+
+fn verdict_at(of: Garden, family: FamilyId, station: Station) -> Text {
+  if not of.trials.has(Trial { family, station }) { return "{station.title}: not tried" }
+  charms = charms_at(of, family, station)
+  listed = if charms.is_empty() { "No charms" } else { charms.join(", ") }
+  "{station.title}: {listed}.{if charms.size >= 3 { " Lovely!" } else { "" }}"
+}
+
+fn hearts_of(of: Garden, family: FamilyId) -> Int {
+  Station.all.count(station => verdict_at(of, family, station).ends_with("Lovely!"))
+}
+
+fn plants_of(of: Garden, family: FamilyId) -> Int {
+  of.plants.count((_, it) => it.family == family)
+}
+
+fn is_charted(of: Garden, family: FamilyId) -> Bool {
+  Station.all.any(station => of.trials.has(Trial { family, station }))
+}
+
+test "in games played at random, the chart and the hearts agree with the garden" {
+  set_time_limit(120s)
+  for seed in 0..20 {
+    it = wandering.gardens(seed).last() else panic("a game has its first garden")
+    tab = open_saved(it)
+    newest_first = List.filled_by(it.families.size, family => family).reversed()
+    var listed = newest_first.filter(family => is_charted(it, family) and plants_of(it, family) > 0)
+    listed.truncate(rows_to_a_page)
+    expect tab.texts(css("tbody .name")) == listed.map(family => it.families[family].name)
+    expect tab.count(css(".hearts .won")) == newest_first.map(family => hearts_of(it, family)).max()
+    for index, family in listed {
+      (row, hearts) = ("tbody tr:nth-of-type({index + 1})", hearts_of(it, family))
+      expect chart_row(tab, index + 1) == Station.all.map(stop => verdict_at(it, family, stop))
+      expect tab.count(css("{row} .heart")) == hearts and tab.count(css("{row} .lovely")) == hearts
+      expect tab.texts(css("{row} .score")) == ["{hearts} of 5"]
+      expect tab.texts(css("{row} .living")) == [plants_of(it, family).with_noun("plant", "plants")]
+    }
+
+    tab.close()
+  }
+}
+
+test "in games played at random, the day's news has each new planting, and no other" {
+  set_time_limit(120s)
+  var busy_days = 0
+  for seed in 0..20 {
+    eve = wandering.eve_of_news(seed) else continue
+    var it = copy eve
+    it.pass_day(eve.tram)
+    tab = open_saved(eve)
+    tab.click("Wait a day")
+
+    // A family's fifth lovely stop is announced by its prize-giving.
+    news = it.trials.filter(trial => not eve.trials.has(trial) and hearts_of(it, trial.family) < 5)
+    expect tab.count(css(".toast")) == news.size
+    for trial in news {
+      name = it.families[trial.family].name
+      expect tab.is_visible("{name} at {verdict_at(it, trial.family, trial.station)}")
+    }
+
+    if news.size > 1 { busy_days += 1 }
+    tab.close()
+  }
+
+  expect busy_days > 0
 }
