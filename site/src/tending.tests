@@ -1,5 +1,8 @@
+import json
 import test_tabs { css, open_tab, role, wait }
 import ./helpers { bed, cross_at_cloud_gate, drawn, pots, ride }
+import ./rules/garden { Garden, hidden_genes, with_genes }
+import ./rules/genes { Genes, Pair, Response }
 
 with test_tabs
 
@@ -182,4 +185,39 @@ test "seeds of one cross differ" {
   }
 
   expect seen == Set.of([Text("Frills, Flowers"), Text("Flowers")])
+}
+
+test "a cross made on the page can hand down either gene of every pair" {
+  fickle = Pair { first: Response.steady, second: Response.absent }
+  hybrid = Genes {
+    cushion: fickle,
+    silver: fickle,
+    frill: fickle,
+    bloom: fickle,
+    petals: Pair { first: :rose, second: :blue },
+    blade: Pair { first: :narrow, second: :round },
+  }
+
+  var it = with_genes(Garden(), 4, hybrid)
+  it.move(it.take_cutting(:bed(:summit, 2)), :bed(:summit, 0))
+  it.pass_day(:summit)
+
+  var seeds = List<Genes>()
+  tab = open_tab("/")
+  for _ in 0..16 {
+    tab.store(:local, "garden", json.encode(it))
+    tab.click("Cross with…")
+    tab.click("Moon Cushion in plot 3")
+    saved = json.decode<Garden>(tab.stored(:local, "garden") else panic("nothing was saved"))
+    seeds.push(hidden_genes(saved, 5))
+  }
+
+  expect has_both(seeds.map(seed => seed.cushion)) and has_both(seeds.map(seed => seed.silver))
+  expect has_both(seeds.map(seed => seed.frill)) and has_both(seeds.map(seed => seed.bloom))
+  expect has_both(seeds.map(seed => seed.petals)) and has_both(seeds.map(seed => seed.blade))
+}
+
+// The gene from the mother isn't always the same, and nor is the one from the father.
+fn has_both<T: Equal>(pairs: [Pair<T>]) -> Bool {
+  pairs.any(it => it.first != pairs[0].first) and pairs.any(it => it.second != pairs[0].second)
 }

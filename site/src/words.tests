@@ -107,3 +107,11 @@ test "the ticket is the same, whatever the untried plantings would show" {
 
   expect surprises > 100
 }
+
+test finding {
+  :unseen, 4                  => "Not seen so far."
+  :unseen, 5                  => "It shows this at no stop."
+  :holds_so_far, 4            => "Seen at each of the 4 stops tried. It may be the plant's own."
+  :varies([:cold, :sun]), 4   => "It belongs to the altitude, and may come where it's cold or sunny."
+  :varies([:warmth, :fog]), 5 => "It belongs to the altitude, and comes where it's warm or foggy."
+}

@@ -62,3 +62,13 @@ test "a name that's left half typed isn't offered to the next family" {
   tab.click(css("tbody .name", text: "Maiden Lace"))
   expect tab.value("New name") == "" and tab.texts(css(".notebook h2")) == ["Maiden Lace"]
 }
+
+test "a new name goes to the family whose notes are open, and to no other" {
+  tab = open_tab("/")
+  tab.click(css("tbody .name", text: "Maiden Lace"))
+  tab.type("New name", "Doily")
+  tab.press("enter")
+  tab.click("Close")
+  expect tab.texts(css("tbody .name"))
+    == ["Moon Cushion", "Ghost Velvet", "Meadow Button", "Doily", "Orchard Star"]
+}

@@ -1,6 +1,8 @@
 import test_tabs { css, role, wait }
 import ../helpers { open_saved, ride, whereabouts }
-import ../rules/breeding { one_stop_from_a_rosette }
+import ../rules/breeding { one_stop_from_a_rosette, travel }
+import ../rules/garden { Garden, hidden_genes, with_genes }
+import ../rules/stations { Station }
 
 with test_tabs
 
@@ -30,4 +32,31 @@ test "every charm at every stop wins gold, and the tram stops for it" {
   tab.press("escape")
   wait(3s)
   expect whereabouts(tab).ends_with("at Cloud Gate") and tab.is_visible(role(:img, "Gold rosette"))
+}
+
+test "two families that win on the same day each get their rosette" {
+  bred = one_stop_from_a_rosette(true)
+  best = hidden_genes(bred, bred.families.size - 1)
+  var it = with_genes(with_genes(Garden(), 3, best), 4, best)
+  it.move(:bed(:summit, 2), :pot(0))
+  travel(edit it, :clouds)
+  it.move(:bed(:clouds, 2), :pot(1))
+  for stop in Station.all.reversed() {
+    travel(edit it, stop)
+    for plot in [0, 1] { it.move(:pot(plot), :bed(stop, plot)) }
+    if stop == :orchard { break }
+    it.pass_day(stop)
+    for plot in [0, 1] { it.move(:bed(stop, plot), :pot(plot)) }
+  }
+
+  tab = open_saved(it)
+  tab.click("Wait a day")
+  var winners = List<Text>()
+  for _ in 0..2 {
+    winners.append(tab.texts(css(".prize em")))
+    wait(1s)
+    tab.click("Keep gardening")
+  }
+
+  expect winners.sorted() == ["Ghost Velvet", "Moon Cushion"] and tab.count(css(".prize")) == 0
 }
