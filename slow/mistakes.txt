@@ -1,0 +1,240 @@
+# Mistakes for planted_mistakes.py. Each has a title, its file in site/src and what should catch it,
+# the text that's right, and the text to put in its place.
+
+# These seven got past the first tests. They're rebuilt from the tests that were added for them.
+
+A stalk's length follows silver
+in art/plants.stet, caught by art/plants.tests
+- live stalk = botany.stalk(seat, form.cushion)
++ live stalk = botany.stalk(seat, form.silver)
+
+A leaf's ruffles follow its flowers
+in art/botany.stet, caught by art/plants.tests
+- frill = amount(form.frill)
++ frill = amount(form.bloom)
+
+A flower has only its mother's color
+in art/plants.stet, caught by art/plants.tests
+- petal_color(form.petals.second)
++ petal_color(form.petals.first)
+
+Every seed has the same luck
+in game.stet, caught by tending.tests
+- Random.below(65_536)
++ Random.below(1)
+
+The sign gives the sun as the cold
+in views/stop.stet, caught by views/line.tests
+- level={station.cold}
++ level={station.sun}
+
+The map's tram stays at the summit
+in views/line.stet, caught by views/line.tests
+- mountain.position(game.current.tram)
++ mountain.position(:summit)
+
+A second cross goes unnoticed
+in rules/advice.stet, caught by views/guide.tests
+- { :keep_breeding } else
++ { :cross_again } else
+
+# The rules.
+
+The weaker gene decides
+in rules/genes.stet, caught by a proof
+- max(pair.first.level_at
++ min(pair.first.level_at
+
+Middling weather brings a charm
+in rules/stations.stet, caught by a proof
+- pub const strong = 3
++ pub const strong = 2
+
+A gene for fog answers to the cold
+in rules/stations.stet, caught by a proof
+- :fog => @fog
++ :fog => @cold
+
+Silver is read as frills
+in rules/genes.stet, caught by a proof
+- frill: stronger(@frill, station)
++ frill: stronger(@silver, station)
+
+Fallen leaves aren't counted
+in rules/plant.stet, caught by a proof
+- @fallen += dropped
++ @fallen += 0
+
+The chart drops a family with one planting
+in rules/chart.stet, caught by a proof
+- it.tried().size > 0
++ it.tried().size > 1
+
+The hearts are the worst family's
+in rules/chart.stet, caught by a proof
+- .max() else 0
++ .min() else 0
+
+A note blames weather that a planting rules out
+in rules/chart.stet, caught by a proof
+- and tested.all(station
++ and tested.any(station
+
+Renaming does nothing
+in rules/garden.stet, caught by a proof
+- @families[family].name = names.tidy
++ _ = names.tidy
+
+A move takes a day
+in rules/garden.stet, caught by a proof
+- @plants[to] = moved
++ @plants[to] = moved; @day = @day / 2 + 1
+
+Composting renames the family
+in rules/garden.stet, caught by a proof
+- _ = @plants.swap_remove(place)
++ _ = @plants.swap_remove(place); @families[family].name = "Gone"
+
+A seed's parents are both its mother
+in rules/garden.stet, caught by a proof
+- genes: seed, parents })
++ genes: seed, parents: Parents { mother: parents.mother, father: parents.mother } })
+
+A view reads a gene
+in views/tram.stet, caught by the compiler
+- if plant.is_grown() {
++ if game.current.families[plant.family].genes.bloom.first == :steady {
+
+Waiting erases the garden
+in game.stet, caught by the compiler
+- pub fn wait_a_day() { pass_day(@current.tram) }
++ pub fn wait_a_day() { @saved.set(Garden()) }
+
+# Leaks that the compiler allows, since they let a day pass in a copy of the garden.
+
+The hearts count tomorrow's plantings
+in views/guide.stet, caught by hidden.tests
+- chart.hearts(game.rows)
++ chart.hearts([game.current].flat_map(it => { var next = copy it; next.pass_day(it.tram); chart.rows(next) }))
+
+The notes and the chart's pictures are tomorrow's
+in game.stet, caught by hidden.tests
+- { chart.row(@current, family) } else
++ { var next = copy @current; next.pass_day(next.tram); chart.row(next, family) } else
+
+A plant is drawn as it will look tomorrow
+in art/plants.stet, caught by hidden.tests
+- form = garden.leaf_form(plant.family, plant.leaves[position])
++ var next = garden; next.pass_day(next.tram); form = next.form_seen(plant.family, next.tram) else next.leaf_form(plant.family, plant.leaves[position])
+
+A seed is drawn by its genes
+in art/plants.stet, caught by hidden.tests
+- { <Seed/> }
++ { <g class.silver={{ var next = garden; next.pass_day(next.tram); next.form_seen(plant.family, next.tram) is some(form) and form.is_lovely() }}><Seed/></g> }
+
+# The page.
+
+Old leaves take the newest's form
+in art/plants.stet, caught by tending.tests
+- plant.leaves[position])
++ plant.leaves[plant.leaves.size - 1])
+
+Leaves are all one breadth
+in art/botany.stet, caught by art/botany.stet
+- (half_width(form.blade.first) + half_width(form.blade.second)) / 2.0
++ half_width(:oval)
+
+A leaf's breadth is only its mother's
+in art/botany.stet, caught by art/botany.stet
+- half_width(form.blade.second)
++ half_width(form.blade.first)
+
+Flowers come in middling weather
+in art/botany.stet, caught by art/botany.stet
+- form.bloom >= strong
++ form.bloom >= strong - 1
+
+Middling weather is drawn as a charm
+in art/botany.stet, caught by art/botany.stet
+- 2    => 0.16
++ 2    => 0.88
+
+A leaf's color follows its cushion
+in art/plants.stet, caught by art/plants.tests
+- botany.shade(form.silver, seat)
++ botany.shade(form.cushion, seat)
+
+A flower floats off its stalk
+in art/plants.stet, caught by art/plants.tests
+- placement(botany.stalk(seat, form.cushion))
++ placement(botany.stalk(seat, form.silver))
+
+A tuft on the map has its oldest leaf's color
+in views/line.stet, caught by views/line.tests
+- plant.leaves.last()
++ plant.leaves.first()
+
+The day's news tells of old plantings too
+in game.stet, caught by views/comparison.tests
+- if not known.has(trial) { announce(trial) }
++ if known.size < @current.trials.size { announce(trial) }
+
+The day's news stops at its first planting
+in game.stet, caught by views/comparison.tests
+- if not known.has(trial) { announce(trial) }
++ if not known.has(trial) { return announce(trial) }
+
+The chart's cells are lovely with two charms
+in views/planting.stet, caught by views/comparison.tests
+- if form.is_lovely() { <span
++ if form.charms().size >= 2 { <span
+
+The chart hides a family with one plant in a pot
+in views/comparison.stet, caught by views/comparison.tests
+- count((_, it) => it.family == row.family)
++ count((place, it) => it.family == row.family and place is :bed(_, _))
+
+A note calls warmth cold
+in words.stet, caught by views/family.tests
+- :warmth => "warm"
++ :warmth => "cold"
+
+A note names only its first suspect
+in words.stet, caught by words.tests
+- kinds = weathers.map(
++ kinds = weathers[..1].map(
+
+A note is settled after four stops
+in words.stet, caught by words.tests
+- tried == Station.all.size
++ tried >= Station.all.size - 1
+
+A cutting is refused for the wrong reason
+in rules/garden.stet, caught by rules/garden.tests
+- fail Refusal.not_in_a_bed
++ fail Refusal.too_small
+
+A cross swaps its parents
+in tending.stet, caught by tending.tests
+- game.cross(one, other)
++ game.cross(other, one)
+
+Only the charms' first coins are tossed
+in game.stet, caught by tending.tests
+- Random.below(65_536)
++ Random.below(256)
+
+Renaming falls on the wrong family
+in game.stet, caught by views/family.tests
+- it.rename(family, name)
++ it.rename(it.families.size - 1, name)
+
+A plant's history runs its stops together
+in rules/plant.stet, caught by rules/plant.stet
+- if runs.last()?.station != leaf {
++ if not runs.any(run => run.station == leaf) {
+
+Only one of two winners gets a rosette
+in game.stet, caught by views/prize.tests
+- if not @winners.has(trial.family) {
++ if @winners.is_empty() {
