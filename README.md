@@ -40,21 +40,50 @@ you go.
 
 ## The rules that it keeps
 
+### Proved
+
 These are proved of the code in site/src/rules, for every garden and every move.
 
-- A cutting has exactly its parent's genes.
-- Moving a plant changes nothing about it, and no move changes any family's genes.
-- A day's new leaves belong to the station whose bed the plant is in. Its older leaves stay as they
-  were, until the oldest drop from a full plant. A plant in a pot doesn't change.
-- The chart has a cell for a family at a stop if a plant of that family has been in that bed as a
-  day passed, or began the game there, and not otherwise. The cell holds the form that the family's
-  genes take at that stop.
-- Of each pair of genes, a seed has one from its mother and one from its father.
+Plants and moves:
+
+- A charm shows at a stop just when one of its two genes brings it there: always, or with cold
+  (Cloud Gate and the Summit), warmth (Orchard Halt and Fern Bridge), fog (Fern Bridge and Cloud
+  Gate) or sun (Orchard Halt, Larch Meadow and the Summit). Its strength is the stronger gene's. The
+  weather changes neither the petals' colors nor a leaf's breadth. Three charms or more are lovely.
+- A cutting has exactly its parent's genes, and four leaves like its parent's newest.
+- Moving a plant changes nothing about it, and no move changes any family's genes or parents.
+- A day's four new leaves belong to the station whose bed the plant is in. Its older leaves stay as
+  they were, until the oldest drop beyond 24. A plant in a pot doesn't change.
+- Only a passing day changes the date or moves the tram, which goes one stop at most. Only a cross
+  adds a family, and it adds one. Only renaming changes a name.
+- A seed's recorded parents are the families of the two plants that were crossed. Of each pair of
+  genes, it has one from its mother and one from its father.
 - A move, a cutting or a cross is refused just when its conditions aren't met, and a refusal changes
   nothing. None of them disturbs any other plant.
 - Composting is refused just when there's no such plant within reach, or it's the last of a wild
-  family. A wild family never dies out.
-- A row of the chart earns a rosette just when it shows three or more charms at all five stops.
+  family. There are five wild families, and none ever dies out.
+- Renaming gives that family the name that was typed, less the spaces round it, and changes no
+  other. It's refused just when there's no such family, or the name isn't 1 to 24 characters.
+
+The chart and the notes:
+
+- The chart has a cell for a family at a stop if a plant of that family has been in that bed as a
+  day passed, or began the game there, and not otherwise. The cell holds the form that the family's
+  genes take at that stop. Each family with a cell has one row, and no other has any.
+- A row's score is how many of its cells are lovely, and the hearts are the best score.
+- A row earns a rosette just when it shows three or more charms at all five stops, and gold just
+  when it shows all four.
+- Each finding in a family's notes is the one that its row calls for. A charm is the plant's own
+  just when it has shown at all five stops, and belongs to the altitude just when it has shown at
+  one tried stop and not at another.
+- A note names each weather that fits those plantings, and no other. Wherever the charm was seen,
+  the weather that really brought it is among them, though one that no gene follows may fit too.
+  With all five stops tried, the charm comes just where a named weather is.
+- The garden gives a family's form only for a stop where it has been tried. Two gardens that differ
+  only in their untried plantings have the same chart, and get the same advice.
+
+The advice:
+
 - A plant that the ticket sends you to use is one that you have, and is where the ticket says. It
   suggests crossing a seedling only while you have one.
 - The ticket suggests planting only with a plot free, a cutting or a cross only with a pot free, and
@@ -63,24 +92,50 @@ These are proved of the code in site/src/rules, for every garden and every move.
 - When the ticket says that a family is untried here, or lovely wherever it's been tried, or that
   you've won a rosette, the chart agrees.
 
-Those last three are about which advice is chosen. Putting it into words is only tested.
+The types allow only three pots, five plots to a bed and one plant to a place. The compiler lets
+only rules/garden.stet read a family's genes, or work out a form from them.
 
-The types allow only three pots, five plots to a bed and one plant to a place. It's also proved that
-New game erases nothing unless you've said yes, which rests on Stet's experimental model of a page.
+It's also proved that the page starts a new game over a saved one only if you've said yes, which
+rests on Stet's experimental model of a page. A save that can't be read counts as none.
 
-These are only tested.
+### Where the proofs stop
 
-- Which form a set of genes takes in each station's weather.
+- They end at the rules' answers: which row, finding or advice is chosen. Drawing those or putting
+  them into words is only tested, as is passing the right plant from a button to the rules.
+- A move, a cutting, a cross, composting and renaming are proved never to panic, and so is working
+  out the rows, the findings and the advice. For the rest, such as passing a day, the proofs are
+  about calls that return.
+- They say when a move is refused, but not which reason is given.
+- A view could still get at an untried planting in a roundabout way, such as by passing a day in a
+  copy of the garden. Only the tests below would catch that.
+
+### Checked as it runs
+
+- A save is turned away if it breaks a rule of the garden, as one does that has a plant with no
+  family, a sixth wild family, or a leaf from a planting that isn't on record.
+- Each time that a leaf is drawn, its planting has to be on record.
+
+### Only tested
+
+- Which genes the wild plants have, and each stop's exact weather, beyond which kinds are strong.
 - All that's drawn or written on the page. That includes drawing each leaf in the form of the
-  station where it grew, and showing the chart's rows and the notes that follow from them.
+  station where it grew. The chart's first page, the hearts and the day's news are compared with a
+  plain model, in up to 20 games played at random.
+- That the page gives away no untried planting. It's opened on two gardens that differ only in their
+  hidden genes. Its words, the notes and the day's news are compared in up to 12 random games. The
+  drawings of the chart, the bed, and a seed and a cutting in their pots are compared in one garden.
 - That the game can be won, and won with gold, and that no wild plant or first cross wins it.
-- That seeds of one cross differ.
+- That seeds of one cross differ, and can get either gene of every pair.
+- That the last plant of a bred family is composted only after asking.
 - The ticket's words, in 200 games played at random: that what they say of a plant is true, such as
   that it's lovely here, that a hint about crossing says what the parents need, and that they're the
   same whatever an untried planting would show. Which advice comes first is tested only
   by example, as is what it says on a ride.
-- Saving, reloading, playing in two tabs at once, and fitting a phone's screen, where the bed has two
-  rows and the stop's own ground runs behind both.
+- Saving, reloading, playing in two tabs at once, and fitting a phone's screen, where the bed has
+  two rows and the stop's own ground runs behind both.
+
+To check the checks, `slow/planted_mistakes.py` plants each mistake from slow/mistakes.txt in a copy
+of the project, and fails unless it's caught. That takes a few minutes, so the gate doesn't run it.
 
 ## The code
 

@@ -38,7 +38,7 @@ fn news(of: Garden) -> (Int, Text) {
   heard
 }
 
-test "the chart, the hearts and the notes read the same, whatever the untried plantings would show" {
+test "the chart, the hearts and the notes read the same, whatever the hidden genes" {
   set_time_limit(120s)
   var rng = random.new(1), compared = 0
   for seed in 0..12 {
