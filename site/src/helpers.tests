@@ -47,3 +47,7 @@ pub fn open_saved(saved: Garden) -> BrowserTab {
   tab.reload()
   tab
 }
+
+pub fn saved_garden(tab: BrowserTab) -> Garden {
+  json.decode<Garden>(tab.stored(:local, "garden") else panic("nothing was saved"))
+}

@@ -1,6 +1,6 @@
 import json
 import test_tabs { css, open_tab, role, wait }
-import ./helpers { bed, cross_at_cloud_gate, drawn, pots, ride }
+import ./helpers { bed, cross_at_cloud_gate, drawn, pots, ride, saved_garden }
 import ./rules/garden { Garden, hidden_genes, with_genes }
 import ./rules/genes { Genes, Pair, Response }
 
@@ -208,8 +208,7 @@ test "a cross made on the page can hand down either gene of every pair" {
     tab.store(:local, "garden", json.encode(it))
     tab.click("Cross with…")
     tab.click("Moon Cushion in plot 3")
-    saved = json.decode<Garden>(tab.stored(:local, "garden") else panic("nothing was saved"))
-    seeds.push(hidden_genes(saved, 5))
+    seeds.push(hidden_genes(saved_garden(tab), 5))
   }
 
   expect has_both(seeds.map(seed => seed.cushion)) and has_both(seeds.map(seed => seed.silver))
