@@ -1,9 +1,10 @@
 // A tab that's frozen, or in the back/forward cache, misses what another tab saves. These tests
 // play on in such a tab.
 import json
-import test_tabs { BrowserTab, css, open_tab }
+import test_tabs { BrowserTab, css, open_tab, wait }
 import ./helpers { bed, cross_at_cloud_gate, open_saved, saved_garden, whereabouts }
 import ./rules/breeding { one_stop_from_a_rosette }
+import ./rules/wandering
 
 with test_tabs
 
@@ -44,4 +45,56 @@ test "a tab that's behind doesn't give a rosette again" {
   save_unheard(tab, newer)
   tab.click("Wait a day")
   expect tab.count(css(".bunting")) == 1 and tab.count(css(".prize")) == 0
+}
+
+type Press = wait | ride | take_a_cutting | dig_up | cross | compost | plant | rename
+
+// The summit has two grown plants, and there's a cutting aboard, so every press can do something.
+fn ready_for_anything() -> Garden {
+  var it = Garden()
+  it.move(it.take_cutting(:bed(:summit, 2)), :bed(:summit, 0))
+  it.pass_day(:summit)
+  _ = it.take_cutting(:bed(:summit, 2))
+  it
+}
+
+fn make(press: Press, tab: BrowserTab) {
+  labels: List<Str> = match press {
+    :wait => ["Wait a day"]
+    :ride => ["Ride to Orchard Halt"]
+    :take_a_cutting => ["Take a cutting"]
+    :dig_up => ["Dig up"]
+    :cross => ["Cross with…", "Moon Cushion in plot 3"]
+    :compost => ["Compost"]
+    :plant => ["Plant in plot 5"]
+    :rename => ["Family notes"]
+  }
+
+  for label in labels { tab.click(label) }
+  if press == :rename {
+    tab.type("New name", "Doily")
+    tab.press("enter")
+  }
+
+  wait(3s)
+}
+
+test "a press changes only the garden that was showing, and a tab that's behind catches up" {
+  (press, shown) = (each(Press.all), ready_for_anything())
+  tab = open_saved(shown)
+  make(press, tab)
+  expect saved_garden(tab) != shown
+
+  var renamed = copy shown
+  renamed.rename(4, "Pincushion")
+  for newer in [renamed, wandering.gardens(Int(press))[20]] {
+    tab.store(:local, "garden", json.encode(shown))
+    tab.reload()
+    save_unheard(tab, newer)
+    make(press, tab)
+    expect saved_garden(tab) == newer
+    expect whereabouts(tab) == "Day {newer.day} at {newer.tram.title}"
+    expect tab.is_visible(newer.families[4].name)
+    expect tab.has_text(css(".toast"), "another tab")
+  }
 }
