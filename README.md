@@ -23,7 +23,8 @@ It's written in Stet, whose pages are experimental. It has been tried only in Ch
 The yellow ticket suggests what to do next, in a sentence or two. It names the plant that it means,
 whichever is selected. If a full bed, full pots or a small plant is in the way, it says what to do
 about that first, and while the tram moves it asks for nothing. The game is saved in the browser as
-you go.
+you go. If a tab has missed another's moves, as a frozen one can, a press there does nothing but
+bring it up to date, and says so.
 
 ## What the brief left open
 
@@ -113,6 +114,8 @@ rests on Stet's experimental model of a page. A save that can't be read counts a
 
 - A save is turned away if it breaks a rule of the garden, as one does that has a plant with no
   family, a sixth wild family, or a leaf from a planting that isn't on record.
+- A move is made only if the saved garden is the one that's showing. The compiler lets nothing but
+  New game save without that check.
 - Each time that a leaf is drawn, its planting has to be on record.
 
 ### Only tested

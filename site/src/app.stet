@@ -18,6 +18,9 @@ import ./views/tram { Tram }
 claim before game.erase() { dialog.confirm returned true }
 claim never uses Garden.new except [game.erase, game.saved]
 
+// No move is made on a garden that the player hasn't seen.
+claim never uses Storage.set except [game.change, game.erase]
+
 view Page() {
   <main class="page light">
     <Masthead/>

@@ -16,6 +16,16 @@ live saved = storage.slot("garden", Garden(), on.outside_change: halt())
 pub live current = @saved.value
 pub live rows = chart.rows(@current)
 
+// A frozen tab can miss another's saves. Whatever the player decides there is about a garden that's
+// gone, so it isn't done, and the tab catches up.
+fn change<R: Owned>(make_change: pure fn(edit Garden) -> R fails Refusal) -> R fails Refusal {
+  shown = copy @current
+  @saved.change(it => {
+    if it != shown { fail Refusal.out_of_date }
+    make_change(edit it)
+  })
+}
+
 // The families that have just earned a rosette, and are waiting to be given it.
 pub var winners: List<FamilyId> = []
 
@@ -30,7 +40,7 @@ pub action ride(goal: Station) {
 
   // The tram stops for a prize-giving.
   while @current.tram != goal and @winners.is_empty() {
-    pass_day(goal)
+    pass_day(goal) catch refusal { return refuse(refusal) }
     if @current.tram != goal { await sleep(time_between_stops) }
   }
 }
@@ -47,12 +57,14 @@ pub fn erase() {
   @saved.set(Garden())
 }
 
-pub fn wait_a_day() { pass_day(@current.tram) }
+pub fn wait_a_day() {
+  pass_day(@current.tram) catch refusal { refuse(refusal) }
+}
 
 // Tells the player of each planting that the day adds to the chart.
 fn pass_day(goal: Station) {
   known = copy @current.trials
-  @saved.change(it => it.pass_day(goal))
+  change(it => it.pass_day(goal))
   for trial in copy @current.trials {
     if not known.has(trial) { announce(trial) }
   }
@@ -69,24 +81,26 @@ fn announce(trial: Trial) {
   toasts.show("{name} at {trial.station.title}: {words.verdict(form)}")
 }
 
-pub fn move(from: Place, to: Place) { @saved.change(it => it.move(from, to)) }
+pub fn move(from: Place, to: Place) { change(it => it.move(from, to)) }
 
-pub fn take_cutting(from: Place) -> Place { @saved.change(it => it.take_cutting(from)) }
+pub fn take_cutting(from: Place) -> Place { change(it => it.take_cutting(from)) }
 
 pub fn cross(one: Place, other: Place) -> Place {
   luck = u16(Random.below(65_536))
-  @saved.change(it => it.cross(one, other, luck))
+  change(it => it.cross(one, other, luck))
 }
 
 // The family is checked, since another tab may have changed the plant while a question was open.
 pub fn compost(place: Place, family: FamilyId) {
-  @saved.change(it => {
+  change(it => {
     if it.plants.get(place)?.family != family { fail Refusal.nothing_there }
     it.compost(place)
   })
 }
 
-pub fn rename(family: FamilyId, name: Str) { @saved.change(it => it.rename(family, name)) }
+pub fn rename(family: FamilyId, name: Str) { change(it => it.rename(family, name)) }
+
+pub fn refuse(refusal: Refusal) { toasts.show(words.refusal(refusal), kind: :warning) }
 
 // The name of the family of the plant that's there.
 pub fn name_at(place: Place) -> Text {

@@ -2,7 +2,7 @@
 // play on in such a tab.
 import json
 import test_tabs { BrowserTab, css, open_tab, wait }
-import ./helpers { bed, cross_at_cloud_gate, open_saved, saved_garden, whereabouts }
+import ./helpers { bed, cross_at_cloud_gate, open_saved, pots, saved_garden, whereabouts }
 import ./rules/breeding { one_stop_from_a_rosette }
 import ./rules/wandering
 
@@ -97,4 +97,16 @@ test "a press changes only the garden that was showing, and a tab that's behind 
     expect tab.is_visible(newer.families[4].name)
     expect tab.has_text(css(".toast"), "another tab")
   }
+}
+
+test "moves that couldn't be saved outlast a refusal, and are saved once there's room" {
+  tab = open_tab("/")
+  tab.click("Wait a day")
+  tab.set_storage_full(true)
+  for _ in 0..4 { tab.click("Take a cutting") }
+  expect tab.is_visible("All three pots are full. Plant or compost one first.")
+  tab.set_storage_full(false)
+  tab.click("Wait a day")
+  tab.reload()
+  expect whereabouts(tab) == "Day 3 at Summit" and pots(tab).size == 3
 }

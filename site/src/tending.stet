@@ -1,8 +1,7 @@
 // Which plant the conductor has in hand, and what the buttons do with it.
 import widgets/dialog
 import widgets/toasts
-import ./game
-import ./rules/garden { Refusal }
+import ./game { refuse }
 import ./rules/places { Place }
 import ./words
 
@@ -90,5 +89,3 @@ fn move(from: Place, to: Place) {
   @chosen = to
   @news = "{game.name_at(to)} is in {words.place(to)}."
 }
-
-fn refuse(refusal: Refusal) { toasts.show(words.refusal(refusal), kind: :warning) }

@@ -29,6 +29,7 @@ pub type Refusal =
   | same_plant
   | last_wild_plant
   | unfit_name
+  | out_of_date
 
 pub type Garden {
   pub readonly day: Size,

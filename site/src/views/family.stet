@@ -1,6 +1,5 @@
 // A family's page in the conductor's notebook: how it looks at each stop, and what that tells us.
 import widgets/dialog
-import widgets/toasts
 import ../game
 import ../rules/chart { Row }
 import ../rules/genes { Charm }
@@ -67,7 +66,7 @@ view Rename(family: FamilyId) {
   var typed = ""
 
   fn submit() {
-    game.rename(family, @typed) catch refusal { return toasts.show(words.refusal(refusal)) }
+    game.rename(family, @typed) catch refusal { return game.refuse(refusal) }
     @typed = ""
   }
 
