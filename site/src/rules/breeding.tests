@@ -51,3 +51,21 @@ pub fn one_stop_from_a_rosette(is_flawless: Bool) -> Garden {
   travel(edit it, :summit)
   it
 }
+
+// Every plot and pot has the last plant of its family, as it will if each seed is kept. The tram is
+// at the summit, with three seeds aboard.
+pub fn hoard() -> Garden {
+  var it = Garden()
+  for stop in Station.all {
+    travel(edit it, stop)
+    host: Place = :bed(stop, 2)
+    first = breed(edit it, host, host)
+    while it.first_free(places.bed_at(stop)) is not none {
+      seed = it.cross(host, first, 0)
+      _ = raise(edit it, seed, stop)
+    }
+  }
+
+  for _ in places.pots { _ = it.cross(:bed(:summit, 2), :bed(:summit, 0), 0) }
+  it
+}

@@ -1,6 +1,6 @@
 import test_tabs { BrowserTab, css, open_tab, wait }
 import ../helpers { cross_at_cloud_gate, open_saved, ride }
-import ../rules/breeding { one_stop_from_a_rosette, travel }
+import ../rules/breeding { hoard, one_stop_from_a_rosette, travel }
 import ../rules/garden { Garden }
 import ../rules/places
 
@@ -185,4 +185,13 @@ test "the last of a family is never offered for the compost heap" {
   }
 
   expect advises(tab, "the bed is full. Ride on")
+}
+
+test "with every bed full, the ticket doesn't send the tram to look for room" {
+  tab = open_saved(hoard())
+  for stop in ["Summit", "Cloud Gate", "Larch Meadow", "Fern Bridge", "Orchard Halt"] {
+    ride(tab, stop)
+    expect tab.count(css(".vacant")) == 0
+    expect not advises(tab, "look for room") and advises(tab, "compost a seedling")
+  }
 }
