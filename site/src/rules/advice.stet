@@ -35,9 +35,9 @@ spec fn can_be_followed(advice: Advice, of: Garden) -> Bool {
     :take_a_cutting(family, source) | :follow_up(family, source) =>
       is_found_at(source, of, family) and (source == :aboard or of.has_free_pot())
     :ride_away(family) => has_plant(of, family, none)
-    :plant_it(family) => has_plant(of, family, none) and has_free_plot(of)
+    :plant_it(family) => has_plant(of, family, none) and has_free_plot(of, of.tram)
     :make_room(family, remedy) =>
-      has_plant(of, family, none) and not has_free_plot(of) and helps(remedy, of, of.tram)
+      has_plant(of, family, none) and not has_free_plot(of, of.tram) and helps(remedy, of, of.tram)
     :free_a_pot(remedy) => not of.has_free_pot() and helps(remedy, of, none)
     :let_it_grow(family) => has_plant(of, family, of.tram)
     :compare_more | :make_a_cross => of.has_free_pot()
@@ -64,8 +64,8 @@ spec fn helps(remedy: Remedy, of: Garden, full: Station?) -> Bool {
       and of.can_compost(spare)
       and (any place, it in of.plants { place != spare and it.family == of.plants[spare].family })
     :dig_up => full is not none and of.has_free_pot()
-    :plant_out => full is none and has_free_plot(of)
-    :ride_on => true
+    :plant_out => full is none and has_free_plot(of, of.tram)
+    :ride_on => any station: Station { station != of.tram and has_free_plot(of, station) }
   }
 }
 
@@ -74,8 +74,8 @@ spec fn has_plant(of: Garden, family: FamilyId, station: Station?) -> Bool {
   any place, it in of.plants { it.family == family and place.station() == station }
 }
 
-spec fn has_free_plot(of: Garden) -> Bool {
-  any plot: places.Plot { not of.plants.has(:bed(of.tram, plot)) }
+spec fn has_free_plot(of: Garden, station: Station) -> Bool {
+  any plot: places.Plot { not of.plants.has(:bed(station, plot)) }
 }
 
 // What the advice says of a planting is what the chart shows.
