@@ -89,7 +89,9 @@ The advice:
   suggests crossing a seedling only while you have one.
 - The ticket suggests planting only with a plot free, a cutting or a cross only with a pot free, and
   a cutting from a plot only if that plant can give one. It calls a bed or the pots full only when
-  they are, and its way to make room isn't refused and never costs you a family.
+  they are. Its way to make room isn't refused, and it never picks the last of a family to compost.
+- It says to ride on for room only if another stop has a free plot. It leaves you to choose what to
+  compost only when every plot and pot is taken, and then there's a plant within reach that can go.
 - When the ticket says that a family is untried here, or lovely wherever it's been tried, or that
   you've won a rosette, the chart agrees.
 

@@ -139,6 +139,7 @@ fn remedy(of: Garden, how: Remedy) -> Text {
     :dig_up => "Dig up a plant to make room first."
     :plant_out => "Plant one here to make room first."
     :ride_on => "Ride on, and look for room at another stop."
+    :thin_out => "No stop has room, so compost a seedling or a spare plant."
   }
 }
 

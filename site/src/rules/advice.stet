@@ -26,7 +26,7 @@ pub type Advice =
 pub type Source = aboard | ready(Place) | too_small | away(Station)
 
 // What to do about a full bed, or full pots.
-pub type Remedy = compost(Place) | dig_up | plant_out | ride_on
+pub type Remedy = compost(Place) | dig_up | plant_out | ride_on | thin_out
 
 // The player has each plant that the advice sends them to use, and the garden will allow what it
 // asks. What it can't see to, such as the size of two parents not yet chosen, its words mention.
@@ -57,7 +57,9 @@ spec fn is_found_at(source: Source, of: Garden, family: FamilyId) -> Bool {
   }
 }
 
-// The remedy isn't refused, and never costs the player a family. `full` is none for the pots.
+// The remedy isn't refused, and leads to room. It never picks the last of a family for the compost
+// heap, and leaves that choice to the player only if there's no room anywhere. `full` is none for
+// the pots.
 spec fn helps(remedy: Remedy, of: Garden, full: Station?) -> Bool {
   match remedy {
     :compost(spare) => spare.station() == full
@@ -66,6 +68,8 @@ spec fn helps(remedy: Remedy, of: Garden, full: Station?) -> Bool {
     :dig_up => full is not none and of.has_free_pot()
     :plant_out => full is none and has_free_plot(of, of.tram)
     :ride_on => any station: Station { station != of.tram and has_free_plot(of, station) }
+    :thin_out =>
+      (every place: Place { of.plants.has(place) }) and (any place: Place { of.can_compost(place) })
   }
 }
 
@@ -153,17 +157,31 @@ fn source_of(of: Garden, family: FamilyId) -> Source {
 fn has_room(of: Garden, among: [Place]) -> Bool { of.first_free(among) is not none }
 
 fn for_a_full_bed(of: Garden) -> Remedy {
+  proved require not has_free_plot(of, of.tram)
   claim helps(result, of, of.tram)
 
   if spare(of, places.bed_at(of.tram)) is some(plot) { return :compost(plot) }
-  if has_room(of, places.pots) { :dig_up } else { :ride_on }
+  if has_room(of, places.pots) { :dig_up } else { for_no_room_here(of) }
 }
 
 fn for_full_pots(of: Garden) -> Remedy {
+  proved require not of.has_free_pot()
   claim helps(result, of, none)
 
   if has_room(of, places.bed_at(of.tram)) { return :plant_out }
-  if spare(of, places.pots) is some(pot) { :compost(pot) } else { :ride_on }
+  if spare(of, places.pots) is some(pot) { :compost(pot) } else { for_no_room_here(of) }
+}
+
+fn for_no_room_here(of: Garden) -> Remedy {
+  proved require not of.has_free_pot() and not has_free_plot(of, of.tram)
+  claim helps(result, of, none) and helps(result, of, of.tram)
+
+  if Station.all.any(station => has_room(of, places.bed_at(station))) { return :ride_on }
+  prove every station: Station { not has_free_plot(of, station) }
+
+  // Of six plants, at most five are the last of a wild family.
+  prove of.can_compost(:pot(0)) or (any plot: places.Plot { of.can_compost(:bed(of.tram, plot)) })
+  :thin_out
 }
 
 // A plant whose family would live on without it.

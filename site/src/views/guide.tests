@@ -194,4 +194,8 @@ test "with every bed full, the ticket doesn't send the tram to look for room" {
     expect tab.count(css(".vacant")) == 0
     expect not advises(tab, "look for room") and advises(tab, "compost a seedling")
   }
+
+  tab.click("Compost")
+  tab.click("Compost it")
+  expect advises(tab, "plant it here")
 }
