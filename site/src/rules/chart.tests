@@ -48,3 +48,14 @@ test "a rosette takes all five stops" {
   expect tried_at(lovely, Station.all).rosette() == :lovely
   expect tried_at(Genes { ..lovely, silver: steady }, Station.all).rosette() == :flawless
 }
+
+test "fog isn't named for a charm that comes with cold and with warmth" {
+  frill = Pair { first: Response.follows(:warmth), second: Response.follows(:cold) }
+  seedling = genes.cross(wild.genes_of(:orchard), wild.genes_of(:clouds), 0)
+  expect seedling.frill == frill
+  expect tried_at(seedling, Station.all).finding(:frill) == :varies([:cold, :warmth])
+
+  // A gene for fog would leave one gene to bring frills at both ends of the line, and not between.
+  expect tried_at(seedling, [:orchard, :ferns, :meadow, :summit]).finding(:frill)
+    == :varies([:cold, :warmth])
+}
