@@ -168,6 +168,14 @@ pub proof fn notes_are_true(of: Garden, family: FamilyId, charm: Charm) {
       })
   }
 
+  // Once all five stops are tried, a weather is named just when the family can hand down a gene for
+  // it.
+  claim if known.tried().size == 5 and known.finding(charm) is :varies(suspects) {
+    every weather: Weather {
+      suspects.has(weather) == (pair.first == :follows(weather) or pair.second == :follows(weather))
+    }
+  }
+
   // Once all five stops are tried, the charm comes just where the named weather is.
   claim if known.tried().size == 5 and known.finding(charm) is :varies(suspects) {
     every station: Station {
