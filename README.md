@@ -77,9 +77,9 @@ The chart and the notes:
 - Each finding in a family's notes is the one that its row calls for. A charm is the plant's own
   just when it has shown at all five stops, and belongs to the altitude just when it has shown at
   one tried stop and not at another.
-- A note names each weather that fits those plantings, and no other. Wherever the charm was seen,
-  the weather that really brought it is among them, though one that no gene follows may fit too.
-  With all five stops tried, the charm comes just where a named weather is.
+- A note names each weather that could be behind those plantings, given that a charm has only two
+  genes, and no other. Wherever the charm was seen, the weather that really brought it is among
+  them. With all five stops tried, it names just the weathers that the family's genes follow.
 - The garden gives a family's form only for a stop where it has been tried. Two gardens that differ
   only in their untried plantings have the same chart, and get the same advice.
 

@@ -75,10 +75,10 @@ in rules/chart.stet, caught by a proof
 - .max() else 0
 + .min() else 0
 
-A note blames weather that a planting rules out
+A note blames weather that would take a third gene
 in rules/chart.stet, caught by a proof
-- and tested.all(station
-+ and tested.any(station
+- @shows(charm, station) == is_strong
++ @shows(charm, station) or not is_strong
 
 Renaming does nothing
 in rules/garden.stet, caught by a proof

@@ -1,7 +1,7 @@
 // What the player has found out. A row has no genes in it, so nothing that's worked out from one
 // can give away a planting that hasn't been tried.
 import ./garden { Garden, Trial }
-import ./genes { Charm, Form, Genes }
+import ./genes { Charm, Form, Genes, Pair, Response }
 import ./plant { FamilyId }
 import ./stations { Station, Weather, strong }
 
@@ -124,22 +124,40 @@ spec fn Row.is_without(self, charm: Charm, station: Station) -> Bool {
   @at(station) is some(form) and not form.shows(charm)
 }
 
-// A gene that followed this weather would explain a planting, and be contradicted by none.
+// A gene that followed this weather would explain a planting, and with just one more gene would
+// explain them all. That one may be the same.
 spec fn Row.fits(self, weather: Weather, charm: Charm) -> Bool {
   (any station: Station {
     genes.brings(:follows(weather), station) and @shows(charm, station)
-  })
-    and (every station: Station {
-      not (genes.brings(:follows(weather), station) and @is_without(charm, station))
-    })
+  }) and Weather.all.any(other => @would_show(charm, weather, other))
 }
 
-// The charm has been tried where this weather is strong, and has shown there each time.
+spec fn Row.would_show(self, charm: Charm, one: Weather, other: Weather) -> Bool {
+  Station.all.all(station => {
+    if genes.brings(:follows(one), station) or genes.brings(:follows(other), station) {
+      not @is_without(charm, station)
+    } else {
+      not @shows(charm, station)
+    }
+  })
+}
+
+// A plant has only two genes for a charm, so a weather is ruled out if it would take two more.
 fn Row.could_bring(self, weather: Weather, charm: Charm) -> Bool {
   claim result == @fits(weather, charm)
 
-  tested = @tried().filter(station => station.level(weather) >= strong)
-  not tested.is_empty() and tested.all(station => @shows(charm, station))
+  Station.all.any(station => station.level(weather) >= strong and @shows(charm, station))
+    and Weather.all.any(other => @comes_just_with(charm, weather, other))
+}
+
+// Of the stops that have been tried, the charm has shown just where one of these is strong.
+fn Row.comes_just_with(self, charm: Charm, one: Weather, other: Weather) -> Bool {
+  claim result == @would_show(charm, one, other)
+
+  Station.all.all(station => {
+    is_strong = max(station.level(one), station.level(other)) >= strong
+    @at(station) is none or @shows(charm, station) == is_strong
+  })
 }
 
 // The notes never mislead a player about the genes that they can't see, however few stops have been
@@ -183,6 +201,36 @@ pub proof fn notes_are_true(of: Garden, family: FamilyId, charm: Charm) {
         == (any weather in suspects { genes.brings(:follows(weather), station) })
     }
   }
+
+  if known.finding(charm) is :varies(_) {
+    prove every weather: Weather { is_judged_fairly(weather, known, charm, pair) } by {
+      weathers_that_fit(weather, known, charm, pair)
+    }
+  }
+}
+
+// A weather that brought the charm is never ruled out, and five plantings rule out all the others.
+spec fn is_judged_fairly(weather: Weather, known: Row, charm: Charm, pair: Pair<Response>) -> Bool {
+  is_followed = pair.first == :follows(weather) or pair.second == :follows(weather)
+  is_seen = any station: Station {
+    genes.brings(:follows(weather), station) and known.shows(charm, station)
+  }
+
+  (if is_followed and is_seen { known.fits(weather, charm) })
+    and (if (every station: Station { known.at(station) is not none }) {
+      known.fits(weather, charm) == is_followed
+    })
+}
+
+proof fn weathers_that_fit(weather: Weather, known: Row, charm: Charm, pair: Pair<Response>) {
+  require every station: Station {
+    if known.at(station) is some(form) {
+      form.shows(charm) == (genes.brings(pair.first, station) or genes.brings(pair.second, station))
+    }
+  }
+
+  require any station: Station { known.is_without(charm, station) }
+  claim is_judged_fairly(weather, known, charm, pair)
 }
 
 // The chart is the same, whatever the untried plantings would show. So are the notes, the hearts
