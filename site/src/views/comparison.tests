@@ -159,3 +159,22 @@ test "in games played at random, the day's news has each new planting, and no ot
 
   expect busy_days > 0
 }
+
+test "a day with four new plantings tells of all four" {
+  var it = Garden()
+  it.move(it.take_cutting(:bed(:summit, 2)), :bed(:summit, 0))
+  it.pass_day(:summit)
+  for plot in [1, 3, 4] {
+    it.move(it.cross(:bed(:summit, 0), :bed(:summit, 2), 0), :bed(:summit, plot))
+  }
+
+  last = it.cross(:bed(:summit, 0), :bed(:summit, 2), 0)
+  it.compost(:bed(:summit, 0))
+  it.move(last, :bed(:summit, 0))
+
+  tab = open_saved(it)
+  tab.click("Wait a day")
+  for name in ["Morning Bell", "Little Bonnet", "Ticket Thimble", "Lantern Waltz"] {
+    expect tab.has_text(css(".toast"), "{name} at Summit: Cushion, Silver, Flowers. Lovely!")
+  }
+}
