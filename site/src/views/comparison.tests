@@ -2,6 +2,7 @@ import test_tabs { css, open_tab, role, wait }
 import ../helpers { chart_row, cross_at_cloud_gate, open_saved, ride }
 import ../rules/garden { Garden, Trial, hidden_genes }
 import ../rules/genes { Charm }
+import ../rules/places { Place }
 import ../rules/plant { FamilyId }
 import ../rules/wandering
 
@@ -135,44 +136,72 @@ test "in games played at random, the chart and the hearts agree with the garden"
   }
 }
 
+// Waits a day, holds the news against the model, and gives how many plantings were in it.
+fn hear_the_news(eve: Garden) -> Int {
+  var it = copy eve
+  it.pass_day(eve.tram)
+  tab = open_saved(eve)
+  tab.click("Wait a day")
+
+  // A family's fifth lovely stop is announced by its prize-giving.
+  news = it.trials.filter(trial => not eve.trials.has(trial) and hearts_of(it, trial.family) < 5)
+  var unexplained = tab.texts(css(".toast")).join(" ").replace("×", "")
+  for trial in news {
+    line = "{it.families[trial.family].name} at {verdict_at(it, trial.family, trial.station)}"
+    expect unexplained.split_text(line).list().size == 2
+    unexplained = unexplained.replace(line, "")
+  }
+
+  expect unexplained.trim() == ""
+  tab.close()
+  news.size
+}
+
 test "in games played at random, the day's news has each new planting, and no other" {
   set_time_limit(120s)
   var busy_days = 0
   for seed in 0..20 {
     eve = wandering.eve_of_news(seed) else continue
-    var it = copy eve
-    it.pass_day(eve.tram)
-    tab = open_saved(eve)
-    tab.click("Wait a day")
-
-    // A family's fifth lovely stop is announced by its prize-giving.
-    news = it.trials.filter(trial => not eve.trials.has(trial) and hearts_of(it, trial.family) < 5)
-    expect tab.count(css(".toast")) == news.size
-    for trial in news {
-      name = it.families[trial.family].name
-      expect tab.is_visible("{name} at {verdict_at(it, trial.family, trial.station)}")
-    }
-
-    if news.size > 1 { busy_days += 1 }
-    tab.close()
+    if hear_the_news(eve) > 1 { busy_days += 1 }
   }
 
   expect busy_days > 0
 }
 
-test "a day with four new plantings tells of all four" {
+// That many seeds have just been planted at the summit.
+fn sown(seeds: Int) -> Garden {
+  (mother, father) = (Place.bed(:summit, 4), Place.bed(:summit, 2))
   var it = Garden()
-  it.move(it.take_cutting(:bed(:summit, 2)), :bed(:summit, 0))
+  it.move(it.take_cutting(father), mother)
   it.pass_day(:summit)
-  for plot in [1, 3, 4] {
-    it.move(it.cross(:bed(:summit, 0), :bed(:summit, 2), 0), :bed(:summit, plot))
+  for seed in 0..seeds {
+    pot = it.cross(mother, father, 0)
+    if seed < 3 {
+      it.move(pot, it.first_free(places.bed_at(:summit)) else panic("there's room"))
+    }
   }
 
-  last = it.cross(:bed(:summit, 0), :bed(:summit, 2), 0)
-  it.compost(:bed(:summit, 0))
-  it.move(last, :bed(:summit, 0))
+  // The last two take their parents' plots.
+  if seeds >= 4 {
+    it.compost(mother)
+    it.move(:pot(0), mother)
+  }
 
-  tab = open_saved(it)
+  if seeds == 5 {
+    it.move(father, :pot(0))
+    it.move(:pot(1), father)
+  }
+
+  it
+}
+
+test "the day's news has every new planting, from none to a whole bed of them" {
+  seeds = each(0..=places.plots_in_a_bed)
+  expect hear_the_news(sown(seeds)) == seeds
+}
+
+test "a day with four new plantings tells of all four" {
+  tab = open_saved(sown(4))
   tab.click("Wait a day")
   for name in ["Morning Bell", "Little Bonnet", "Ticket Thimble", "Lantern Waltz"] {
     expect tab.has_text(css(".toast"), "{name} at Summit: Cushion, Silver, Flowers. Lovely!")
