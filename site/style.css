@@ -38,3 +38,6 @@ h1, h2, h3 { font-family: var(--font-heading) }
 @media (max-width: 900px) {
   .toasts { --toasts-inset: 6.5rem 0.5rem auto auto }
 }
+
+/* The day's news has a line for each planting. */
+.toast { white-space: pre-line }

@@ -107,8 +107,8 @@ in views/tram.stet, caught by the compiler
 
 Waiting erases the garden
 in game.stet, caught by the compiler
-- pub fn wait_a_day() { pass_day(@current.tram) }
-+ pub fn wait_a_day() { @saved.set(Garden()) }
+- pass_day(@current.tram) catch refusal { refuse(refusal) }
++ @saved.set(Garden())
 
 # Leaks that the compiler allows, since they let a day pass in a copy of the garden.
 
@@ -176,13 +176,13 @@ in views/line.stet, caught by views/line.tests
 
 The day's news tells of old plantings too
 in game.stet, caught by views/comparison.tests
-- if not known.has(trial) { announce(trial) }
-+ if known.size < @current.trials.size { announce(trial) }
+- filter(it => not known.has(it))
++ filter(it => known.size < @current.trials.size)
 
 The day's news stops at its first planting
 in game.stet, caught by views/comparison.tests
-- if not known.has(trial) { announce(trial) }
-+ if not known.has(trial) { return announce(trial) }
+- toasts.show(news.join(
++ toasts.show(news[..1].join(
 
 The chart's cells are lovely with two charms
 in views/planting.stet, caught by views/comparison.tests

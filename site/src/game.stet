@@ -2,7 +2,7 @@
 import storage
 import widgets/toasts
 import ./rules/chart
-import ./rules/garden { Garden, Refusal, Trial }
+import ./rules/garden { Garden, Refusal }
 import ./rules/places { Place }
 import ./rules/plant { FamilyId }
 import ./rules/stations { Station }
@@ -61,24 +61,22 @@ pub fn wait_a_day() {
   pass_day(@current.tram) catch refusal { refuse(refusal) }
 }
 
-// Tells the player of each planting that the day adds to the chart.
+// Tells the player of each planting that the day adds to the chart. They share one notice, since
+// only three can show at once, and a bed can bring five.
 fn pass_day(goal: Station) {
   known = copy @current.trials
   change(it => it.pass_day(goal))
-  for trial in copy @current.trials {
-    if not known.has(trial) { announce(trial) }
-  }
-}
 
-fn announce(trial: Trial) {
-  if chart.row(@current, trial.family).rosette() is not none {
-    if not @winners.has(trial.family) { @winners.push(trial.family) }
-    return
+  var news = List<Text>()
+  for trial in @current.trials.filter(it => not known.has(it)) {
+    if chart.row(@current, trial.family).rosette() is none {
+      news.push(words.planting(@current, trial))
+    } else if not @winners.has(trial.family) {
+      @winners.push(trial.family)
+    }
   }
 
-  name = @current.families[trial.family].name
-  form = @current.leaf_form(trial.family, trial.station)
-  toasts.show("{name} at {trial.station.title}: {words.verdict(form)}")
+  if not news.is_empty() { toasts.show(news.join("\n"), duration: 3s + 2s * news.size) }
 }
 
 pub fn move(from: Place, to: Place) { change(it => it.move(from, to)) }

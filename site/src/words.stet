@@ -1,7 +1,7 @@
 // How the page puts things.
 import ./rules/advice { Remedy, Source }
 import ./rules/chart { Finding }
-import ./rules/garden { Garden, Refusal }
+import ./rules/garden { Garden, Refusal, Trial }
 import ./rules/genes { Form }
 import ./rules/names
 import ./rules/places { Place }
@@ -23,6 +23,12 @@ pub fn charms(form: Form) -> Text {
 
 pub fn verdict(form: Form) -> Text {
   if form.is_lovely() { "{charms(form)}. Lovely!" } else { "{charms(form)}." }
+}
+
+// A line of the day's news.
+pub fn planting(of: Garden, tried: Trial) -> Text {
+  form = of.leaf_form(tried.family, tried.station)
+  "{name(of, tried.family)} at {tried.station.title}: {verdict(form)}"
 }
 
 pub fn origin(of: Garden, family: FamilyId) -> Text {
