@@ -59,10 +59,11 @@ test "nothing that's pressed at random breaks the page" {
   expect tab.run_random_steps(150) succeeds
 }
 
-test "a save that can't be read gives a new game" {
+test "a save that can't be read gives a new game, and the page says so" {
   tab = open_tab("/")
   tab.store(:local, "garden", `{"day": "soon"}`)
   tab.reload()
+  expect tab.has_text(css("main"), "couldn't be read")
   tab.click("Wait a day")
   expect whereabouts(tab) == "Day 2 at Summit"
 }
