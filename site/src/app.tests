@@ -68,6 +68,36 @@ test "a save that can't be read gives a new game, and the page says so" {
   expect whereabouts(tab) == "Day 2 at Summit"
 }
 
+test "a save is either shown, or else owned up to and set aside whole" {
+  whole = json.encode(one_stop_from_a_rosette(false))
+  damaged = each([
+    Text(""),
+    Text(whole.first_bytes(whole.size / 2)),
+    whole.replace(`"summit"`, `"glacier"`),
+    whole.replace(`"family":6`, `"family":60`),
+    whole.replace(`"trials"`, `"plantings"`),
+  ])
+
+  tab = open_tab("/")
+  expect tab.texts(role(:alert)) == []
+  tab.store(:local, "garden", whole)
+  expect whereabouts(tab) == "Day 20 at Summit" and tab.texts(role(:alert)) == []
+
+  // A tab that's open keeps the garden that it has, so nothing is lost until it's reloaded.
+  tab.store(:local, "garden", damaged)
+  expect whereabouts(tab) == "Day 20 at Summit" and tab.texts(role(:alert)) == []
+  tab.reload()
+  expect whereabouts(tab) == "Day 1 at Summit" and tab.has_text(role(:alert), "couldn't be read")
+  if each(false, true) {
+    tab.click("New game")
+    tab.click("Start over")
+  } else {
+    tab.click("Wait a day")
+  }
+
+  expect tab.stored(:local, "garden.unread") == damaged and tab.texts(role(:alert)) == []
+}
+
 test "the page and all five stops of the chart fit the screen" {
   width = each(320, 390, 920, 1280)
   tab = open_saved(one_stop_from_a_rosette(false))
