@@ -99,7 +99,7 @@ The types allow only three pots, five plots to a bed and one plant to a place. T
 only rules/garden.stet read a family's genes, or work out a form from them.
 
 It's also proved that the page starts a new game over a saved one only if you've said yes, which
-rests on Stet's experimental model of a page. A save that can't be read counts as none.
+rests on Stet's experimental model of a page.
 
 ### Where the proofs stop
 
@@ -115,7 +115,9 @@ rests on Stet's experimental model of a page. A save that can't be read counts a
 ### Checked as it runs
 
 - A save is turned away if it breaks a rule of the garden, as one does that has a plant with no
-  family, a sixth wild family, or a leaf from a planting that isn't on record.
+  family, a sixth wild family, or a leaf from a planting that isn't on record. The page then opens
+  on a new garden without asking, and says so. The first move copies the old save to
+  "garden.unread" in the browser's storage, from which the page has no way to bring it back.
 - A move is made only if the saved garden is the one that's showing. The compiler lets nothing but
   New game save without that check.
 - Each time that a leaf is drawn, its planting has to be on record.

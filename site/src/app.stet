@@ -24,6 +24,12 @@ claim never uses Storage.set except [game.change, game.erase]
 view Page() {
   <main class="page light">
     <Masthead/>
+    if game.is_save_lost {
+      <p class="alert warning" role="alert">
+        "Your saved garden couldn't be read, so this is a new one. If you play on, the old save "
+        "will be set aside."
+      </p>
+    }
     <Guide/>
     <div class="board">
       <Line/>

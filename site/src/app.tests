@@ -91,10 +91,10 @@ test "a save is either shown, or else owned up to and set aside whole" {
   if each(false, true) {
     tab.click("New game")
     tab.click("Start over")
-  } else {
-    tab.click("Wait a day")
+    expect tab.stored(:local, "garden") == damaged
   }
 
+  tab.click("Wait a day")
   expect tab.stored(:local, "garden.unread") == damaged and tab.texts(role(:alert)) == []
 }
 

@@ -16,6 +16,9 @@ live saved = storage.slot("garden", Garden(), on.outside_change: halt())
 pub live current = @saved.value
 pub live rows = chart.rows(@current)
 
+// A new garden is standing in for a saved one that can't be read.
+pub live is_save_lost = @saved.is_unreadable and @saved.found is none
+
 // A frozen tab can miss another's saves. Whatever the player decides there is about a garden that's
 // gone, so it isn't done, and the tab catches up.
 fn change<R: Owned>(make_change: pure fn(edit Garden) -> R fails Refusal) -> R fails Refusal {
