@@ -72,3 +72,10 @@ test "a new name goes to the family whose notes are open, and to no other" {
   expect tab.texts(css("tbody .name"))
     == ["Moon Cushion", "Ghost Velvet", "Meadow Button", "Doily", "Orchard Star"]
 }
+
+test "a family can't be given a name that doesn't show" {
+  tab = open_tab("/")
+  tab.click("Family notes")
+  tab.type("New name", "\u{200b}")
+  expect tab.is_disabled("Rename")
+}
