@@ -33,3 +33,25 @@ pub fn tidy(typed: Str) -> Text? {
 expect Set.of(List.filled_by(500, number => for_seedling(number))).size == 500
 expect tidy("  Édith ") == "Édith" and tidy(" \t") is none
 expect tidy("é".repeat(24)) is not none and tidy("e".repeat(25)) is none
+
+// Spaces, joiners, marks of direction, a soft hyphen, a Hangul filler and a variation selector.
+const unseen: List<Text> = [
+  " ",
+  "\u{a0}",
+  "\u{3000}",
+  "\u{200b}",
+  "\u{200d}",
+  "\u{2060}",
+  "\u{200f}",
+  "\u{ad}",
+  "\u{3164}",
+  "\u{fe0f}",
+]
+
+test "a name is taken just when some of it shows" (picks: List<u8>) {
+  blank = picks[..min(picks.size, 10)].map(pick => unseen[pick % unseen.size]).join("")
+  expect tidy(blank) is none
+  for mark in ["a", "7", "?", "花", "👩\u{200d}🌾"] {
+    expect tidy("{blank}{mark}{blank}") is not none
+  }
+}
