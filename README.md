@@ -64,7 +64,8 @@ Plants and moves:
 - Composting is refused just when there's no such plant within reach, or it's the last of a wild
   family. There are five wild families, and none ever dies out.
 - Renaming gives that family the name that was typed, less the spaces round it, and changes no
-  other. It's refused just when there's no such family, or the name isn't 1 to 24 characters.
+  other. It's refused just when there's no such family, the name isn't 1 to 24 characters, or
+  none of it shows. Telling which characters show is only tested.
 
 The chart and the notes:
 

@@ -23,11 +23,16 @@ pub fn for_seedling(number: Size) -> Text {
 
 // A name as someone typed it, without the spaces round it, or none if it's blank or too long.
 pub fn tidy(typed: Str) -> Text? {
-  claim (result is not none) == (1 <= unicode.trim(typed).char_count() <= 24)
+  claim (result is not none)
+    == (1 <= unicode.trim(typed).char_count() <= 24 and is_visible(unicode.trim(typed)))
   claim if result is some(name) { name == unicode.trim(typed) }
 
   name = unicode.trim(typed)
-  if 1 <= name.char_count() <= longest_name { Text(name) } else { none }
+  if 1 <= name.char_count() <= longest_name and is_visible(name) { Text(name) } else { none }
+}
+
+fn is_visible(name: Str) -> Bool {
+  name.chars.any(it => not it.is_space() and not unicode.is_default_ignorable(it))
 }
 
 expect Set.of(List.filled_by(500, number => for_seedling(number))).size == 500
