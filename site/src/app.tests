@@ -2,6 +2,7 @@ import json
 import test_tabs { css, open_tab, role, wait }
 import ./helpers { open_saved, pots, ride, whereabouts }
 import ./rules/breeding { one_stop_from_a_rosette }
+import ./rules/names
 
 with test_tabs
 
@@ -106,6 +107,16 @@ test "the page and all five stops of the chart fit the screen" {
   expect tab.bounding_boxes(css("tbody .planting")).all(it => it.x + it.width <= F64(width))
   cells = tab.bounding_boxes(css("tbody .planting"))
   expect tab.bounding_boxes(css("tbody .name")).all(name => not cells.any(it => it.overlaps(name)))
+}
+
+const widest_name: Text = "W".repeat(names.longest_name)
+
+test "a long name doesn't push the ticket off a phone's screen" {
+  var it = Garden()
+  it.rename(4, widest_name)
+  tab = open_saved(it)
+  tab.resize(320, 800)
+  expect not tab.overflows_horizontally(css("html"))
 }
 
 test "on a phone, the day's news doesn't cover the button that brought it" {
