@@ -1,6 +1,6 @@
 import json
-import test_tabs { css, open_tab, role, wait }
-import ./helpers { open_saved, pots, ride, whereabouts }
+import test_tabs { BrowserTab, css, open_tab, role, wait }
+import ./helpers { open_saved, pots, ride, saved_garden, whereabouts }
 import ./rules/breeding { one_stop_from_a_rosette }
 import ./rules/names
 
@@ -117,6 +117,43 @@ test "a long name doesn't push the ticket off a phone's screen" {
   tab = open_saved(it)
   tab.resize(320, 800)
   expect not tab.overflows_horizontally(css("html"))
+}
+
+// Nothing that holds words is wider inside than out, apart from the tags in the bed, which are cut
+// short.
+fn expect_to_fit(tab: BrowserTab) {
+  parts = ["html", "dialog", "p:not(.sr-only)", "h2", "[role=menuitem]", ".toast"]
+  expect parts.filter(it => tab.count(css(it)) > 0 and tab.overflows_horizontally(css(it))) == []
+}
+
+test "wherever a name is shown on a phone, the longest one fits" {
+  set_time_limit(120s)
+  var it = one_stop_from_a_rosette(false)
+  for family in 0..it.families.size { it.rename(family, widest_name) }
+  tab = open_saved(it)
+  tab.resize(320, 800)
+  expect_to_fit(tab)
+  for label in [
+    "Plant in plot 1",
+    "Family notes",
+    "Close",
+    "Wait a day",
+    "Keep gardening",
+    "Cross with…",
+    "{widest_name} in plot 3",
+  ] {
+    tab.click(label)
+    expect_to_fit(tab)
+  }
+
+  // The seed is the last of its family, so the question names it.
+  it = saved_garden(tab)
+  it.rename(it.families.size - 1, widest_name)
+  tab.store(:local, "garden", json.encode(it))
+  for label in ["{widest_name}, pot 1", "Plant at Summit", "Wait a day", "Compost"] {
+    tab.click(label)
+    expect_to_fit(tab)
+  }
 }
 
 test "on a phone, the day's news doesn't cover the button that brought it" {
