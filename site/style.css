@@ -25,6 +25,10 @@
 h1, h2, h3, p { margin: 0 }
 h1, h2, h3 { font-family: var(--font-heading) }
 
+/* A family's name may be one long word. */
+h2, p, .toast, [role="menuitem"] { overflow-wrap: anywhere }
+[role="menuitem"] { white-space: normal }
+
 /* Each station's colors, for its sky and for whatever else stands for it. */
 .at-orchard { --sky: #fbd9a0; --horizon: #fdf1cf; --tint: #f7ecc2 }
 .at-ferns { --sky: #b9d0c5; --horizon: #e0ebdf; --tint: #d8e7d2 }

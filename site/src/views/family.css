@@ -8,7 +8,7 @@ header {
 }
 
 header button { grid-area: 1 / 2 / 3 }
-h2 { font-size: 1.8rem; font-style: italic; overflow-wrap: anywhere }
+h2 { font-size: 1.8rem; font-style: italic }
 .origin, .whereabouts, small { color: var(--faint-ink) }
 
 .gallery {

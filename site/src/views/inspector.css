@@ -13,7 +13,7 @@
 }
 
 header { display: flex; flex-wrap: wrap; align-items: baseline; gap: 0 12px }
-h2 { font-size: 1.4rem; font-style: italic; overflow-wrap: anywhere }
+h2 { font-size: 1.4rem; font-style: italic }
 .origin, .leaves p, .nothing { color: var(--faint-ink); font-size: 0.875rem }
 .nothing { margin: auto }
 

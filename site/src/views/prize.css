@@ -8,6 +8,6 @@
 
 .prize > :global(*) { justify-self: center; margin-inline: auto }
 
-h2 { font-size: clamp(1.4rem, 4vw, 2.1rem); overflow-wrap: anywhere }
+h2 { font-size: clamp(1.4rem, 4vw, 2.1rem) }
 .pedigree { color: var(--faint-ink) }
 button { margin-top: 14px }
