@@ -165,3 +165,12 @@ test "on a phone, the day's news doesn't cover the button that brought it" {
   tab.click("Wait a day")
   expect not tab.bounding_box(css(".toast")).overlaps(tab.bounding_box("Wait a day"))
 }
+
+test "on a phone, refusals don't pile up over the button that brings them" {
+  tab = open_tab("/")
+  tab.resize(390, 800)
+  for _ in 0..20 { tab.press_in("Take a cutting", "enter") }
+  expect tab.is_visible("All three pots are full. Plant or compost one first.")
+  button = tab.bounding_box("Take a cutting")
+  expect not tab.bounding_boxes(css(".toast")).any(it => it.overlaps(button))
+}
