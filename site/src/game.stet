@@ -101,7 +101,8 @@ pub fn compost(place: Place, family: FamilyId) {
 
 pub fn rename(family: FamilyId, name: Str) { change(it => it.rename(family, name)) }
 
-pub fn refuse(refusal: Refusal) { toasts.show(words.refusal(refusal), kind: :warning) }
+// It's a plain notice, since warnings pile up without limit.
+pub fn refuse(refusal: Refusal) { toasts.show(words.refusal(refusal)) }
 
 // The name of the family of the plant that's there.
 pub fn name_at(place: Place) -> Text {
