@@ -60,7 +60,8 @@ Plants and moves:
 - A seed's recorded parents are the families of the two plants that were crossed. Of each pair of
   genes, it has one from its mother and one from its father.
 - A move, a cutting or a cross is refused just when its conditions aren't met, and a refusal changes
-  nothing. None of them disturbs any other plant.
+  nothing. None of them disturbs any other plant. The reason that's given for refusing one, or for
+  refusing to compost, is true.
 - Composting is refused just when there's no such plant within reach, or it's the last of a wild
   family. There are five wild families, and none ever dies out.
 - Renaming gives that family the name that was typed, less the spaces round it, and changes no
@@ -109,7 +110,6 @@ rests on Stet's experimental model of a page.
 - A move, a cutting, a cross, composting and renaming are proved never to panic, and so is working
   out the rows, the findings and the advice. For the rest, such as passing a day, the proofs are
   about calls that return.
-- They say when a move is refused, but not which reason is given.
 - A view could still get at an untried planting in a roundabout way, such as by passing a day in a
   copy of the garden. Only the tests below would catch that.
 

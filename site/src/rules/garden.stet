@@ -169,6 +169,14 @@ pub fn Garden.move(edit self, from: Place, to: Place) {
     place == from or place == to or @plants.get(place) == old @plants.get(place)
   }
 
+  claim if fails why {
+    match why {
+      :nothing_there => not @plants.has(from)
+      :occupied => @plants.has(to)
+      else => why == :out_of_reach and (@bears_out(why, from) or @bears_out(why, to))
+    }
+  }
+
   claim never panics
 
   moved = copy @plant_at(from)
@@ -186,6 +194,7 @@ pub fn Garden.take_cutting(edit self, from: Place) -> Place {
   claim if succeeds { @genes_at(result) == old @genes_at(from) }
   claim if succeeds { @plants[result] == old @plants[from].cutting() }
   claim if succeeds { is_same_except(old @plants, @plants, result) }
+  claim if fails why { @bears_out(why, from) }
   claim never panics
 
   cutting = @parent_at(from).cutting()
@@ -212,6 +221,10 @@ pub fn Garden.cross(edit self, one: Place, other: Place, luck: u16) -> Place {
   }
 
   claim if succeeds { is_same_except(old @plants, @plants, result) }
+  claim if fails why {
+    if why == :same_plant { one == other } else { @bears_out(why, one) or @bears_out(why, other) }
+  }
+
   claim never panics
 
   if one == other { fail Refusal.same_plant }
@@ -229,6 +242,7 @@ pub fn Garden.compost(edit self, place: Place) {
   claim succeeds == old @can_compost(place)
   claim if fails { identical(self, old self) } else { not @plants.has(place) }
   claim is_same_except(old @plants, @plants, place)
+  claim if fails why { @bears_out(why, place) }
   claim never panics
 
   family = @plant_at(place).family
@@ -268,6 +282,21 @@ spec fn is_same_except(
   changed: Place,
 ) -> Bool {
   every place: Place { place == changed or after.get(place) == before.get(place) }
+}
+
+// The reason that's given is true of that place.
+spec fn Garden.bears_out(self, why: Refusal, place: Place) -> Bool {
+  match why {
+    :nothing_there => not @plants.has(place)
+    :out_of_reach => place is :bed(station, _) and station != @tram
+    :no_free_pot => not @has_free_pot()
+    :not_in_a_bed => place is :pot(_)
+    :too_small => @plants.get(place) is some(it) and it.leaves.size < 8
+    :last_wild_plant => @plants.get(place) is some(it)
+      and it.family < 5
+      and (every other, kin in @plants { other == place or kin.family != it.family })
+    else => false
+  }
 }
 
 pub spec fn Garden.has_free_pot(self) -> Bool {
