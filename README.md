@@ -98,10 +98,11 @@ The advice:
   you've won a rosette, the chart agrees.
 
 The types allow only three pots, five plots to a bed and one plant to a place. The compiler lets
-only rules/garden.stet read a family's genes, or work out a form from them.
+only rules/garden.stet name a family's genes, or work out a form from them.
 
-It's also proved that the page starts a new game over a saved one only if you've said yes, which
-rests on Stet's experimental model of a page.
+It's also proved that the page starts a new game over a save that it can read only if you've said yes
+to that question, and composts the last plant of a bred family only after a yes. Both rest on Stet's
+experimental model of a page.
 
 ### Where the proofs stop
 
@@ -109,9 +110,9 @@ rests on Stet's experimental model of a page.
   them into words is only tested, as is passing the right plant from a button to the rules.
 - A move, a cutting, a cross, composting and renaming are proved never to panic, and so is working
   out the rows, the findings and the advice. For the rest, such as passing a day, the proofs are
-  about calls that return.
+  about calls that return. Passing a day does panic if a save is edited to the last day, 2^56.
 - A view could still get at an untried planting in a roundabout way, such as by passing a day in a
-  copy of the garden. Only the tests below would catch that.
+  copy of the garden, or reading the genes out of its saved text. Only the tests below would catch that.
 
 ### Checked as it runs
 
@@ -128,19 +129,18 @@ rests on Stet's experimental model of a page.
 - Which genes the wild plants have, and each stop's exact weather, beyond which kinds are strong.
 - All that's drawn or written on the page. That includes drawing each leaf in the form of the
   station where it grew. The chart's first page, the hearts and the day's news are compared with a
-  plain model, in up to 20 games played at random.
+  plain model, in up to 20 games played at random, and the news for up to five plantings in a day.
 - That the page gives away no untried planting. It's opened on two gardens that differ only in their
   hidden genes. Its words, the notes and the day's news are compared in up to 12 random games. The
   drawings of the chart, the bed, and a seed and a cutting in their pots are compared in one garden.
 - That the game can be won, and won with gold, and that no wild plant or first cross wins it.
 - That seeds of one cross differ, and can get either gene of every pair.
-- That the last plant of a bred family is composted only after asking.
 - The ticket's words, in 200 games played at random: that what they say of a plant is true, such as
   that it's lovely here, that a hint about crossing says what the parents need, and that they're the
   same whatever an untried planting would show. Which advice comes first is tested only
   by example, as is what it says on a ride.
-- Saving, reloading, playing in two tabs at once, and fitting a phone's screen, where the bed has
-  two rows and the stop's own ground runs behind both.
+- Saving, reloading, playing in two tabs at once, and fitting a phone's screen, even with the longest
+  names. There the bed has two rows, and the stop's own ground runs behind both.
 
 To check the checks, `slow/planted_mistakes.py` plants each mistake from slow/mistakes.txt in a copy
 of the project, and fails unless it's caught. That takes a few minutes, so the gate doesn't run it.

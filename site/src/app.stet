@@ -14,9 +14,16 @@ import ./views/prize { PrizeGiving }
 import ./views/stop { Stop }
 import ./views/tram { Tram }
 
+const new_game_question = "Start a new game?"
+
 // A garden is never thrown away without asking. The only other new one is for when none is saved.
-claim before game.erase() { dialog.confirm returned true }
+claim before game.erase() { dialog.confirm(title: new_game_question) returned true }
 claim never uses Garden.new except [game.erase, game.saved]
+
+// Nor is the last plant of a bred family.
+claim before Garden.compost(it, place) {
+  if it.has_last_seedling_at(place) { dialog.confirm returned true }
+}
 
 // No move is made on a garden that the player hasn't seen.
 claim never uses Storage.set except [game.change, game.erase]
@@ -69,7 +76,7 @@ action start_over() {
   skip if running
 
   detail = "Your families and your chart will be gone for good."
-  if await dialog.confirm("Start a new game?", detail, accept: "Start over", is_destructive: true) {
+  if await dialog.confirm(new_game_question, detail, accept: "Start over", is_destructive: true) {
     game.erase()
     tending.put_down()
   }

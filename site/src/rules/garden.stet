@@ -314,6 +314,12 @@ pub spec fn Garden.can_compost(self, place: Place) -> Bool {
       or (any other, kin in @plants { other != place and kin.family == it.family }))
 }
 
+pub spec fn Garden.has_last_seedling_at(self, place: Place) -> Bool {
+  @plants.get(place) is some(it)
+    and @families[it.family].parents is not none
+    and (every other, kin in @plants { other == place or kin.family != it.family })
+}
+
 pub fn Garden.first_free(self, among: [Place]) -> Place? {
   among.first_where(place => not @plants.has(place))
 }
