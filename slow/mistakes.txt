@@ -238,3 +238,23 @@ Only one of two winners gets a rosette
 in game.stet, caught by views/prize.tests
 - if not @winners.has(trial.family) {
 + if @winners.is_empty() {
+
+A tab that's behind acts on a garden that it hasn't shown
+in game.stet, caught by game.tests
+- if it != shown {
++ if it.day != shown.day {
+
+A move is saved without a look at what was showing
+in game.stet, caught by the compiler
+- { change(it => it.move(from, to)) }
++ { @saved.change(it => it.move(from, to)) }
+
+The last of a bred family is composted without asking
+in tending.stet, caught by a proof
+- if is_bred and game
++ if not is_bred and game
+
+The ticket says to ride on, with no room anywhere
+in rules/advice.stet, caught by a proof
+- Station.all.any(station => has_room(
++ Station.all.any(station => not has_room(
