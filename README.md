@@ -100,9 +100,9 @@ The advice:
 The types allow only three pots, five plots to a bed and one plant to a place. The compiler lets
 only rules/garden.stet name a family's genes, or work out a form from them.
 
-It's also proved that the page starts a new game over a save that it can read only if you've said yes
-to that question, and composts the last plant of a bred family only after a yes. Both rest on Stet's
-experimental model of a page.
+It's also proved that the page starts a new game over a save that it can read only if you've said
+yes to that question, and composts the last plant of a bred family only after a yes. Both rest on
+Stet's experimental model of a page.
 
 ### Where the proofs stop
 
@@ -112,7 +112,8 @@ experimental model of a page.
   out the rows, the findings and the advice. For the rest, such as passing a day, the proofs are
   about calls that return. Passing a day does panic if a save is edited to the last day, 2^56.
 - A view could still get at an untried planting in a roundabout way, such as by passing a day in a
-  copy of the garden, or reading the genes out of its saved text. Only the tests below would catch that.
+  copy of the garden, or reading the genes out of its saved text. Only the tests below would catch
+  that.
 
 ### Checked as it runs
 
@@ -139,8 +140,8 @@ experimental model of a page.
   that it's lovely here, that a hint about crossing says what the parents need, and that they're the
   same whatever an untried planting would show. Which advice comes first is tested only
   by example, as is what it says on a ride.
-- Saving, reloading, playing in two tabs at once, and fitting a phone's screen, even with the longest
-  names. There the bed has two rows, and the stop's own ground runs behind both.
+- Saving, reloading, playing in two tabs at once, and fitting a phone's screen, even with the
+  longest names. There the bed has two rows, and the stop's own ground runs behind both.
 
 To check the checks, `slow/planted_mistakes.py` plants each mistake from slow/mistakes.txt in a copy
 of the project, and fails unless it's caught. That takes a few minutes, so the gate doesn't run it.

@@ -16,11 +16,12 @@ import ./views/tram { Tram }
 
 const new_game_question = "Start a new game?"
 
-// A garden is never thrown away without asking. The only other new one is for when none is saved.
+// A garden is never thrown away without asking. The only other new one is for when there's no save
+// that can be read.
 claim before game.erase() { dialog.confirm(title: new_game_question) returned true }
 claim never uses Garden.new except [game.erase, game.saved]
 
-// Nor is the last plant of a bred family.
+// The last plant of a bred family is never composted without asking.
 claim before Garden.compost(it, place) {
   if it.has_last_seedling_at(place) { dialog.confirm returned true }
 }
