@@ -1,9 +1,15 @@
 // Where notices go. These need layout, so they run in Chromium.
-import test_tabs { BrowserTab, css, open_tab }
-import ./helpers { cross_at_cloud_gate, whereabouts }
+import test_tabs { BoundingBox, BrowserTab, css, open_tab, wait }
+import ./helpers { cross_at_cloud_gate, open_saved, whereabouts }
+import ./rules/breeding { sown }
+import ./rules/names
 import ./rules/stations { Station }
+import ./rules/garden { Garden }
 
 with test_tabs
+
+// The game's own notices, and the one with which Stet says that a save has failed.
+fn notices(tab: BrowserTab) -> List<BoundingBox> { tab.bounding_boxes(css(".toast, #notices > *")) }
 
 fn scroll_to_top(tab: BrowserTab) {
   tab.scroll_by(css("h1"), 0.0, -10_000.0)
@@ -13,11 +19,11 @@ fn scroll_to_top(tab: BrowserTab) {
 // Of the ticket, Wait a day and the stops' buttons, those that a notice lies over.
 fn covered(tab: BrowserTab) -> List<Text> {
   scroll_to_top(tab)
-  notices = tab.bounding_boxes(css(".toast"))
+  showing = notices(tab)
   needed = Station.all.map(it => "Ride to {it.title}") + [css(".advice"), "Wait a day"]
   needed.filter(target => {
     box = tab.bounding_box(target)
-    notices.any(it => it.overlaps(box))
+    showing.any(it => it.overlaps(box))
   })
 }
 
@@ -52,4 +58,80 @@ test "three refusals on a phone leave the ticket and the stops in the clear" {
   for _ in 0..6 { tab.click("Take a cutting") }
   expect tab.count(css(".toast"), showing: "All three pots are full") == 3
   expect covered(tab) == []
+}
+
+// Each way that notices can crowd the page, or that the ticket and the stops can be pushed down it.
+type Scene = one_refusal | longest_news | lost_save | failed_save
+
+fn stage(scene: Scene) -> BrowserTab {
+  var it = if scene == :longest_news { sown(5) } else { Garden() }
+  if scene == :longest_news {
+    for family in 0..it.families.size {
+      it.rename(family, "{family}".pad_end(names.longest_name, fill: 'W'))
+    }
+  }
+
+  tab = open_saved(it)
+  match scene {
+    :one_refusal => tab.click("Compost")
+    :longest_news => {
+      for _ in 0..2 { tab.click("Take a cutting") }
+      tab.click("Wait a day")
+    }
+    :lost_save => {
+      tab.store(:local, "garden", "\{")
+      tab.reload()
+      tab.click("Plant in plot 1")
+    }
+    :failed_save => {
+      tab.set_storage_full(true)
+      for _ in 0..4 { tab.click("Take a cutting") }
+    }
+  }
+
+  tab
+}
+
+test "no notice covers the ticket, a stop or Wait a day, in a window of any shape" {
+  set_time_limit(120s)
+  tab = stage(each(Scene.all))
+  for width in [360, 390, 540, 700, 701, 768, 900, 901, 1100, 1280, 1920] {
+    for height in [320, 560, 1000] {
+      tab.resize(width, height)
+      expect (width, height, covered(tab)) == (width, height, [])
+    }
+  }
+}
+
+test "however far the page is scrolled, the newest notice is all in the window" {
+  set_time_limit(120s)
+  (width, height) = each((360, 640), (768, 600), (1280, 600))
+  tab = stage(:longest_news)
+  tab.resize(width, height)
+  scroll_to_top(tab)
+  for part in [".masthead", ".sign", ".tram", ".actions", "tbody tr:last-of-type", ".masthead"] {
+    tab.scroll_by(css(part), 0.0, 100.0)
+    news = tab.bounding_box(css(".toast", showing: "at Summit"))
+    expect news.x >= 0.0 and news.x + news.width <= F64(width)
+    expect news.y >= 0.0 and news.y + news.height <= F64(height)
+  }
+}
+
+fn buttons(tab: BrowserTab) -> List<BoundingBox> {
+  scroll_to_top(tab)
+  tab.bounding_boxes(css("button:not(.toast *)"))
+}
+
+test "no button moves as notices come, are dismissed and fade" {
+  set_time_limit(120s)
+  tab = open_tab("/")
+  tab.resize(each(360, 768, 1280), 800)
+  before = buttons(tab)
+  for _ in 0..3 { tab.click("Compost") }
+  expect notices(tab).size == 3 and buttons(tab) == before
+  tab.click(css(".toast:last-of-type button"))
+  expect notices(tab).size == 2 and buttons(tab) == before
+  tab.hover(css("h1"))
+  wait(10s)
+  expect tab.count(css(".toast")) == 0 and buttons(tab) == before
 }

@@ -69,3 +69,30 @@ pub fn hoard() -> Garden {
   for _ in places.pots { _ = it.cross(:bed(:summit, 2), :bed(:summit, 0), 0) }
   it
 }
+
+// That many seeds have just been planted at the summit.
+pub fn sown(seeds: Int) -> Garden {
+  (mother, father) = (Place.bed(:summit, 4), Place.bed(:summit, 2))
+  var it = Garden()
+  it.move(it.take_cutting(father), mother)
+  it.pass_day(:summit)
+  for seed in 0..seeds {
+    pot = it.cross(mother, father, 0)
+    if seed < 3 {
+      it.move(pot, it.first_free(places.bed_at(:summit)) else panic("there's room"))
+    }
+  }
+
+  // The last two take their parents' plots.
+  if seeds >= 4 {
+    it.compost(mother)
+    it.move(:pot(0), mother)
+  }
+
+  if seeds == 5 {
+    it.move(father, :pot(0))
+    it.move(:pot(1), father)
+  }
+
+  it
+}

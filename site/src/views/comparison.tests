@@ -1,5 +1,6 @@
 import test_tabs { css, open_tab, role, wait }
 import ../helpers { chart_row, cross_at_cloud_gate, open_saved, ride }
+import ../rules/breeding { sown }
 import ../rules/garden { Garden, Trial, hidden_genes }
 import ../rules/genes { Charm }
 import ../rules/places { Place }
@@ -166,33 +167,6 @@ test "in games played at random, the day's news has each new planting, and no ot
   }
 
   expect busy_days > 0
-}
-
-// That many seeds have just been planted at the summit.
-fn sown(seeds: Int) -> Garden {
-  (mother, father) = (Place.bed(:summit, 4), Place.bed(:summit, 2))
-  var it = Garden()
-  it.move(it.take_cutting(father), mother)
-  it.pass_day(:summit)
-  for seed in 0..seeds {
-    pot = it.cross(mother, father, 0)
-    if seed < 3 {
-      it.move(pot, it.first_free(places.bed_at(:summit)) else panic("there's room"))
-    }
-  }
-
-  // The last two take their parents' plots.
-  if seeds >= 4 {
-    it.compost(mother)
-    it.move(:pot(0), mother)
-  }
-
-  if seeds == 5 {
-    it.move(father, :pot(0))
-    it.move(:pot(1), father)
-  }
-
-  it
 }
 
 test "the day's news has every new planting, from none to a whole bed of them" {
