@@ -26,6 +26,11 @@ about that first, and while the tram moves it asks for nothing. The game is save
 you go. If a tab has missed another's moves, as a frozen one can, a press there does nothing but
 bring it up to date, and says so.
 
+The day's news and refusals come as notices, which hang in the sky of the stop's picture, or at the
+top of the window once that has scrolled away. With the page scrolled to the top, at any width from
+360 pixels, none covers the ticket, a stop's button or Wait a day, and no button moves for one. A
+browser without CSS anchor positioning puts them at the foot of the window instead.
+
 ## What the brief left open
 
 - A *family* is one wild plant or one seedling, with all the cuttings that descend from it.
@@ -142,6 +147,8 @@ Stet's experimental model of a page.
   by example, as is what it says on a ride.
 - Saving, reloading, playing in two tabs at once, and fitting a phone's screen, even with the
   longest names. There the bed has two rows, and the stop's own ground runs behind both.
+- That notices keep off the ticket, the stops and Wait a day, in 33 windows from 360 by 320 pixels to
+  1920 by 1000, and that they stay in sight as the page scrolls.
 
 To check the checks, `slow/planted_mistakes.py` plants each mistake from slow/mistakes.txt in a copy
 of the project, and fails unless it's caught. That takes a few minutes, so the gate doesn't run it.

@@ -36,11 +36,34 @@ h2, p, .toast, [role="menuitem"] { overflow-wrap: anywhere }
 .at-clouds { --sky: #bcc4cd; --horizon: #e4e7ea; --tint: #e4e2ea }
 .at-summit { --sky: #3f6fc0; --horizon: #c5def5; --tint: #cddcf6 }
 
-/* Notices go in the sky, or on a phone over the advice, to keep clear of the buttons. */
-.toasts { --toasts-inset: 8rem max(2rem, 50vw - 650px) auto auto }
+/*
+  Notices hang from --sky (see app.css), which is clear of the ticket and the stops however those
+  are laid out. A browser that has no anchors leaves them at the window's foot.
+*/
+@supports (anchor-name: --sky) {
+  .toasts {
+    position: absolute !important;
+    position-anchor: --sky;
+    max-width: anchor-size(width);
+    --toasts-inset: anchor(top) anchor(right) auto auto;
+  }
 
-@media (max-width: 900px) {
-  .toasts { --toasts-inset: 6.5rem 0.5rem auto auto }
+  /* Stet says here that a save has failed. It stays at the foot, unless the stops could be there. */
+  #notices { left: anchor(--sky left) }
+
+  @media (max-height: 520px) {
+    #notices {
+      position: absolute;
+      position-anchor: --sky;
+      inset: calc(anchor(top) + 8px) auto auto anchor(left);
+      max-width: max(15rem, anchor-size(width) - 22rem);
+    }
+  }
+}
+
+/* A phone has little sky, so they're packed closer, to keep off the bed. */
+@media (max-width: 700px) {
+  .toast { padding-block: 5px; line-height: 1.25 }
 }
 
 /* The day's news has a line for each planting. */

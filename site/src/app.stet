@@ -52,6 +52,7 @@ view Page() {
     <Notebook/>
     <PrizeGiving/>
     <tooltips.Tooltips/>
+    <div class="notice-rail"></div>
     <toasts.ToastList/>
     <dialog.ConfirmDialog/>
   </main>

@@ -3,7 +3,6 @@ import test_tabs { BoundingBox, BrowserTab, css, open_tab, wait }
 import ./helpers { cross_at_cloud_gate, open_saved, whereabouts }
 import ./rules/breeding { sown }
 import ./rules/names
-import ./rules/stations { Station }
 import ./rules/garden { Garden }
 
 with test_tabs
@@ -17,14 +16,11 @@ fn scroll_to_top(tab: BrowserTab) {
 }
 
 // Of the ticket, Wait a day and the stops' buttons, those that a notice lies over.
-fn covered(tab: BrowserTab) -> List<Text> {
+fn covered(tab: BrowserTab) -> List<BoundingBox> {
   scroll_to_top(tab)
-  showing = notices(tab)
-  needed = Station.all.map(it => "Ride to {it.title}") + [css(".advice"), "Wait a day"]
-  needed.filter(target => {
-    box = tab.bounding_box(target)
-    showing.any(it => it.overlaps(box))
-  })
+  (needed, showing) = (tab.bounding_boxes(css(".advice, .wait, .halt")), notices(tab))
+  expect needed.size == 7
+  needed.filter(box => showing.any(it => it.overlaps(box)))
 }
 
 test "the news of three seeds leaves the ticket and the stops in the clear" {
@@ -71,7 +67,9 @@ fn stage(scene: Scene) -> BrowserTab {
     }
   }
 
+  // The window is short, so that the page has been scrolled when the first notice comes.
   tab = open_saved(it)
+  tab.resize(667, 340)
   match scene {
     :one_refusal => tab.click("Compost")
     :longest_news => {
