@@ -15,6 +15,7 @@ It's written in Stet, whose pages are experimental. It has been tried only in Ch
 - Press a plant to select it, and then take a cutting, dig it up, or cross it with another in the
   same bed. Whatever you take goes in one of the tram's three pots.
 - Press a stop on the map to ride there, and an empty plot to plant a pot.
+- Plots are marked 1 to 5 and pots 1 to 3, and the ticket and the menus call them by those numbers.
 - The chart fills in as your plantings grow. Press a family's name to see what they tell you.
 - There are four charms: a cushion's shape, silver, frills and flowers. Any three make a plant
   lovely. A family that's lovely at all five stops wins a rosette, and one that has every charm at
@@ -147,6 +148,8 @@ Stet's experimental model of a page.
   by example, as is what it says on a ride.
 - Saving, reloading, playing in two tabs at once, and fitting a phone's screen, even with the
   longest names. There the bed has two rows, and the stop's own ground runs behind both.
+- That each plot and pot shows the number that the ticket and the menus use for it, clear of every
+  name. Both get it from one function.
 - That notices keep off the ticket, the stops and Wait a day, in 33 windows from 360 by 320 pixels to
   1920 by 1000, and that they stay in sight as the page scrolls.
 

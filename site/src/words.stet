@@ -10,8 +10,8 @@ import ./rules/stations { Station, Weather, strong }
 
 pub fn place(where_it_is: Place) -> Text {
   match where_it_is {
-    :bed(_, plot) => "plot {plot + 1}"
-    :pot(pot) => "pot {pot + 1}"
+    :bed(_, _) => "plot {where_it_is.number()}"
+    :pot(_) => "pot {where_it_is.number()}"
   }
 }
 

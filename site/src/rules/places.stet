@@ -31,6 +31,14 @@ pub fn Place.station(self) -> Station? {
   if self is :bed(station, _) { station } else { none }
 }
 
+// What the player knows it by, among its bed's plots or the tram's pots.
+pub fn Place.number(self) -> Int {
+  match self {
+    :bed(_, plot) => plot + 1
+    :pot(pot) => pot + 1
+  }
+}
+
 pub fn Place.is_within_reach(self, tram: Station) -> Bool {
   claim result == not (self is :bed(station, _) and station != tram)
 

@@ -58,12 +58,14 @@ h2 small { margin-left: 10px; font-size: 0.95rem; font-weight: 400; color: #d5dc
 }
 
 .plot button {
+  position: relative;
   display: block;
   width: 100%;
   padding: 0;
   border-radius: 12px;
   opacity: 1;
   cursor: pointer;
+  --marker-inset: auto auto 33px calc(50% - 10px);
 }
 
 .plot button:hover { background: none }
@@ -85,7 +87,7 @@ h2 small { margin-left: 10px; font-size: 0.95rem; font-weight: 400; color: #d5dc
   display: block;
   width: fit-content;
   max-width: 94%;
-  margin: 12px auto 10px;
+  margin: 16px auto 6px;
   padding: 2px 9px;
   overflow: hidden;
   border-radius: 4px;

@@ -8,6 +8,7 @@ import ../rules/places { Place }
 import ../rules/stations { Level, Station }
 import ../tending
 import ../words
+import ./marker { Marker }
 
 pub view Stop() {
   live station = game.current.tram
@@ -57,6 +58,7 @@ view Plot(place: Place) {
         <svg viewBox="-85 -115 170 125" preserveAspectRatio="xMidYMax" aria-hidden="true">
           <plants.Living garden={game.current} plant={plant}/>
         </svg>
+        <Marker place={place}/>
         <span class="tag name">{game.name_at(place)}</span>
       </button>
     } else {
@@ -76,6 +78,7 @@ view EmptyPlot(place: Place) {
       <ellipse class="hole" rx="26" ry="6"/>
       <path class="plus" d="M0 -56v22M-11 -45h22M0 -68a23 23 0 1 0 0.1 0"/>
     </svg>
+    <Marker place={place}/>
     <span class="tag">"Plant here"</span>
   </button>
 }

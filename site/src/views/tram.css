@@ -49,11 +49,13 @@ ul {
 }
 
 .window {
+  position: relative;
   margin: 0;
   overflow: hidden;
   border: 2px solid var(--gold);
   border-radius: 22px 22px 5px 5px;
   background: #f3ead0;
+  --marker-inset: 5px auto auto 5px;
 }
 
 .window button {

@@ -4,6 +4,7 @@ import ../game
 import ../rules/places { Place }
 import ../tending
 import ../words
+import ./marker { Marker }
 
 pub view Tram() {
   live load = places.pots.count(pot => game.current.plants.has(pot))
@@ -34,10 +35,12 @@ view Pot(place: Place) {
           <plants.Living garden={game.current} plant={plant}/>
         </g>
       </svg>
+      <Marker place={place}/>
       <span class="name">{game.name_at(place)}</span>
     </button>
   } else {
     <svg class="spare" viewBox="-60 -90 120 130" aria-hidden="true"><Terracotta/></svg>
+    <Marker place={place}/>
     <span class="spare-label">"Empty"</span>
   }
 }
