@@ -1,5 +1,7 @@
-import test_tabs { css, open_tab }
-import ../helpers { bed, ride }
+import json
+import test_tabs { BrowserTab, css, open_tab, role }
+import ../helpers { bed, cross_at_cloud_gate, pots, ride }
+import ../rules/garden { Garden }
 
 with test_tabs
 
@@ -78,4 +80,64 @@ test "a family can't be given a name that doesn't show" {
   tab.click("Family notes")
   tab.type("New name", "\u{200b}")
   expect tab.is_disabled("Rename")
+}
+
+// The family's notes have to be open.
+fn rename_to(tab: BrowserTab, name: Str) {
+  tab.type("New name", name)
+  tab.click("Rename")
+}
+
+test "a family can't take another's name, but can respell its own" {
+  tab = open_tab("/")
+  tab.click("Wait a day")
+  saved = tab.stored(:local, "garden")
+  tab.click("Family notes")
+  rename_to(tab, "ghost  VELVET")
+  expect tab.stored(:local, "garden") == saved and tab.value("New name") == "ghost  VELVET"
+  expect tab.is_visible("There's already a family called Ghost Velvet.")
+  for name in ["MOON CUSHION", "Ghost Velvet 2"] {
+    rename_to(tab, name)
+    expect tab.texts(css(".notebook h2")) == [name] and tab.value("New name") == ""
+  }
+}
+
+test "a seed whose name is taken gets the next one" {
+  tab = open_tab("/")
+  tab.click("Family notes")
+  rename_to(tab, "morning bell")
+  tab.click("Close")
+  cross_at_cloud_gate(tab)
+  expect pots(tab) == ["Little Bonnet"]
+  tab.click("Cross with…")
+  tab.click("Ghost Velvet in plot 3")
+  expect pots(tab) == ["Little Bonnet", "Ticket Thimble"]
+}
+
+test "a lost family keeps its name" {
+  tab = open_tab("/")
+  cross_at_cloud_gate(tab)
+  for label in ["Morning Bell, pot 1", "Compost", "Compost it", "Ghost Velvet, plot 3"] {
+    tab.click(label)
+  }
+
+  tab.click("Family notes")
+  rename_to(tab, "Morning Bell")
+  expect tab.texts(css(".notebook h2")) == ["Ghost Velvet"]
+  expect tab.is_visible("There's already a family called Morning Bell.")
+}
+
+test "an old save with two families of one name opens as it is, and either can be renamed" {
+  tab = open_tab("/")
+  tab.store(:local, "garden", json.encode(Garden()).replace("Moon Cushion", "Ghost Velvet"))
+  tab.reload()
+  expect tab.texts(css("tbody .name"))[..2] == ["Ghost Velvet", "Ghost Velvet"]
+  expect tab.texts(role(:alert)) == []
+
+  row = each(0, 1)
+  tab.click(css("tbody tr:nth-of-type({row + 1}) .name"))
+  rename_to(tab, "Snow Pillow")
+  tab.click("Close")
+  listed = tab.texts(css("tbody .name"))
+  expect listed[row] == "Snow Pillow" and listed[1 - row] == "Ghost Velvet"
 }
