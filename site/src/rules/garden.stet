@@ -61,6 +61,9 @@ pub type Garden {
   // Nothing that anyone does changes a family's genes or its parents.
   claim every method { keeps_descent(old @families, @families) }
   claim every method except [rename] { keeps_names(old @families, @families) }
+  // No family is ever given a name that another has. An old save may have two of one name already,
+  // so this is a rule for moves, and not for gardens.
+  claim every method { gives_only_free_names(old @families, @families) }
   claim every method except [cross] { @families.size == old @families.size }
   // A planting is tried only by letting a day pass, and nothing else takes time or moves the tram.
   claim every method except [pass_day] { @trials == old @trials }
@@ -77,6 +80,17 @@ spec fn keeps_descent(before: [Family], after: [Family]) -> Bool {
 
 spec fn keeps_names(before: [Family], after: [Family]) -> Bool {
   before.size <= after.size and (every id, it in before { after[id].name == it.name })
+}
+
+spec fn gives_only_free_names(before: [Family], after: [Family]) -> Bool {
+  every id, it in after {
+    (id < before.size and before[id].name == it.name) or is_free_for(id, it.name, after)
+  }
+}
+
+// No family has that name, unless it's this one.
+spec fn is_free_for(family: Int, name: Str, among: [Family]) -> Bool {
+  every id, it in among { id == family or names.key(it.name) != names.key(name) }
 }
 
 // The tram is at the summit, and each wild plant is in the middle of the bed at its own stop.

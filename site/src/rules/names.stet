@@ -31,13 +31,43 @@ pub fn tidy(typed: Str) -> Text? {
   if 1 <= name.char_count() <= longest_name and is_visible(name) { Text(name) } else { none }
 }
 
+// Two names count as the same if they have the same key, which leaves out only their capitals and
+// how many spaces are between their words. unicode.name_key would merge other look-alikes too.
+pub fn key(name: Str) -> Text { unicode.fold_full(unicode.words(name).join(" ")) }
+
 fn is_visible(name: Str) -> Bool {
   name.chars.any(it => not it.is_space() and not unicode.is_default_ignorable(it))
 }
 
-expect Set.of(List.filled_by(500, number => for_seedling(number))).size == 500
+expect Set.of(List.filled_by(500, number => key(for_seedling(number)))).size == 500
 expect tidy("  Édith ") == "Édith" and tidy(" \t") is none
 expect tidy("é".repeat(24)) is not none and tidy("e".repeat(25)) is none
+
+test "names are the same whatever their capitals, and however many spaces part their words" {
+  (one, other) = each(
+    ("Ghost Velvet", "ghost   VELVET"),
+    ("Ghost Velvet", "Ghost\u{a0} Velvet"),
+    ("Édith", "éDITH"),
+    ("Ανθός", "ΑΝΘΌΣ"),
+    ("Weiße Rose", "WEISSE ROSE"),
+  )
+
+  expect key(one) == key(other)
+}
+
+test "other look-alikes are different names" {
+  other = each(
+    "RoséVelvet",
+    "Ro sé Velvet",
+    "Rose Velvet",
+    "Rose\u{301} Velvet",
+    "R\u{43e}sé Velvet",
+    "Rosé\u{200b} Velvet",
+    "Rosé-Velvet",
+  )
+
+  expect key(other) != key("Rosé Velvet")
+}
 
 // Spaces, joiners, marks of direction, a soft hyphen, a Hangul filler and a variation selector.
 const unseen: List<Text> = [
