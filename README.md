@@ -45,6 +45,19 @@ browser without CSS anchor positioning puts them at the foot of the window inste
   fog or sun, and the stronger of the two decides. So two fickle genes can cover for each other.
 - A bed has five plots. Any plant can be composted, except the last of a wild family.
 
+## Names
+
+- A family can't be given a name that another has, living or lost. The refusal shows beside the box,
+  and what was typed stays there. A family can be renamed to its own name, to change its capitals.
+- Two names are the same if they differ only in capitals, or in how many spaces are between their
+  words. Capitals go by Unicode's default rules, in which ß is ss, and any kind of space is a space.
+  Other look-alikes are allowed, such as a Cyrillic о for a Latin o, an invisible character, or an
+  accent that's typed apart from its letter.
+- Seeds are named in a fixed order. One whose name is taken gets the first free one after it, so a
+  cross is never refused over a name.
+- An old save may have two families of one name. It opens as it is, and either can be renamed.
+  Neither can respell the name while the other still has it.
+
 ## The rules that it keeps
 
 ### Proved
@@ -71,8 +84,11 @@ Plants and moves:
 - Composting is refused just when there's no such plant within reach, or it's the last of a wild
   family. There are five wild families, and none ever dies out.
 - Renaming gives that family the name that was typed, less the spaces round it, and changes no
-  other. It's refused just when there's no such family, the name isn't 1 to 24 characters, or
-  none of it shows. Telling which characters show is only tested.
+  other. It's refused just when there's no such family, the name isn't 1 to 24 characters, none
+  of it shows, or another family has it. A refusal for that last reason quotes such a family's own
+  spelling. Telling which characters show is only tested.
+- No move gives a family a name that another has. A seed gets the first free name, counting from its
+  own turn in the order. Telling which names are the same is only tested, and so is that order.
 
 The chart and the notes:
 
@@ -114,9 +130,11 @@ Stet's experimental model of a page.
 
 - They end at the rules' answers: which row, finding or advice is chosen. Drawing those or putting
   them into words is only tested, as is passing the right plant from a button to the rules.
-- A move, a cutting, a cross, composting and renaming are proved never to panic, and so is working
-  out the rows, the findings and the advice. For the rest, such as passing a day, the proofs are
-  about calls that return. Passing a day does panic if a save is edited to the last day, 2^56.
+- A move, a cutting, composting and renaming are proved never to panic, and so is working out the
+  rows, the findings and the advice. So is a cross, unless it runs out of names. That would take a
+  repeat in the order of seeds' names, and the first 20,000 are tested to have none. For the rest,
+  such as passing a day, the proofs are about calls that return. Passing a day does panic if a save
+  is edited to the last day, 2^56.
 - A view could still get at an untried planting in a roundabout way, such as by passing a day in a
   copy of the garden, or reading the genes out of its saved text. Only the tests below would catch
   that.

@@ -2,6 +2,7 @@ import json
 import test_tabs { BrowserTab, css, open_tab, role, wait }
 import ./helpers { open_saved, pots, ride, saved_garden, whereabouts }
 import ./rules/breeding { one_stop_from_a_rosette }
+import ./rules/garden { with_name }
 import ./rules/names
 
 with test_tabs
@@ -129,7 +130,7 @@ fn expect_to_fit(tab: BrowserTab) {
 test "wherever a name is shown on a phone, the longest one fits" {
   set_time_limit(120s)
   var it = one_stop_from_a_rosette(false)
-  for family in 0..it.families.size { it.rename(family, widest_name) }
+  for family in 0..it.families.size { it = with_name(it, family, widest_name) }
   tab = open_saved(it)
   tab.resize(320, 800)
   expect_to_fit(tab)
@@ -148,7 +149,7 @@ test "wherever a name is shown on a phone, the longest one fits" {
 
   // The seed is the last of its family, so the question names it.
   it = saved_garden(tab)
-  it.rename(it.families.size - 1, widest_name)
+  it = with_name(it, it.families.size - 1, widest_name)
   tab.store(:local, "garden", json.encode(it))
   for label in ["{widest_name}, pot 1", "Plant at Summit", "Wait a day", "Compost"] {
     tab.click(label)

@@ -91,6 +91,7 @@ pub fn refusal(why: Refusal) -> Text {
     :same_plant => "A cross takes two plants."
     :last_wild_plant => "That's the last of a wild family, so the conductor won't part with it."
     :unfit_name => "A name needs 1 to {names.longest_name} letters."
+    :name_taken(spelling) => "There's already a family called {spelling}."
     :out_of_date => "The garden had changed in another tab, so that wasn't done. Here it is now."
   }
 }

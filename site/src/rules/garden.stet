@@ -29,6 +29,7 @@ pub type Refusal =
   | same_plant
   | last_wild_plant
   | unfit_name
+  | name_taken(Text)  // It's spelled as the family that has it spells it.
   | out_of_date
 
 pub type Garden {
@@ -235,20 +236,39 @@ pub fn Garden.cross(edit self, one: Place, other: Place, luck: u16) -> Place {
   }
 
   claim if succeeds { is_same_except(old @plants, @plants, result) }
+  claim if succeeds {
+    @families[@plants[result].family].name == old @name_for_seed()
+  }
+
   claim if fails why {
     if why == :same_plant { one == other } else { @bears_out(why, one) or @bears_out(why, other) }
   }
 
-  claim never panics
+  claim never panics except [names.none_left]
 
   if one == other { fail Refusal.same_plant }
   parents = Parents { mother: @parent_at(one).family, father: @parent_at(other).family }
   pot = @first_free(places.pots) else fail Refusal.no_free_pot
   seed = genes.cross(@families[parents.mother].genes, @families[parents.father].genes, luck)
-  name = names.for_seedling(@seedling_count())
+  name = @name_for_seed()
   @plants[pot] = Plant { family: @families.size }
   @families.push(Family { name, genes: seed, parents })
   pot
+}
+
+// The next seedling's own name, or else the first after it that no family has.
+fn Garden.name_for_seed(self) -> Text {
+  claim is_free_for(@families.size, result, @families)
+  claim any number: Size {
+    result == names.for_seedling(number)
+      and number >= @seedling_count()
+      and (every passed in @seedling_count()..number {
+        not is_free_for(@families.size, names.for_seedling(passed), @families)
+      })
+  }
+
+  taken = Set.of(@families.map(it => names.key(it.name)))
+  names.for_seedling(names.first_free(@seedling_count(), taken))
 }
 
 // Throws a plant away. Its family stays on record.
@@ -268,14 +288,32 @@ pub fn Garden.compost(edit self, place: Place) {
 }
 
 pub fn Garden.rename(edit self, family: FamilyId, typed: Str) {
-  claim succeeds == (family < @families.size and names.tidy(typed) is not none)
+  claim succeeds
+    == (family < @families.size
+      and names.tidy(typed) is some(tidied)
+      and is_free_for(family, tidied, old @families))
   claim if fails { identical(self, old self) } else { names.tidy(typed) == @families[family].name }
   claim every id, it in old @families { id == family or @families[id].name == it.name }
   claim @plants == old @plants
+  claim if fails why {
+    match why {
+      :nothing_there => family >= @families.size
+      :name_taken(spelling) => names.tidy(typed) is some(tidied)
+        and names.key(spelling) == names.key(tidied)
+        and (any id, it in @families { id != family and it.name == spelling })
+      else => why == :unfit_name and names.tidy(typed) is none
+    }
+  }
+
   claim never panics
 
   if family >= @families.size { fail Refusal.nothing_there }
-  @families[family].name = names.tidy(typed) else fail Refusal.unfit_name
+  name = names.tidy(typed) else fail Refusal.unfit_name
+  for id, it in @families {
+    if id != family and names.key(it.name) == names.key(name) { fail Refusal.name_taken(it.name) }
+  }
+
+  @families[family].name = name
 }
 
 pub fn Garden.is_last_of_family(self, place: Place) -> Bool {

@@ -55,6 +55,12 @@ pub fn with_genes(take garden: Garden, family: FamilyId, others: Genes) -> Garde
   garden
 }
 
+// A save from before names had to differ could have any name here.
+pub fn with_name(take garden: Garden, family: FamilyId, name: Str) -> Garden {
+  garden.families[family].name = name
+  garden
+}
+
 // A garden at Cloud Gate, with a grown Moon Cushion in plot 0 and Ghost Velvet in plot 2.
 fn ready_to_cross() -> Garden {
   var garden = Garden()
@@ -89,6 +95,39 @@ test "a family can be renamed, but not to nothing" {
   garden.rename(moon, " Pincushion ")
   expect garden.rename(moon, "  ") fails Refusal.unfit_name
   expect garden.families[moon].name == "Pincushion"
+}
+
+test "a name that an old save has twice is taken for both, until one gives it up" {
+  var garden = with_name(Garden(), moon, "Ghost Velvet")
+  expect garden.rename(moon, "GHOST VELVET") fails Refusal.name_taken("Ghost Velvet")
+  garden.rename(3, "Shroud")
+  expect garden.rename(moon, "GHOST VELVET") succeeds
+}
+
+fn next_seed(edit garden: Garden) -> Text {
+  garden.compost(garden.cross(:bed(:clouds, 0), :bed(:clouds, 2), 0))
+  garden.families[garden.families.size - 1].name
+}
+
+test "a seed passes over a run of taken names, and doesn't go back for one that's given up" {
+  var garden = ready_to_cross()
+  expect next_seed(edit garden) == "Morning Bell"
+  for family in 0..6 {
+    garden.rename(family, names.for_seedling(family + 1).upper_ascii())
+  }
+
+  expect next_seed(edit garden) == "Velvet Penny"
+  garden.rename(0, "Doily")
+  garden.rename(2, "Antimacassar")
+  expect next_seed(edit garden) == "Lantern Waltz"
+}
+
+test "a seed's name is found even when the pairs of words have all been used" {
+  var garden = ready_to_cross()
+  garden.rename(moon, "morning  bell 2")
+  seeds = List.filled_by(143, number => names.for_seedling(number))
+  for name in seeds { expect next_seed(edit garden) == name }
+  expect next_seed(edit garden) == "Little Bonnet 2"
 }
 
 test "a garden reads back as it was saved" {

@@ -13,13 +13,29 @@ const second_words: List<Text> = [
   "Wish",
 ]
 
-// The name that a seedling starts with. The two lists' sizes have no factor in common, so every
+// Seedlings' names, in their usual order. The two lists' sizes have no factor in common, so every
 // pair of words is used before any comes round again, and then it gets a number.
 pub fn for_seedling(number: Size) -> Text {
   words = "{first_words[number % first_words.size]} {second_words[number % second_words.size]}"
   round = number / (first_words.size * second_words.size)
   if round == 0 { words } else { "{words} {round + 1}" }
 }
+
+// The first seedling's number, starting at `from`, whose name isn't among the keys that are taken.
+pub fn first_free(from: Size, taken: Set<Text>) -> Size {
+  claim result >= from and not taken.has(key(for_seedling(result)))
+  claim every number in from..result { taken.has(key(for_seedling(number))) }
+
+  for number in from..=from + taken.size {
+    if not taken.has(key(for_seedling(number))) { return number }
+  }
+
+  none_left()
+}
+
+// No two seedlings' names are the same, so there can't be a longer run of taken ones than there are
+// families. That's tested below, and not proved.
+pub fn none_left() -> never { panic("a seedling's name came round twice") }
 
 // A name as someone typed it, without the spaces round it, or none if it's blank or too long.
 pub fn tidy(typed: Str) -> Text? {
@@ -39,7 +55,7 @@ fn is_visible(name: Str) -> Bool {
   name.chars.any(it => not it.is_space() and not unicode.is_default_ignorable(it))
 }
 
-expect Set.of(List.filled_by(500, number => key(for_seedling(number)))).size == 500
+expect Set.of(List.filled_by(20_000, number => key(for_seedling(number)))).size == 20_000
 expect tidy("  Édith ") == "Édith" and tidy(" \t") is none
 expect tidy("é".repeat(24)) is not none and tidy("e".repeat(25)) is none
 

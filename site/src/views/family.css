@@ -59,7 +59,19 @@ footer {
 }
 
 .whereabouts { flex: 1 1 260px }
-form { display: flex; flex-direction: row; gap: 6px; margin: 0 }
+form { position: relative; display: flex; flex-direction: row; gap: 6px; margin: 0 }
+
+/* It floats over the box, so that no button moves to make room for it. */
+.clash {
+  position: absolute;
+  inset: auto 0 calc(100% + 6px);
+  padding: 6px 10px;
+  border-radius: 8px;
+  background: var(--tram-red);
+  color: var(--sheet);
+  line-height: 1.25;
+  box-shadow: var(--lift);
+}
 
 @media (max-width: 700px) {
   .notebook { padding: 14px }

@@ -65,8 +65,16 @@ view Findings(row: Row) {
 view Rename(family: FamilyId) {
   var typed = ""
 
+  // A clash is told beside the box, since a phone's keyboard can push a notice out of sight.
+  var clash: Text? = none
+
   fn submit() {
-    game.rename(family, @typed) catch refusal { return game.refuse(refusal) }
+    @clash = none
+    game.rename(family, @typed) catch refusal {
+      if refusal is :name_taken(_) { @clash = words.refusal(refusal) } else { game.refuse(refusal) }
+      return
+    }
+
     @typed = ""
   }
 
@@ -76,7 +84,9 @@ view Rename(family: FamilyId) {
       placeholder="A name of your own"
       maxlength={names.longest_name}
       value={edit @typed}
+      on.input={@clash = none}
     />
     <button disabled={names.tidy(@typed) is none}>"Rename"</button>
+    if @clash is some(clash) { <p class="clash" role="alert">{clash}</p> }
   </form>
 }

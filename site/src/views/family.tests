@@ -1,7 +1,8 @@
 import json
 import test_tabs { BrowserTab, css, open_tab, role }
-import ../helpers { bed, cross_at_cloud_gate, pots, ride }
+import ../helpers { bed, cross_at_cloud_gate, open_saved, pots, ride }
 import ../rules/garden { Garden }
+import ../rules/names
 
 with test_tabs
 
@@ -100,6 +101,39 @@ test "a family can't take another's name, but can respell its own" {
     rename_to(tab, name)
     expect tab.texts(css(".notebook h2")) == [name] and tab.value("New name") == ""
   }
+}
+
+test "a clash can be read with the notes open, moves no button, and goes with the next key" {
+  set_time_limit(120s)
+  (width, height) = each((360, 640), (667, 340), (1280, 800))
+  widest = "W".repeat(names.longest_name)
+  var it = Garden()
+  it.rename(0, widest)
+  tab = open_saved(it)
+  tab.resize(width, height)
+  tab.click("Family notes")
+  tab.type("New name", widest.lower_ascii())
+  buttons = tab.bounding_boxes(css(".notebook button"))
+  tab.press("enter")
+  expect tab.texts(role(:alert)) == ["There's already a family called {widest}."]
+  expect tab.bounding_boxes(css(".notebook button")) == buttons
+
+  (clash, notes) = (tab.bounding_box(role(:alert)), tab.bounding_box(css(".notebook")))
+  expect notes.x <= clash.x and clash.x + clash.width <= notes.x + notes.width
+  expect notes.y <= clash.y and clash.y + clash.height <= tab.bounding_box("New name").y
+  expect not tab.overflows_horizontally(role(:alert))
+  tab.press("backspace")
+  expect tab.texts(role(:alert)) == []
+}
+
+test "two tabs can't give one name to two families" {
+  (one, other) = (open_tab("/"), open_tab("/"))
+  one.click("Family notes")
+  other.click(css("tbody .name", text: "Maiden Lace"))
+  for tab in [one, other] { tab.type("New name", "Doily") }
+  for tab in [one, other] { tab.click("Rename") }
+  expect other.is_visible("There's already a family called Doily.")
+  expect other.texts(css(".notebook h2")) == ["Maiden Lace"]
 }
 
 test "a seed whose name is taken gets the next one" {
