@@ -82,8 +82,18 @@ in rules/chart.stet, caught by a proof
 
 Renaming does nothing
 in rules/garden.stet, caught by a proof
-- @families[family].name = names.tidy
-+ _ = names.tidy
+- @families[family].name = name
++ _ = name
+
+A name is taken only if it's spelled the same
+in rules/garden.stet, caught by a proof
+- names.key(it.name) == names.key(name) { fail
++ it.name == name { fail
+
+A seed passes over a name that's free
+in rules/names.stet, caught by a proof
+- for number in from..=from + taken.size
++ for number in from + 1..=from + taken.size + 1
 
 A move takes a day
 in rules/garden.stet, caught by a proof
@@ -258,3 +268,23 @@ The ticket says to ride on, with no room anywhere
 in rules/advice.stet, caught by a proof
 - Station.all.any(station => has_room(
 + Station.all.any(station => not has_room(
+
+Two spaces make a new name
+in rules/names.stet, caught by rules/names.stet
+- unicode.words(name).join(" ")
++ name
+
+The pots are numbered from the right
+in rules/places.stet, caught by views/marker.tests
+- :pot(pot) => pot + 1
++ :pot(pot) => 3 - pot
+
+Notices hang from the top of the page
+in app.css, caught by notices.tests
+- inset: anchor(--work top)
++ inset: 0
+
+Notices scroll away with the sky
+in app.css, caught by notices.tests
+- position: sticky
++ position: relative
