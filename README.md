@@ -168,8 +168,8 @@ Stet's experimental model of a page.
   longest names. There the bed has two rows, and the stop's own ground runs behind both.
 - That each plot and pot shows the number that the ticket and the menus use for it, clear of every
   name. Both get it from one function.
-- That notices keep off the ticket, the stops and Wait a day, in 33 windows from 360 by 320 pixels to
-  1920 by 1000, and that they stay in sight as the page scrolls.
+- That notices keep off the ticket, the stops and Wait a day, in 33 windows from 360 by 320 pixels
+  to 1920 by 1000, and that they stay in sight as the page scrolls.
 
 To check the checks, `slow/planted_mistakes.py` plants each mistake from slow/mistakes.txt in a copy
 of the project, and fails unless it's caught. That takes a few minutes, so the gate doesn't run it.
@@ -187,4 +187,5 @@ of the project, and fails unless it's caught. That takes a few minutes, so the g
 
 The page uses Stet's look, icons, dialogs, menus, toasts and tooltips, and extra/data_table for the
 chart. It leaves out extra/sortable, since plots and pots are fixed places and not a list to put in
-order, and extra/zoomable, since the whole mountain fits on the screen.
+order, and extra/zoomable, since the whole mountain fits on the screen. Notices are placed by CSS,
+and not by widgets/floating, whose panel would move back over the stops to fit in a short window.

@@ -37,24 +37,24 @@ h2, p, .toast, [role="menuitem"] { overflow-wrap: anywhere }
 .at-summit { --sky: #3f6fc0; --horizon: #c5def5; --tint: #cddcf6 }
 
 /*
-  Notices hang from --sky (see app.css), which is clear of the ticket and the stops however those
+  Notices hang from --hook (see app.css), which is clear of the ticket and the stops however those
   are laid out. A browser that has no anchors leaves them at the window's foot.
 */
-@supports (anchor-name: --sky) {
+@supports (anchor-name: --hook) {
   .toasts {
     position: absolute !important;
-    position-anchor: --sky;
+    position-anchor: --hook;
     max-width: anchor-size(width);
     --toasts-inset: anchor(top) anchor(right) auto auto;
   }
 
-  /* Stet says here that a save has failed. It stays at the foot, unless the stops could be there. */
-  #notices { left: anchor(--sky left) }
+  /* Stet says here that a save has failed. It stays at the foot, unless the stops may be there. */
+  #notices { left: anchor(--hook left) }
 
   @media (max-height: 520px) {
     #notices {
       position: absolute;
-      position-anchor: --sky;
+      position-anchor: --hook;
       inset: calc(anchor(top) + 8px) auto auto anchor(left);
       max-width: max(15rem, anchor-size(width) - 22rem);
     }

@@ -28,7 +28,7 @@ h1 { margin-right: auto; font-size: 1.75rem }
 }
 
 /*
-  --sky marks the top of the stop's picture. Once that has scrolled away it slides down this rail,
+  --hook marks the top of the stop's picture. Once that has scrolled away it slides down this rail,
   to stay at the top of the window.
 */
 .notice-rail {
@@ -44,7 +44,7 @@ h1 { margin-right: auto; font-size: 1.75rem }
   display: block;
   height: 1px;
   margin-inline: 6px;
-  anchor-name: --sky;
+  anchor-name: --hook;
   /* Else Chromium paints the notices as if this had never slid, which only a picture shows. */
   will-change: transform;
 }

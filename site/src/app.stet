@@ -52,6 +52,7 @@ view Page() {
     <Notebook/>
     <PrizeGiving/>
     <tooltips.Tooltips/>
+    // Nothing is drawn in this. The styles hang the notices from it.
     <div class="notice-rail"></div>
     <toasts.ToastList/>
     <dialog.ConfirmDialog/>
