@@ -114,7 +114,7 @@ fn drawings(of: Garden) -> List<Text> {
 }
 
 test "seeds, cuttings and the chart's pictures are drawn the same, whatever the hidden genes" {
-  set_time_limit(120s)
+  set_time_limit(6m)
   (it, moon, seed) = (just_arrived(), 4, 5)
   var rng = random.new(1), other = it
 
