@@ -17,6 +17,7 @@ It's written in Stet, whose pages are experimental. It has been tried only in Ch
 - Press a stop on the map to ride there, and an empty plot to plant a pot.
 - Plots are marked 1 to 5 and pots 1 to 3, and the ticket and the menus call them by those numbers.
 - The chart fills in as your plantings grow. Press a family's name to see what they tell you.
+- Press Plan a cross, by the chart or in a family's notes, to see what two families could give.
 - There are four charms: a cushion's shape, silver, frills and flowers. Any three make a plant
   lovely. A family that's lovely at all five stops wins a rosette, and one that has every charm at
   all five wins gold.
@@ -30,7 +31,8 @@ bring it up to date, and says so.
 The day's news and refusals come as notices, which hang in the sky of the stop's picture, or at the
 top of the window once that has scrolled away. With the page scrolled to the top, at any width from
 360 pixels, none covers the ticket, a stop's button or Wait a day, and no button moves for one. A
-browser without CSS anchor positioning puts them at the foot of the window instead.
+browser without CSS anchor positioning puts them at the foot of the window instead. While a dialog
+is open they have a strip of their own above it, so that none covers its buttons.
 
 ## What the brief left open
 
@@ -44,6 +46,31 @@ browser without CSS anchor positioning puts them at the foot of the window inste
 - A plant has two genes for each charm. Each brings the charm always, never, or with cold, warmth,
   fog or sun, and the stronger of the two decides. So two fickle genes can cover for each other.
 - A bed has five plots. Any plant can be composted, except the last of a wild family.
+
+## Planning a cross
+
+The page reasons from your plantings, and from who is whose parent, and from nothing else. A
+deduction isn't a planting, and planning changes nothing until you make the cross.
+
+- For each charm, a family has one of the 21 pairs of always, cold, warmth, fog, sun and never. A
+  pair is struck out if it disagrees with a planting, if the family's parents couldn't give it, or
+  if it couldn't have given one of the family's seedlings. That's repeated until nothing more goes.
+  Lost families count, and two parents are treated separately, even if they're one family.
+- The notes give "cold + fog" if one pair remains, "sun + ?" if all that remain share that gene, and
+  otherwise "? + ?".
+- A *possible seed* takes, for each charm, one gene from a remaining pair of each parent. A charm at
+  a stop is Sure if every possible seed shows it, and Never if none does. Otherwise it's Likely if
+  all of one parent's remaining pairs show it, and else Unknown.
+- "At best" is the most stops at which any one possible seed is lovely. The Cross menu gives it too.
+- A prize has "no chance" if no possible seed wins it. Otherwise its chance is the lowest that the
+  parents' remaining pairs give, with "at least" unless all their genes are known, or "not known" if
+  that's zero. Gold counts as a rosette.
+- Make this cross uses each family's lowest-numbered plant of eight leaves or more in this bed, or
+  the lowest two for one family. If it can't, it says all that's missing. Like any tending, it waits
+  for the tram to stop.
+- The planner opens with no family chosen, or from a family's notes with that one first. It lists
+  the pair's seedlings ten to a page, as the chart does.
+- A save is turned away if a seedling has genes for a charm that its parents couldn't have given it.
 
 ## Names
 
