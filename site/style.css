@@ -68,3 +68,39 @@ h2, p, .toast, [role="menuitem"] { overflow-wrap: anywhere }
 
 /* The day's news has a line for each planting. */
 .toast { white-space: pre-line }
+
+/*
+  Stet moves the notices into whichever dialog is open. There they have a strip of their own at the
+  top of the window, and scroll if they outgrow it. Every dialog leaves the strip free, so that no
+  button moves when one comes.
+*/
+dialog {
+  --strip: clamp(3rem, 14dvh, 7rem);
+  inset-block: var(--strip) 8px;
+  max-height: calc(100dvh - var(--strip) - 8px);
+  margin-block: auto;
+}
+
+dialog :is(.toasts, #notices) {
+  position: fixed !important;
+  position-anchor: auto;
+  inset: 4px 8px auto !important;
+  width: fit-content;
+  max-width: calc(100vw - 16px);
+  max-height: calc(var(--strip) - 8px) !important;
+  margin: 0 auto;
+  overflow-y: auto;
+}
+
+dialog .toast { width: min(34rem, 100vw - 16px); padding-block: 5px; line-height: 1.25 }
+dialog .toast:last-of-type { order: -1 }
+
+@media (max-width: 700px) {
+  dialog :is(.toast, #notices) { gap: 2px; padding-inline: 8px 4px; font-size: 0.72rem }
+}
+
+/* If a save has failed too, the two share the strip. */
+dialog:has(.toast):has(#notices > *) :is(.toasts, #notices) { width: calc(50vw - 12px) }
+dialog:has(.toast):has(#notices > *) .toast { width: auto }
+dialog:has(.toast) #notices { margin-left: 0 }
+dialog:has(#notices > *) .toasts { margin-right: 0 }

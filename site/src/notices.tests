@@ -1,7 +1,7 @@
 // Where notices go. These need layout, so they run in Chromium.
 import test_tabs { BoundingBox, BrowserTab, css, open_tab, wait }
 import ./helpers { cross_at_cloud_gate, open_saved, whereabouts }
-import ./rules/breeding { sown }
+import ./rules/breeding { one_stop_from_a_rosette, sown }
 import ./rules/names
 import ./rules/garden { Garden }
 
@@ -132,4 +132,65 @@ test "no button moves as notices come, are dismissed and fade" {
   tab.hover(css("h1"))
   wait(10s)
   expect tab.count(css(".toast")) == 0 and buttons(tab) == before
+}
+
+// The open dialog and those of its buttons that aren't scrolled out of it, if a notice lies over
+// them. A pile of notices is cut off at the edge of its own box.
+fn covered_in_dialog(tab: BrowserTab) -> List<BoundingBox> {
+  (frame, piles) = (tab.bounding_box(css("dialog")), tab.bounding_boxes(css(".toasts, #notices")))
+  expect not notices(tab).is_empty() and piles.all(it => it.y >= 0.0)
+  controls = tab.bounding_boxes(css("dialog button:not(.toasts *, #notices *)"))
+  ([frame] + controls.filter(it => it.overlaps(frame))).filter(box => {
+    piles.any(it => it.overlaps(box))
+  })
+}
+
+test "the news of three seeds leaves the notes' Close button to be pressed" {
+  set_time_limit(120s)
+  tab = open_saved(sown(3))
+  tab.resize(each(360, 390, 768, 1280), 800)
+  tab.click("Wait a day")
+  tab.click("Family notes")
+  expect covered_in_dialog(tab) == []
+  tab.click("Close")
+  expect tab.count(css("dialog")) == 0 and tab.has_text(css(".toast"), "Ticket Thimble at Summit")
+}
+
+test "no notice covers a dialog, in a window of any shape" {
+  set_time_limit(4m)
+  tab = stage(each(Scene.longest_news, Scene.failed_save))
+  opener = each("Family notes", "How to play", "New game")
+  tab.press_in(opener, "enter")
+  for width in [360, 768, 1280, 1920] {
+    for height in [320, 800] {
+      tab.resize(width, height)
+      expect (width, height, covered_in_dialog(tab)) == (width, height, [])
+    }
+  }
+}
+
+test "no notice covers a prize-giving" {
+  tab = open_saved(one_stop_from_a_rosette(false))
+  tab.resize(each(360, 1280), 560)
+  for label in ["Plant in plot 1", "Plant in plot 2", "Wait a day"] { tab.click(label) }
+  expect tab.is_visible("Keep gardening") and covered_in_dialog(tab) == []
+}
+
+test "no button of a dialog moves as a notice goes" {
+  tab = open_saved(sown(3))
+  tab.resize(360, 640)
+  tab.click("Wait a day")
+  tab.click("Family notes")
+  before = tab.bounding_box("Close")
+  tab.click("Dismiss")
+  expect tab.count(css(".toast")) == 0 and tab.bounding_box("Close") == before
+}
+
+test "over a dialog, the newest notice is the first in sight" {
+  tab = open_saved(sown(3))
+  tab.resize(360, 640)
+  for label in ["Wait a day", "Take a cutting", "Family notes"] { tab.click(label) }
+  (pile, newest) = (css(".toasts"), css(".toast", showing: "needs 8 leaves"))
+  (strip, box) = (tab.bounding_box(pile), tab.bounding_box(newest))
+  expect strip.y <= box.y and box.y + box.height <= strip.y + strip.height
 }
