@@ -92,8 +92,8 @@ in rules/garden.stet, caught by a proof
 
 A seed passes over a name that's free
 in rules/names.stet, caught by a proof
-- for number in from..=from + taken.size
-+ for number in from + 1..=from + taken.size + 1
+- var number = from
++ var number = from + 1
 
 A move takes a day
 in rules/garden.stet, caught by a proof
@@ -271,8 +271,8 @@ in rules/advice.stet, caught by a proof
 
 Two spaces make a new name
 in rules/names.stet, caught by rules/names.stet
-- unicode.words(name).join(" ")
-+ name
+- spaced = single_spaced(name)
++ spaced = Text(name)
 
 The pots are numbered from the right
 in rules/places.stet, caught by views/marker.tests

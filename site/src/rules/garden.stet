@@ -244,7 +244,7 @@ pub fn Garden.cross(edit self, one: Place, other: Place, luck: u16) -> Place {
     if why == :same_plant { one == other } else { @bears_out(why, one) or @bears_out(why, other) }
   }
 
-  claim never panics except [names.none_left]
+  claim never panics
 
   if one == other { fail Refusal.same_plant }
   parents = Parents { mother: @parent_at(one).family, father: @parent_at(other).family }

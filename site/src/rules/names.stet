@@ -13,29 +13,50 @@ const second_words: List<Text> = [
   "Wish",
 ]
 
+const names_to_a_round = first_words.size * second_words.size
+
 // Seedlings' names, in their usual order. The two lists' sizes have no factor in common, so every
 // pair of words is used before any comes round again, and then it gets a number.
 pub fn for_seedling(number: Size) -> Text {
+  claim result.bytes.is_ascii() and round_of(result) == number / names_to_a_round
+
   words = "{first_words[number % first_words.size]} {second_words[number % second_words.size]}"
-  round = number / (first_words.size * second_words.size)
+  round = number / names_to_a_round
+  prove digits(words) == []
+  prove digits("{words} {round + 1}") == digits("{round + 1}")
+  prove digits("{round + 1}") == signed_decimal(round + 1)
+  proof decimal_back(round + 1)
   if round == 0 { words } else { "{words} {round + 1}" }
 }
 
+spec fn digits(text: [u8]) -> [u8] { text.filter(it => '0' <= it <= '9') }
+
+// The round that a seedling's name is from, going by its number.
+spec fn round_of(name: [u8]) -> Int { max(0, value_of_digits(digits(name), 10) - 1) }
+
 // The first seedling's number, starting at `from`, whose name isn't among the keys that are taken.
 pub fn first_free(from: Size, taken: Set<Text>) -> Size {
+  require from <= 1 << 48
   claim result >= from and not taken.has(key(for_seedling(result)))
   claim every number in from..result { taken.has(key(for_seedling(number))) }
+  claim never panics
 
-  for number in from..=from + taken.size {
-    if not taken.has(key(for_seedling(number))) { return number }
+  // Each round that's passed has a key of its own among those taken, so there are only so many.
+  spec rounds = taken.keys().map(it => round_of(it))
+  spec first = from / names_to_a_round
+  var number = from
+  while taken.has(key(for_seedling(number))) {
+    invariant number >= from
+      and (every passed in from..number { taken.has(key(for_seedling(passed))) })
+    invariant every round in first..number / names_to_a_round { rounds.has(round) }
+
+    prove rounds.has(number / names_to_a_round)
+    proof pigeonhole(range_list(first, number / names_to_a_round), round => round, rounds)
+    number += 1
   }
 
-  none_left()
+  number
 }
-
-// No two seedlings' names are the same, so there can't be a longer run of taken ones than there are
-// families. That's tested below, and not proved.
-pub fn none_left() -> never { panic("a seedling's name came round twice") }
 
 // A name as someone typed it, without the spaces round it, or none if it's blank or too long.
 pub fn tidy(typed: Str) -> Text? {
@@ -49,7 +70,45 @@ pub fn tidy(typed: Str) -> Text? {
 
 // Two names count as the same if they have the same key, which leaves out only their capitals and
 // how many spaces are between their words. unicode.name_key would merge other look-alikes too.
-pub fn key(name: Str) -> Text { unicode.fold_full(unicode.words(name).join(" ")) }
+pub fn key(name: Str) -> Text {
+  claim if name.bytes.is_ascii() { digits(result) == digits(name) }
+
+  spaced = single_spaced(name)
+  folded = unicode.fold_full(spaced)
+  prove if name.bytes.is_ascii() { folded == spaced.lower_ascii() }
+  proof capitals_are_not_digits(spaced, folded)
+  folded
+}
+
+proof fn capitals_are_not_digits(text: [u8], folded: [u8]) {
+  claim if folded == text.lower_ascii() { digits(folded) == digits(text) }
+
+  if text.size > 0 and folded.size > 0 { capitals_are_not_digits(text[1..], folded[1..]) }
+}
+
+// This joins the same words as unicode.words finds, but in a way that a proof can follow.
+fn single_spaced(name: Str) -> Text {
+  claim if name.bytes.is_ascii() { result.bytes.is_ascii() and digits(result) == digits(name) }
+
+  var spaced = "", is_after_a_word = false
+  for it in name.chars {
+    invariant if name.bytes.is_ascii() {
+      spaced.bytes.is_ascii()
+        and _rest.bytes.is_ascii()
+        and digits(spaced) + digits(_rest) == digits(name)
+    }
+
+    if it.is_space() or it == '\u{feff}' {
+      is_after_a_word = not spaced.is_empty()
+    } else {
+      if is_after_a_word { spaced.push(' ') }
+      spaced.push_char(it)
+      is_after_a_word = false
+    }
+  }
+
+  spaced
+}
 
 fn is_visible(name: Str) -> Bool {
   name.chars.any(it => not it.is_space() and not unicode.is_default_ignorable(it))
@@ -69,6 +128,14 @@ test "names are the same whatever their capitals, and however many spaces part t
   )
 
   expect key(one) == key(other)
+}
+
+test "words are parted by just the characters that part them for unicode.words" {
+  for code in 0..0x1_0000 {
+    it = Char.of(code) else continue
+    name = "{it}a{it}{it}b {it}c{it}"
+    expect single_spaced(name) == unicode.words(name).join(" ")
+  }
 }
 
 test "other look-alikes are different names" {
