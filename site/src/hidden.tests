@@ -39,7 +39,7 @@ fn news(of: Garden) -> (Int, Text) {
 }
 
 test "the chart, the hearts and the notes read the same, whatever the hidden genes" {
-  set_time_limit(120s)
+  set_time_limit(8m)
   var rng = random.new(1), compared = 0
   for seed in 0..12 {
     it = wandering.eve_of_news(seed) else continue
@@ -84,11 +84,17 @@ fn markup(tab: BrowserTab, path: Str) -> List<Text> {
 // planted one of those. So the bed and the pots both hold plants that are untried here.
 fn just_arrived() -> Garden {
   var it = Garden()
-  it.move(it.take_cutting(:bed(:summit, 2)), :bed(:summit, 0))
-  it.pass_day(:summit)
-  _ = it.cross(:bed(:summit, 0), :bed(:summit, 2), 0)
-  for _ in 0..2 { _ = it.take_cutting(:bed(:summit, 2)) }
+  it.move(:bed(:summit, 2), :pot(2))
+  travel(edit it, :clouds)
+
+  // Moon Cushion itself comes along, but spends no day in a bed.
+  it.move(:pot(2), :bed(:clouds, 0))
+  _ = it.cross(:bed(:clouds, 0), :bed(:clouds, 2), 0)
+  it.move(:bed(:clouds, 0), :pot(2))
   travel(edit it, :meadow)
+  it.move(:pot(2), :bed(:meadow, 0))
+  for _ in 0..2 { _ = it.take_cutting(:bed(:meadow, 0)) }
+  it.compost(:bed(:meadow, 0))
   it.move(:pot(2), :bed(:meadow, 0))
   it
 }
@@ -120,7 +126,7 @@ test "seeds, cuttings and the chart's pictures are drawn the same, whatever the 
 
   // No gene could bring Moon Cushion frills here, and none at all at the summit.
   while surprises(it, other, moon, :meadow) < 3 or surprises(it, other, seed, :meadow) < 4 {
-    other = lookalike(it, edit rng)
+    other = lookalike(other, edit rng)
   }
 
   (ours, theirs) = (drawings(it), drawings(other))

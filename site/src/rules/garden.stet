@@ -45,6 +45,12 @@ pub type Garden {
   claim every id, family in @families {
     if family.parents is some(parents) { parents.mother < id and parents.father < id }
   }
+  // A seedling's charms come from its parents, which is what lets one be deduced from the others.
+  claim every family in @families {
+    if family.parents is some(parents) {
+      family.genes.could_come_from(@families[parents.mother].genes, @families[parents.father].genes)
+    }
+  }
   claim @families.size >= 5
     and (every id, family in @families { (family.parents is none) == (id < 5) })
   // No wild family ever dies out, so no gene is lost for good.

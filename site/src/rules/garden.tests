@@ -55,6 +55,12 @@ pub fn with_genes(take garden: Garden, family: FamilyId, others: Genes) -> Garde
   garden
 }
 
+// The same for all the families at once, so that seedlings can change along with their parents.
+pub fn with_all_genes(take garden: Garden, others: [Genes]) -> Garden {
+  for family, it in others { garden.families[family].genes = it }
+  garden
+}
+
 // A save from before names had to differ could have any name here.
 pub fn with_name(take garden: Garden, family: FamilyId, name: Str) -> Garden {
   garden.families[family].name = name
@@ -147,6 +153,24 @@ test "a saved garden with a sixth wild family is turned away" {
   damaged = json.encode(garden).replace(`"parents":{"mother":4,"father":3}`, `"parents":null`)
   expect damaged != json.encode(garden)
   expect json.try_decode<Garden>(damaged) is none
+}
+
+test "a saved seedling is turned away if its parents couldn't have given it its genes" {
+  var garden = ready_to_cross()
+  _ = garden.cross(:bed(:clouds, 0), :bed(:clouds, 2), 0)
+  (cold, fog) = (genes.Response.follows(:cold), genes.Response.follows(:fog))
+  (first, second, is_possible) = each(
+    (cold, fog, true),
+    (fog, cold, true),
+    (cold, cold, false),
+    (genes.Response.steady, fog, false),
+  )
+
+  saved = json.encode(garden.families[5])
+  silver = genes.Pair { first, second }
+  edited = Family { ..garden.families[5], genes: Genes { ..garden.families[5].genes, silver } }
+  read_back = json.try_decode<Garden>(json.encode(garden).replace(saved, json.encode(edited)))
+  expect read_back?.families.last() == if is_possible { some(edited) } else { none }
 }
 
 test "the garden won't say how a family would look where it hasn't been tried" {

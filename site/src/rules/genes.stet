@@ -103,7 +103,7 @@ pub spec fn brings(gene: Response, station: Station) -> Bool {
   }
 }
 
-pub spec fn Genes.pair(self, charm: Charm) -> Pair<Response> {
+pub fn Genes.pair(self, charm: Charm) -> Pair<Response> {
   match charm {
     :cushion => @cushion
     :silver => @silver
@@ -181,4 +181,15 @@ pub spec fn is_child(child: Genes, mother: Genes, father: Genes) -> Bool {
 spec fn is_handed_down<T: Equal>(child: Pair<T>, mother: Pair<T>, father: Pair<T>) -> Bool {
   (child.first == mother.first or child.first == mother.second)
     and (child.second == father.first or child.second == father.second)
+}
+
+pub fn Pair.has<T: Equal>(self, gene: T) -> Bool { @first == gene or @second == gene }
+
+// For each charm, one of the two genes is the mother's and the other is the father's, in either
+// order.
+pub fn Genes.could_come_from(self, mother: Genes, father: Genes) -> Bool {
+  Charm.all.all(charm => {
+    (own, hers, his) = (@pair(charm), mother.pair(charm), father.pair(charm))
+    (hers.has(own.first) and his.has(own.second)) or (hers.has(own.second) and his.has(own.first))
+  })
 }

@@ -1,37 +1,69 @@
 // Gardens that differ only in what the player hasn't tried.
 import random { Rng }
-import ./garden { Garden, Trial, hidden_genes, with_genes }
+import ./garden { Garden, Trial, hidden_genes, with_all_genes }
 import ./genes { Breadth, Charm, Genes, Hue, Pair, Response }
 import ./plant { FamilyId }
 import ./stations { Station, Weather }
 
 // A garden that the player couldn't tell from this one, though its untried plantings may differ. A
-// seed that has never grown can have any genes at all.
+// seed that has never grown can have any genes that its parents could give.
 pub fn lookalike(of: Garden, edit rng: Rng) -> Garden {
-  var other = of
-  for family in 0..of.families.size {
-    tried = Station.all.filter(station => of.trials.has(Trial { family, station }))
-    for _ in 0..30 {
-      before = hidden_genes(other, family)
-      after = mutant(before, edit rng)
-      if tried.all(station => after.form_at(station) == before.form_at(station)) {
-        other = with_genes(other, family, after)
+  var others = all_genes(of)
+  for _ in 0..30 {
+    for family, it in of.families {
+      before = others[family]
+      donor = match it.parents {
+        some(parents) =>
+          genes.cross(others[parents.mother], others[parents.father], u16.wrap(rng.next()))
+        none => any_genes(edit rng)
       }
+
+      others[family] = mutant(before, donor, edit rng)
+      tried = Station.all.filter(station => of.trials.has(Trial { family, station }))
+      looks_the_same = tried.all(stop => others[family].form_at(stop) == before.form_at(stop))
+      if not looks_the_same or not fit_the_pedigree(others, of) { others[family] = before }
     }
   }
 
-  other
+  with_all_genes(of, others)
 }
 
-fn mutant(of: Genes, edit rng: Rng) -> Genes {
-  responses = Weather.all.map(it => Response.follows(it)) + [:absent, :steady]
+fn all_genes(of: Garden) -> List<Genes> {
+  List.filled_by(of.families.size, family => hidden_genes(of, family))
+}
+
+fn fit_the_pedigree(others: [Genes], of: Garden) -> Bool {
+  for family, it in of.families {
+    parents = it.parents else continue
+    if not others[family].could_come_from(others[parents.mother], others[parents.father]) {
+      return false
+    }
+  }
+
+  true
+}
+
+// One pair of genes is the donor's.
+fn mutant(of: Genes, donor: Genes, edit rng: Rng) -> Genes {
   match rng.below(6) {
-    0 => Genes { ..of, cushion: any_two(responses, edit rng) }
-    1 => Genes { ..of, silver: any_two(responses, edit rng) }
-    2 => Genes { ..of, frill: any_two(responses, edit rng) }
-    3 => Genes { ..of, bloom: any_two(responses, edit rng) }
-    4 => Genes { ..of, petals: any_two(Hue.all, edit rng) }
-    else => Genes { ..of, blade: any_two(Breadth.all, edit rng) }
+    0 => Genes { ..of, cushion: donor.cushion }
+    1 => Genes { ..of, silver: donor.silver }
+    2 => Genes { ..of, frill: donor.frill }
+    3 => Genes { ..of, bloom: donor.bloom }
+    4 => Genes { ..of, petals: donor.petals }
+    else => Genes { ..of, blade: donor.blade }
+  }
+}
+
+pub fn any_genes(edit rng: Rng) -> Genes {
+  responses = Weather.all.map(it => Response.follows(it)) + [:absent, :steady]
+  Genes {
+    cushion: any_two(responses, edit rng),
+    silver: any_two(responses, edit rng),
+    frill: any_two(responses, edit rng),
+    bloom: any_two(responses, edit rng),
+    petals: any_two(Hue.all, edit rng),
+    blade: any_two(Breadth.all, edit rng),
   }
 }
 
@@ -47,14 +79,9 @@ pub fn surprises(one: Garden, other: Garden, family: FamilyId, station: Station)
 
 // A lookalike that will still be one when the tram has waited a day.
 pub fn lookalike_until_tomorrow(of: Garden, edit rng: Rng) -> Garden {
-  var tomorrow = of, other = of
+  var tomorrow = of
   tomorrow.pass_day(of.tram)
-  swapped = lookalike(tomorrow, edit rng)
-  for family in 0..of.families.size {
-    other = with_genes(other, family, hidden_genes(swapped, family))
-  }
-
-  other
+  with_all_genes(of, all_genes(lookalike(tomorrow, edit rng)))
 }
 
 test "the proofs about gardens that look alike cover those with other genes" (seed: Int) {
