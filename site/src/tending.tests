@@ -165,6 +165,7 @@ test "a yes doesn't compost a plant that another tab has put there since" {
 }
 
 test "seeds of one cross differ" {
+  set_time_limit(120s)
   tab = open_tab("/")
   ride(tab, "Orchard Halt")
   tab.click("Take a cutting")

@@ -34,6 +34,45 @@ fn breed(edit it: Garden, visitor: Place, host: Place, luck: u16 = 0) -> Place {
   raise(edit it, seed, stop)
 }
 
+// Carries what's in a pot to all five stops, and gives it a day in each bed.
+pub fn tour(edit it: Garden, pot: Place) {
+  for stop in Station.all {
+    travel(edit it, stop)
+    plot = it.first_free(places.bed_at(stop)) else panic("the bed is full")
+    it.move(pot, plot)
+    it.pass_day(stop)
+    it.move(plot, pot)
+  }
+}
+
+// The wild families from these stops have been tried everywhere.
+pub fn toured(take it: Garden, homes: [Station]) -> Garden {
+  for home in homes {
+    travel(edit it, home)
+    pot = it.take_cutting(:bed(home, 2))
+    tour(edit it, pot)
+    it.compost(pot)
+  }
+
+  it
+}
+
+// Crosses a cutting of one wild plant with another in its own bed, and returns the seed's pot.
+pub fn cross_wild(edit it: Garden, visitor: Station, host: Station, luck: u16 = 0) -> Place {
+  mother = spread(edit it, :bed(visitor, 2), host)
+  seed = it.cross(mother, :bed(host, 2), luck)
+  it.compost(mother)
+  seed
+}
+
+// Maiden Lace and Meadow Button have been tried everywhere. Their seed, Morning Bell, is in pot 2.
+pub fn with_morning_bell(is_toured: Bool) -> Garden {
+  var it = toured(Garden(), [:ferns, :meadow])
+  it.move(cross_wild(edit it, :ferns, :meadow), :pot(1))
+  if is_toured { tour(edit it, :pot(1)) }
+  it
+}
+
 // The newest family has been tried everywhere but the summit, where the tram now stands with a
 // cutting of it. It's lovely at every stop, and with `is_flawless` it has every charm too.
 pub fn one_stop_from_a_rosette(is_flawless: Bool) -> Garden {

@@ -61,6 +61,19 @@ pub fn with_all_genes(take garden: Garden, others: [Genes]) -> Garden {
   garden
 }
 
+// A seedling that was bred and composted, without the journeys that would take.
+pub fn with_lost_seedling(take garden: Garden, parents: Parents, luck: u16) -> Garden {
+  (mother, father) = (garden.families[parents.mother], garden.families[parents.father])
+  name = names.for_seedling(garden.families.size - 5)
+  garden.families.push(Family { name, genes: genes.cross(mother.genes, father.genes, luck), parents })
+  garden
+}
+
+pub fn with_trial(take garden: Garden, trial: Trial) -> Garden {
+  garden.trials.add(trial)
+  garden
+}
+
 // A save from before names had to differ could have any name here.
 pub fn with_name(take garden: Garden, family: FamilyId, name: Str) -> Garden {
   garden.families[family].name = name

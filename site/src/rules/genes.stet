@@ -55,6 +55,13 @@ fn stronger(pair: Pair<Response>, station: Station) -> Level {
   max(pair.first.level_at(station), pair.second.level_at(station))
 }
 
+// Whether a plant that has this pair of genes for a charm shows it at that station.
+pub fn shows_at(pair: Pair<Response>, station: Station) -> Bool {
+  claim result == (brings(pair.first, station) or brings(pair.second, station))
+
+  stronger(pair, station) >= strong
+}
+
 // The form of every leaf that these genes grow at that station.
 pub fn Genes.form_at(self, station: Station) -> Form {
   claim every charm: Charm {
