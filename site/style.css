@@ -10,6 +10,7 @@
   --sheet: #fffcf3;
   --ink: #24392e;
   --faint-ink: #5d6657;
+  --pencil: #3c4f7a;
   --rule: #ddd2b6;
   --tram-red: #a8342a;
   --gold: #e9b43c;

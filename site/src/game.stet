@@ -2,6 +2,7 @@
 import storage
 import widgets/toasts
 import ./rules/chart
+import ./rules/deduction
 import ./rules/garden { Garden, Refusal }
 import ./rules/places { Place }
 import ./rules/plant { FamilyId }
@@ -15,6 +16,9 @@ live saved = storage.slot("garden", Garden(), on.outside_change: halt())
 
 pub live current = @saved.value
 pub live rows = chart.rows(@current)
+
+// What can be deduced of each family's genes. It's worked out only while something shows it.
+pub live deduced = deduction.known(@current)
 
 // A new garden is standing in for a saved one that can't be read.
 pub live is_save_lost = @saved.is_unreadable and @saved.found is none

@@ -40,6 +40,14 @@ pub fn chart_row(tab: BrowserTab, row: Int) -> List<Text> {
   })
 }
 
+// Cushion, Silver, Frills and Flowers, for a family that's in the chart.
+pub fn genes_in_notes(tab: BrowserTab, family: Str) -> List<Text> {
+  tab.click(css("tbody .name", text: family))
+  genes = tab.texts(css(".notebook .genes"))
+  tab.click("Close")
+  genes
+}
+
 // Opens the page on a garden that was saved earlier.
 pub fn open_saved(saved: Garden) -> BrowserTab {
   tab = open_tab("/")

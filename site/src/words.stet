@@ -1,8 +1,9 @@
 // How the page puts things.
 import ./rules/advice { Remedy, Source }
 import ./rules/chart { Finding }
+import ./rules/deduction { Pairs }
 import ./rules/garden { Garden, Refusal, Trial }
-import ./rules/genes { Form }
+import ./rules/genes { Form, Response }
 import ./rules/names
 import ./rules/places { Place }
 import ./rules/plant { FamilyId }
@@ -64,6 +65,20 @@ pub fn finding(found: Finding, tried: Int) -> Text {
       "It belongs to the altitude, and {if is_settled { "comes" } else { "may come" }} where it's {kinds}."
     }
   }
+}
+
+fn gene(response: Response) -> Text {
+  match response {
+    :steady => "always"
+    :absent => "never"
+    :follows(weather) => weather.name
+  }
+}
+
+// Such as "cold + fog", or "sun + ?".
+pub fn pair(remaining: Pairs) -> Text {
+  named = deduction.certain(remaining).map(it => gene(it))
+  "{named.get(0) else "?"} + {named.get(1) else "?"}"
 }
 
 // Where a family's plants are, from the valley up.

@@ -66,7 +66,7 @@ pub fn cross_wild(edit it: Garden, visitor: Station, host: Station, luck: u16 = 
 }
 
 // Maiden Lace and Meadow Button have been tried everywhere. Their seed, Morning Bell, is in pot 2.
-pub fn with_morning_bell(is_toured: Bool) -> Garden {
+pub fn with_morning_bell(is_toured: Bool = true) -> Garden {
   var it = toured(Garden(), [:ferns, :meadow])
   it.move(cross_wild(edit it, :ferns, :meadow), :pot(1))
   if is_toured { tour(edit it, :pot(1)) }

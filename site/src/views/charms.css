@@ -18,3 +18,6 @@
 .is-frill { background: #7d55a3 }
 .is-bloom { background: #c9426f }
 .unlit { background: #24392e14; color: #24392e40 }
+
+/* What's deduced is in pencil, to tell it from what's been seen. */
+.genes { color: var(--pencil); font: italic 600 1rem/1.3 var(--font-heading); white-space: nowrap }

@@ -1,6 +1,8 @@
 // The four charms as a row of badges, which are lit for those that a form shows.
 import icons { Icon }
+import ../game
 import ../rules/genes { Charm, Form }
+import ../rules/plant { FamilyId }
 import ../words
 
 pub view Charms(form: Form) {
@@ -18,4 +20,13 @@ pub view Badge(charm: Charm, is_lit: Bool = true) {
       :bloom => <Icon name={icons.flower}/>
     }
   </span>
+}
+
+// What has been deduced of a family's two genes for a charm.
+pub view GenePair(family: FamilyId, charm: Charm) {
+  if game.deduced.get(family) is some(known) {
+    <span class="genes" data-tip="Its two genes, as far as your plantings tell">
+      {words.pair(known.pairs(charm))}
+    </span>
+  }
 }

@@ -38,12 +38,14 @@ h2 { font-size: 1.8rem; font-style: italic }
 
 dt {
   display: flex;
-  flex: 0 0 100px;
+  flex: 0 0 230px;
+  flex-wrap: wrap;
   align-items: center;
-  gap: 8px;
   color: var(--ink);
   font-weight: 600;
 }
+
+.title { display: flex; flex: 0 0 100px; align-items: center; gap: 8px }
 
 dd { margin: 0 }
 
@@ -75,5 +77,6 @@ form { position: relative; display: flex; flex-direction: row; gap: 6px; margin:
 
 @media (max-width: 700px) {
   .notebook { padding: 14px }
+  dt { flex-basis: 120px }
   .gallery { gap: 3px; font-size: 0.72rem; --planting-height: 72px; --badge: 11px }
 }

@@ -7,7 +7,7 @@ import ../rules/names
 import ../rules/plant { FamilyId }
 import ../rules/stations { Station }
 import ../words
-import ./charms { Badge }
+import ./charms { Badge, GenePair }
 import ./planting { Planting }
 
 var opened: FamilyId? = none
@@ -55,7 +55,10 @@ view Findings(row: Row) {
   <dl class="findings">
     for charm in Charm.all {
       <div>
-        <dt><Badge charm={charm}/>{charm.title}</dt>
+        <dt>
+          <span class="title"><Badge charm={charm}/>{charm.title}</span>
+          <GenePair family={row.family} charm={charm}/>
+        </dt>
         <dd>{words.finding(row.finding(charm), row.tried().size)}</dd>
       </div>
     }

@@ -1,6 +1,7 @@
 import json
 import test_tabs { BrowserTab, css, open_tab, role }
-import ../helpers { bed, cross_at_cloud_gate, open_saved, pots, ride }
+import ../helpers { bed, cross_at_cloud_gate, genes_in_notes, open_saved, pots, ride }
+import ../rules/breeding { toured, with_morning_bell }
 import ../rules/garden { Garden }
 import ../rules/names
 
@@ -41,6 +42,34 @@ test "a trial down the whole line settles which charms are the plant's own" {
     "It shows this at no stop.",
     "It shows this at no stop.",
   ]
+}
+
+test "one planting gives away no gene, and five give away most" {
+  tab = open_tab("/")
+  expect genes_in_notes(tab, "Moon Cushion") == ["? + ?", "? + ?", "? + ?", "? + ?"]
+  tab.store(:local, "garden", json.encode(toured(Garden(), [:summit, :clouds])))
+  expect genes_in_notes(tab, "Moon Cushion") == ["cold + ?", "cold + ?", "never + never", "sun + ?"]
+  expect genes_in_notes(tab, "Ghost Velvet")
+    == ["never + never", "fog + ?", "cold + fog", "never + never"]
+}
+
+test "a seed in its pot has the genes that its parents must have given it, but no row" {
+  tab = open_saved(with_morning_bell(is_toured: false))
+  tab.click(css("tbody .name", text: "Meadow Button"))
+  expect tab.texts(css(".genes"))[0] == "? + ?"
+  expect tab.texts(css(".findings dd"))[0] == "The plant's own. It shows at every stop."
+  for label in ["Close", "Morning Bell, pot 2", "Family notes"] { tab.click(label) }
+  expect tab.texts(css(".genes")) == List.filled(4, Text("never + ?"))
+  expect tab.count(css("tbody .name")) == 5
+}
+
+test "a seedling's plantings tell of its parents, even once it's lost" {
+  tab = open_saved(with_morning_bell(is_toured: true))
+  expect genes_in_notes(tab, "Morning Bell")
+    == ["always + never", "sun + never", "always + never", "warmth + never"]
+  expect genes_in_notes(tab, "Meadow Button")[0] == "always + ?"
+  for label in ["Morning Bell, pot 2", "Compost", "Compost it"] { tab.click(label) }
+  expect pots(tab) == [] and genes_in_notes(tab, "Meadow Button")[0] == "always + ?"
 }
 
 test "a family takes a new name everywhere, but not a blank one" {
