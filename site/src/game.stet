@@ -2,7 +2,7 @@
 import storage
 import widgets/toasts
 import ./rules/chart
-import ./rules/deduction
+import ./rules/deduction { Known }
 import ./rules/garden { Garden, Refusal }
 import ./rules/places { Place }
 import ./rules/plant { FamilyId }
@@ -113,6 +113,9 @@ pub fn name_at(place: Place) -> Text {
   plant = @current.plants.get(place) else return "Nothing"
   @current.families[plant.family].name
 }
+
+// What can be deduced of the plant that's there.
+pub fn known_at(place: Place) -> Known? { @deduced[(try @current.plants.get(place)).family] }
 
 // A view may hold a family's id for a moment after a new game has done away with it.
 pub fn row(family: FamilyId) -> chart.Row? {

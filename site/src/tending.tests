@@ -1,8 +1,11 @@
 import json
 import test_tabs { css, open_tab, role, wait }
-import ./helpers { bed, cross_at_cloud_gate, drawn, pots, ride, saved_garden }
+import ./helpers { bed, cross_at_cloud_gate, drawn, open_saved, pots, ride, saved_garden }
+import ./rules/breeding { toured, travel }
 import ./rules/garden { Garden, hidden_genes, with_genes }
 import ./rules/genes { Genes, Pair, Response }
+import ./rules/places
+import ./rules/stations { Station }
 
 with test_tabs
 
@@ -162,6 +165,25 @@ test "a yes doesn't compost a plant that another tab has put there since" {
   other.click("Take a cutting")
   tab.click("Compost it")
   expect tab.is_visible("That plant isn't there any more.") and pots(tab) == ["Ghost Velvet"]
+}
+
+test "the Cross menu gives each partner's best, and crosses even a hopeless pair in one press" {
+  var it = toured(Garden(), [:summit, :clouds])
+  for home in [Station.summit, Station.meadow] {
+    travel(edit it, home)
+    pot = it.take_cutting(:bed(home, 2))
+    travel(edit it, :clouds)
+    it.move(pot, it.first_free(places.bed_at(:clouds)) else panic("there's room"))
+    it.pass_day(:clouds)
+  }
+
+  tab = open_saved(it)
+  tab.click("Cross with…")
+  expect tab.texts(css(".partner")) == ["Meadow Button in plot 2", "Ghost Velvet in plot 3"]
+  expect tab.texts(css(".at-best")) == ["At best 4 of 5", "At best 2 of 5"]
+  expect tab.attribute("Ghost Velvet in plot 3", "aria-description") == "At best 2 of 5"
+  tab.click("Ghost Velvet in plot 3")
+  expect pots(tab) == ["Morning Bell"]
 }
 
 test "seeds of one cross differ" {

@@ -81,6 +81,8 @@ pub fn pair(remaining: Pairs) -> Text {
   "{named.get(0) else "?"} + {named.get(1) else "?"}"
 }
 
+pub fn at_best(lovely_stops: Int) -> Text { "At best {lovely_stops} of {Station.all.size}" }
+
 // Where a family's plants are, from the valley up.
 pub fn whereabouts(of: Garden, family: FamilyId) -> Text {
   homes = of.plants.keys().filter(it => of.plants[it].family == family).map(it => it.station())

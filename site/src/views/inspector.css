@@ -48,6 +48,8 @@ li {
 
 .actions { display: flex; flex-wrap: wrap; gap: 6px }
 .end { margin-left: auto }
+.partner { margin-right: auto }
+.at-best { flex: none; color: var(--pencil); font: italic 600 0.95rem var(--font-heading) }
 
 @media (min-width: 1360px) {
   .strip { --planting-height: 88px; --badge: 16px }

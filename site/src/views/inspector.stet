@@ -3,6 +3,7 @@ import icons { Icon }
 import widgets/menus
 import ../game
 import ../rules/chart { Row }
+import ../rules/forecast
 import ../rules/places { Place }
 import ../rules/plant { Growth, Plant }
 import ../rules/stations { Station }
@@ -86,13 +87,20 @@ view CrossMenu(place: Place) {
       <Icon name={icons.heart}/>
       "Cross with…"
     }
-    for other in tending.partners(place) key other {
-      <menus.MenuItem on.click={tending.cross(place, other)}>
-        "{game.name_at(other)} in {words.place(other)}"
-      </menus.MenuItem>
-    }
+    for other in tending.partners(place) key other { <Partner one={place} other={other}/> }
     if tending.partners(place).is_empty() {
       <menus.MenuItem disabled>"Bring a second plant to this bed first"</menus.MenuItem>
     }
   </menus.Menu>
+}
+
+view Partner(one: Place, other: Place) {
+  mother = game.known_at(one) else return
+  father = game.known_at(other) else return
+  label = "{game.name_at(other)} in {words.place(other)}"
+  best = words.at_best(forecast.at_best(mother, father))
+  <menus.MenuItem aria-label={label} aria-description={best} on.click={tending.cross(one, other)}>
+    <span class="partner">{label}</span>
+    <span class="at-best">{best}</span>
+  </menus.MenuItem>
 }

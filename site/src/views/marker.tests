@@ -19,7 +19,7 @@ test "a plant goes by the number that's drawn on its plot or its pot" {
   tab.click("Wait a day")
   tab.click(css(".plot .marker", text: "3"))
   tab.click("Cross with…")
-  expect tab.texts(css("[role=menuitem]")) == ["Moon Cushion in plot 5"]
+  expect tab.texts(css("[role=menuitem] .partner")) == ["Moon Cushion in plot 5"]
 }
 
 test "with every plot and pot full, the menu and the labels agree with the markers" {
