@@ -5,6 +5,7 @@ import ./rules/deduction { Pairs }
 import ./rules/garden { Garden, Refusal, Trial }
 import ./rules/genes { Form, Response }
 import ./rules/names
+import ./rules/odds { Odds }
 import ./rules/places { Place }
 import ./rules/plant { FamilyId }
 import ./rules/stations { Station, Weather, strong }
@@ -82,6 +83,20 @@ pub fn pair(remaining: Pairs) -> Text {
 }
 
 pub fn at_best(lovely_stops: Int) -> Text { "At best {lovely_stops} of {Station.all.size}" }
+
+pub fn chance(given: Odds) -> Text {
+  match given {
+    :no_chance => "no chance"
+    :not_known => "not known"
+    :at_least(winners) => "at least {in_lowest_terms(winners)}"
+    :exactly(winners) => in_lowest_terms(winners)
+  }
+}
+
+fn in_lowest_terms(winners: Int) -> Text {
+  common = winners.gcd(odds.seeds)
+  "{winners / common} in {odds.seeds / common}"
+}
 
 // Where a family's plants are, from the valley up.
 pub fn whereabouts(of: Garden, family: FamilyId) -> Text {

@@ -115,3 +115,12 @@ test finding {
   :varies([:cold, :sun]), 4   => "It belongs to the altitude, and may come where it's cold or sunny."
   :varies([:warmth, :fog]), 5 => "It belongs to the altitude, and comes where it's warm or foggy."
 }
+
+test chance {
+  :at_least(12) => "at least 3 in 64"
+  :at_least(1)  => "at least 1 in 256"
+  :exactly(56)  => "7 in 32"
+  :exactly(256) => "1 in 1"
+  :no_chance    => "no chance"
+  :not_known    => "not known"
+}

@@ -32,7 +32,7 @@ pub fn gaps(pair: Pair<Response>) -> Stops {
 }
 
 // Seeds that show a charm at the same stops count as one, which leaves 11 at most.
-fn possible_gaps(hers: Pairs, his: Pairs) -> Set<Stops> {
+pub fn possible_gaps(hers: Pairs, his: Pairs) -> Set<Stops> {
   Set.of(possible(hers, his).map(it => gaps(it)))
 }
 
