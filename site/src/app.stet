@@ -10,6 +10,7 @@ import ./views/family { Notebook }
 import ./views/guide { Guide, Instructions }
 import ./views/inspector { Inspector }
 import ./views/line { Line }
+import ./views/planner { Planner }
 import ./views/prize { PrizeGiving }
 import ./views/stop { Stop }
 import ./views/tram { Tram }
@@ -50,6 +51,7 @@ view Page() {
     <Comparison/>
     <p class="sr-only" role="status">{tending.news}</p>
     <Notebook/>
+    <Planner/>
     <PrizeGiving/>
     <tooltips.Tooltips/>
     // Nothing is drawn in this. The styles hang the notices from it.

@@ -48,6 +48,12 @@ pub fn genes_in_notes(tab: BrowserTab, family: Str) -> List<Text> {
   genes
 }
 
+// The planner has to be open.
+pub fn choose(tab: BrowserTab, first: Str, second: Str) {
+  tab.type("First parent", first)
+  tab.type("Second parent", second)
+}
+
 // Opens the page on a garden that was saved earlier.
 pub fn open_saved(saved: Garden) -> BrowserTab {
   tab = open_tab("/")

@@ -13,11 +13,10 @@ header {
   display: flex;
   flex-wrap: wrap;
   align-items: center;
-  justify-content: space-between;
-  gap: 8px;
+  gap: 8px 16px;
 }
 
-h2 { font-size: 1.5rem }
+h2 { margin-right: auto; font-size: 1.5rem }
 
 .legend {
   display: flex;

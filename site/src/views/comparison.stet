@@ -1,5 +1,6 @@
 // The comparison chart, with a row for each family and a column for each station.
 import fields
+import icons { Icon }
 import extra/data_table { Query }
 import ../art/prizes { Rosette }
 import ../game
@@ -10,6 +11,7 @@ import ../rules/stations { Station }
 import ../words
 import ./charms { Badge }
 import ./family
+import ./planner
 import ./planting { Planting }
 
 const rows_to_a_page = 10
@@ -50,6 +52,7 @@ pub view Comparison() {
           "Show {@lost.with_noun("lost family", "lost families")}"
         </label>
       }
+      <button on.click={planner.open()}><Icon name={icons.pencil}/>"Plan a cross"</button>
     </header>
     <Legend/>
     <data_table.Table table={@table} label="Plantings" cards={false} class="pin-first">

@@ -4,15 +4,22 @@ import ../game
 import ../rules/chart { Row }
 import ../rules/genes { Charm }
 import ../rules/names
+import ../rules/pairing
 import ../rules/plant { FamilyId }
 import ../rules/stations { Station }
 import ../words
 import ./charms { Badge, GenePair }
+import ./planner
 import ./planting { Planting }
 
 var opened: FamilyId? = none
 
 pub fn open(family: FamilyId) { @opened = family }
+
+fn plan_with(family: FamilyId) {
+  @opened = none
+  planner.open(starting_with: family)
+}
 
 // A new game in another tab may do away with the family, and later give its id to another.
 task close_if_gone {
@@ -33,6 +40,9 @@ pub view Notebook() {
       <Findings row={row}/>
       <footer>
         <p class="whereabouts">{words.whereabouts(game.current, family)}</p>
+        if pairing.living(game.current).has(family) {
+          <button on.click={plan_with(family)}>"Plan a cross"</button>
+        }
         <Rename key={family} family={family}/>
       </footer>
     </dialog.Dialog>

@@ -1,0 +1,97 @@
+// What a seed of two families could be: each charm at each stop, and its chance of a prize.
+import fields
+import icons { Icon }
+import extra/data_table
+import ../art/prizes { Rosette }
+import ../game
+import ../rules/deduction { Known }
+import ../rules/forecast { Mark }
+import ../rules/genes { Charm }
+import ../rules/odds
+import ../rules/plant { FamilyId }
+import ../rules/stations { Station }
+import ../words
+import ./charms { Badge }
+import ./stops { StopTable }
+
+pub view Outlook(one: FamilyId, other: FamilyId) {
+  live mother = game.deduced[one]
+  live father = game.deduced[other]
+
+  <section class="outlook" aria-labelledby="forecast">
+    <h3 id="forecast">"Forecast for a seed"</h3>
+    <div class="marks">
+      <Marks mother={@mother} father={@father}/>
+      <ul class="key" aria-label="Key">
+        for mark in Mark.all { <li><Pencilled mark={mark}/>{meaning(mark)}</li> }
+      </ul>
+    </div>
+    <div class="summary"><Chances mother={@mother} father={@father}/></div>
+  </section>
+}
+
+data Line { charm: Charm }
+
+Line is fields.Fields
+
+view Marks(mother: Known, father: Known) {
+  live lines = Charm.all.map(charm => Line { charm })
+  live table = data_table.table(@lines, it => "{it.charm.name}", stops.columns("charm", "Charm"))
+
+  <StopTable table={@table} label="Forecast">
+    view heading(line) { <span class="heading"><Badge charm={line.charm}/>{line.charm.title}</span> }
+    view at(line, station) {
+      <Pencilled mark={forecast.mark(mother.pairs(line.charm), father.pairs(line.charm), station)}/>
+    }
+  </StopTable>
+}
+
+table title(mark: Mark) -> Str {
+  :sure      => "Sure"
+  :likely    => "Likely"
+  :unknown   => "Unknown"
+  :ruled_out => "Never"
+}
+
+table meaning(mark: Mark) -> Str {
+  :sure      => "Every possible seed shows it."
+  :likely    => "One parent is known to show it."
+  :unknown   => "Some possible seeds show it."
+  :ruled_out => "No possible seed shows it."
+}
+
+// A mark has a shape and a word of its own, and nothing of a planting's tile or picture.
+view Pencilled(mark: Mark) {
+  <span class="mark is-{mark.name}">
+    match mark {
+      :sure => <Icon name={icons.check_check}/>
+      :likely => <Icon name={icons.check}/>
+      :unknown => <Icon name={icons.ellipsis}/>
+      :ruled_out => <Icon name={icons.x}/>
+    }
+    {title(mark)}
+  </span>
+}
+
+view Chances(mother: Known, father: Known) {
+  live rosette = odds.of_winning(:lovely, mother, father)
+  live gold = odds.of_winning(:flawless, mother, father)
+
+  <p class="at-best">{words.at_best(forecast.at_best(mother, father))}</p>
+  <p class="hint">"That's the most stops at which one seed could be lovely."</p>
+  <dl class="chances">
+    <div>
+      <dt><Rosette kind={:lovely} size={22}/>"Rosette"</dt>
+      <dd>{words.chance(@rosette)}</dd>
+    </div>
+    <div>
+      <dt><Rosette kind={:flawless} size={22}/>"Gold"</dt>
+      <dd>{words.chance(@gold)}</dd>
+    </div>
+  </dl>
+  if @rosette == :not_known or @gold == :not_known {
+    <p class="hint suggestion">
+      "More plantings may tell. Try these families, or their seedlings, at more stops."
+    </p>
+  }
+}

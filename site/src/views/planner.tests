@@ -1,0 +1,117 @@
+import json
+import test_tabs { BrowserTab, css, open_tab }
+import ../helpers { choose, open_saved, saved_garden }
+import ../rules/breeding { cross_wild, tour, toured, with_morning_bell }
+import ../rules/garden { Garden }
+
+with test_tabs
+
+fn planning(of: Garden, first: Str, second: Str) -> BrowserTab {
+  tab = open_saved(of)
+  tab.click("Plan a cross")
+  choose(tab, first, second)
+  tab
+}
+
+// Each charm's marks from the valley up, by their first letters.
+fn marks(tab: BrowserTab) -> List<Text> {
+  letters = tab.texts(css(".outlook td .mark")).map(it => Text(it[..1]))
+  letters.chunks(5).map(it => it.join(""))
+}
+
+// The best, and then the chances of a rosette and of gold.
+fn summary(tab: BrowserTab) -> List<Text> { tab.texts(css(".at-best, .chances dd")) }
+
+fn offered(tab: BrowserTab) -> List<Text> {
+  names = tab.texts(css(".parent:first-child option"))
+  expect tab.texts(css(".parent:last-child option")) == names
+  names[1..]
+}
+
+test "in a new game little can be forecast, and planning saves nothing" {
+  tab = open_tab("/")
+  tab.click("Family notes")
+  tab.click("Plan a cross")
+  expect tab.count(css(".notebook")) == 0 and tab.count(css(".outlook")) == 0
+  expect tab.texts(css(".parent .origin")) == ["Wild, from Summit"]
+  tab.type("Second parent", "Ghost Velvet")
+  expect marks(tab) == ["UUUUL", "UUULL", "UUULU", "UUUUL"]
+  expect summary(tab) == ["At best 5 of 5", "not known", "not known"]
+  expect tab.has_text(css(".suggestion"), "More plantings")
+  expect tab.texts(css(".key .mark")) == ["Sure", "Likely", "Unknown", "Never"]
+  expect tab.count(css(".outlook .planting")) == 0
+  expect tab.stored_keys(:local) == []
+}
+
+test "two toured families show their rows and genes, and that they've no chance" {
+  tab = planning(toured(Garden(), [:summit, :clouds]), "Moon Cushion", "Ghost Velvet")
+  expect tab.texts(css(".parent:first-child .genes"))
+    == ["cold + ?", "cold + ?", "never + never", "sun + ?"]
+  expect tab.texts(css(".parent:last-child .genes"))
+    == ["never + never", "fog + ?", "cold + fog", "never + never"]
+  expect tab.name_of(css(".parent:first-child li:last-child .planting"))
+    == "Summit: Cushion, Silver, Flowers. Lovely!"
+  expect tab.name_of(css(".parent:last-child li:last-child .planting")) == "Summit: Frills."
+  expect marks(tab) == ["NNNLL", "NLNLL", "NLNSL", "LNLNL"]
+  expect summary(tab) == ["At best 2 of 5", "no chance", "no chance"]
+  expect tab.count(css(".suggestion")) == 0
+}
+
+test "a seed in its pot can be planned with itself" {
+  tab = planning(with_morning_bell(is_toured: false), "Morning Bell", "Morning Bell")
+  expect tab.texts(css(".parent .genes")) == List.filled(8, Text("never + ?"))
+  expect tab.count(css(".parent .untried")) == 10
+  expect marks(tab)[1] == "UNUNU"
+  expect summary(tab) == ["At best 4 of 5", "no chance", "no chance"]
+}
+
+test "with some genes unknown, a chance is the least that it can be" {
+  tab = planning(toured(with_morning_bell(), [:summit, :orchard]), "Morning Bell", "Moon Cushion")
+  expect summary(tab) == ["At best 5 of 5", "at least 3 in 64", "no chance"]
+  tab.type("Second parent", "Orchard Star")
+  expect summary(tab) == ["At best 5 of 5", "at least 1 in 16", "no chance"]
+}
+
+test "with all the genes known, a chance is exact" {
+  // These are the four ways that the seed's genes for frills can fall.
+  (toss, rosette) = each((0, "7 in 32"), (1, "15 in 64"), (2, "7 in 32"), (3, "15 in 64"))
+  var it = toured(with_morning_bell(), [:summit, :orchard, :clouds])
+  seed = cross_wild(edit it, :clouds, :orchard, luck: u16(toss << 4))
+  tour(edit it, seed)
+  expect it.leaf_form(6, :summit).shows(:frill) == (rosette == "7 in 32")
+  tab = planning(it, "Little Bonnet", "Morning Bell")
+  expect summary(tab) == ["At best 5 of 5", rosette, "1 in 32"]
+}
+
+test "a lost family isn't offered, even in its own notes" {
+  var it = with_morning_bell()
+  tab = planning(it, "Morning Bell", "Moon Cushion")
+  wild: List<Text> = [
+    "Moon Cushion", "Ghost Velvet", "Meadow Button", "Maiden Lace", "Orchard Star",
+  ]
+  expect offered(tab) == ["Morning Bell"] + wild
+
+  // Another tab composts it.
+  it.compost(:pot(1))
+  tab.store(:local, "garden", json.encode(it))
+  expect offered(tab) == wild and tab.count(css(".outlook")) == 0
+  expect tab.texts(css(".parent .origin")) == ["Wild, from Summit"]
+  for label in ["Close", "Show 1 lost family"] { tab.click(label) }
+  tab.click(css("tbody .name", text: "Morning Bell"))
+  expect tab.texts(css(".notebook button")) == ["Close", "Rename"]
+}
+
+test "after a new game in another tab, a chosen family's id doesn't pass to a stranger" {
+  tab = planning(with_morning_bell(), "Moon Cushion", "Morning Bell")
+  for saved in [Garden(), with_morning_bell()] { tab.store(:local, "garden", json.encode(saved)) }
+  expect tab.texts(css(".parent .origin")) == ["Wild, from Summit"]
+}
+
+test "closing the planner gives the focus back to the page" {
+  tab = open_tab("/")
+  opener = each("Plan a cross", "Family notes")
+  tab.click(opener)
+  if opener == "Family notes" { tab.click("Plan a cross") }
+  tab.press("escape")
+  expect tab.count(css("dialog")) == 0 and tab.is_focused(opener)
+}
