@@ -1,5 +1,5 @@
 // Which families can be planned with, and what it takes to cross two of them.
-import ./garden { Garden }
+import ./garden { Garden, Parents }
 import ./plant { FamilyId }
 
 // The families that have a plant anywhere, even a seed in a pot, with the newest first.
@@ -10,4 +10,10 @@ pub fn living(of: Garden) -> List<FamilyId> {
 
 fn newest_first(of: Garden) -> List<FamilyId> {
   List.filled_by(of.families.size, age => of.families.size - 1 - age)
+}
+
+// The seedlings of these two, whichever was the mother, lost ones too, with the newest first.
+pub fn seedlings(of: Garden, one: FamilyId, other: FamilyId) -> List<FamilyId> {
+  (this_way, that_way) = (Parents { mother: one, father: other }, Parents { mother: other, father: one })
+  newest_first(of).filter(id => of.families[id].parents == this_way or of.families[id].parents == that_way)
 }

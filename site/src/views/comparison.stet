@@ -14,7 +14,7 @@ import ./family
 import ./planner
 import ./planting { Planting }
 
-const rows_to_a_page = 10
+pub const rows_to_a_page = 10
 
 // What the table sorts by. The pictures are looked up from the family.
 data Entry { family: FamilyId, name: Text, lovely_stops: Int, living: Int }

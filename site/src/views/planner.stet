@@ -8,6 +8,7 @@ import ../words
 import ./charms { Badge, GenePair }
 import ./family { Gallery }
 import ./outlook { Outlook }
+import ./seedlings { Seedlings }
 
 var is_open = false
 var first: FamilyId? = none
@@ -42,6 +43,7 @@ pub view Planner() {
       </div>
       if @first is some(one) and @second is some(other) and not (is_lost(one) or is_lost(other)) {
         <Outlook one={one} other={other}/>
+        <Seedlings key={(one, other)} one={one} other={other}/>
       } else {
         <p class="prompt">"Choose two families, or one twice, to see what their seed could be."</p>
       }

@@ -2,7 +2,7 @@ import json
 import test_tabs { BrowserTab, css, open_tab }
 import ../helpers { choose, open_saved, saved_garden }
 import ../rules/breeding { cross_wild, tour, toured, with_morning_bell }
-import ../rules/garden { Garden }
+import ../rules/garden { Garden, Parents, with_lost_seedling }
 
 with test_tabs
 
@@ -99,6 +99,45 @@ test "a lost family isn't offered, even in its own notes" {
   for label in ["Close", "Show 1 lost family"] { tab.click(label) }
   tab.click(css("tbody .name", text: "Morning Bell"))
   expect tab.texts(css(".notebook button")) == ["Close", "Rename"]
+}
+
+fn seedlings(tab: BrowserTab) -> List<Text> { tab.texts(css(".seedlings strong")) }
+
+test "a lost seedling is listed with its row, under its parents in either order and no others" {
+  var it = with_morning_bell()
+  it.compost(:pot(1))
+  (one, other) = each(("Meadow Button", "Maiden Lace"), ("Maiden Lace", "Meadow Button"))
+  tab = planning(it, one, other)
+  expect seedlings(tab) == ["Morning Bell"] and tab.texts(css(".seedlings .lost")) == ["Lost"]
+  expect List.filled_by(
+    5,
+    stop => tab.name_of(css(".seedlings td:nth-child({stop + 2}) .planting")),
+  )
+    == [
+      "Orchard Halt: Cushion, Silver, Frills, Flowers. Lovely!",
+      "Fern Bridge: Cushion, Frills, Flowers. Lovely!",
+      "Larch Meadow: Cushion, Silver, Frills. Lovely!",
+      "Cloud Gate: Cushion, Frills.",
+      "Summit: Cushion, Silver, Frills. Lovely!",
+    ]
+  for stranger in [one, "Moon Cushion"] {
+    tab.type("Second parent", stranger)
+    expect tab.is_visible("These two have had none yet.")
+  }
+}
+
+test "a long list of seedlings is in pages, and another pair's starts at its first" {
+  var it = Garden()
+  for seed in 0..23 {
+    it = with_lost_seedling(it, Parents { mother: 4, father: 3 + seed % 2 }, 0)
+  }
+
+  tab = planning(it, "Moon Cushion", "Ghost Velvet")
+  expect seedlings(tab) == List.filled_by(10, row => it.families[27 - 2 * row].name)
+  tab.click(css(".seedlings nav button", text: "2"))
+  expect seedlings(tab) == ["Ticket Thimble", "Morning Bell"]
+  tab.type("Second parent", "Moon Cushion")
+  expect seedlings(tab) == List.filled_by(10, row => it.families[26 - 2 * row].name)
 }
 
 test "after a new game in another tab, a chosen family's id doesn't pass to a stranger" {
