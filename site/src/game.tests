@@ -2,7 +2,7 @@
 // play on in such a tab.
 import json
 import test_tabs { BrowserTab, css, open_tab, wait }
-import ./helpers { bed, cross_at_cloud_gate, open_saved, pots, saved_garden, whereabouts }
+import ./helpers { bed, choose, cross_at_cloud_gate, open_saved, pots, saved_garden, whereabouts }
 import ./rules/breeding { one_stop_from_a_rosette }
 import ./rules/wandering
 
@@ -47,7 +47,16 @@ test "a tab that's behind doesn't give a rosette again" {
   expect tab.count(css(".bunting")) == 1 and tab.count(css(".prize")) == 0
 }
 
-type Press = wait | ride | take_a_cutting | dig_up | cross | compost | plant | rename
+type Press =
+  | wait
+  | ride
+  | take_a_cutting
+  | dig_up
+  | cross
+  | planned_cross
+  | compost
+  | plant
+  | rename
 
 // The summit has two grown plants, and there's a cutting aboard, so every press can do something.
 fn ready_for_anything() -> Garden {
@@ -65,12 +74,19 @@ fn make(press: Press, tab: BrowserTab) {
     :take_a_cutting => ["Take a cutting"]
     :dig_up => ["Dig up"]
     :cross => ["Cross with…", "Moon Cushion in plot 3"]
+    :planned_cross => ["Plan a cross"]
     :compost => ["Compost"]
     :plant => ["Plant in plot 5"]
     :rename => ["Family notes"]
   }
 
   for label in labels { tab.click(label) }
+  if press == :planned_cross {
+    choose(tab, "Moon Cushion", "Moon Cushion")
+    tab.click("Make this cross")
+    tab.click("Close")
+  }
+
   if press == :rename {
     tab.type("New name", "Doily")
     tab.press("enter")

@@ -6,6 +6,7 @@ import ./rules/garden { Garden, Refusal, Trial }
 import ./rules/genes { Form, Response }
 import ./rules/names
 import ./rules/odds { Odds }
+import ./rules/pairing { Lack }
 import ./rules/places { Place }
 import ./rules/plant { FamilyId }
 import ./rules/stations { Station, Weather, strong }
@@ -127,6 +128,17 @@ pub fn refusal(why: Refusal) -> Text {
     :out_of_date => "The garden had changed in another tab, so that wasn't done. Here it is now."
   }
 }
+
+pub fn lack(of: Garden, missing: Lack) -> Text {
+  match missing {
+    :no_plant(family) => "This bed has no {name(of, family)}."
+    :no_second_plant(family) => "This bed has only one {name(of, family)}, and a cross takes two."
+    :too_small(family) => "{name(of, family)} needs eight leaves. Give it time to grow."
+    :no_free_pot => "The pots are full. Plant or compost one first."
+  }
+}
+
+expect plant.leaves_when_grown == 8
 
 fn name(of: Garden, family: FamilyId) -> Text { of.families[family].name }
 

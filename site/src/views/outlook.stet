@@ -14,7 +14,7 @@ import ../words
 import ./charms { Badge }
 import ./stops { StopTable }
 
-pub view Outlook(one: FamilyId, other: FamilyId) {
+pub view Outlook(one: FamilyId, other: FamilyId, children: view()) {
   live mother = game.deduced[one]
   live father = game.deduced[other]
 
@@ -26,7 +26,7 @@ pub view Outlook(one: FamilyId, other: FamilyId) {
         for mark in Mark.all { <li><Pencilled mark={mark}/>{meaning(mark)}</li> }
       </ul>
     </div>
-    <div class="summary"><Chances mother={@mother} father={@father}/></div>
+    <div class="summary"><Chances mother={@mother} father={@father}/>children()</div>
   </section>
 }
 

@@ -46,6 +46,9 @@ dl div { display: flex; flex-wrap: wrap; align-items: center }
 dt { display: flex; flex: 0 0 88px; align-items: center; gap: 6px; color: var(--ink); --badge: 20px }
 dd { margin: 0 }
 
+.make { margin-top: 6px }
+.missing { color: var(--tram-red); font-size: 0.875rem; line-height: 1.3 }
+
 @media (max-width: 900px) {
   dd { width: 100%; padding-left: 26px }
 }

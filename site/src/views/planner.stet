@@ -1,9 +1,11 @@
 // The notebook's page for planning a cross.
+import icons { Icon }
 import widgets/dialog
 import ../game
 import ../rules/genes { Charm }
 import ../rules/pairing
 import ../rules/plant { FamilyId }
+import ../tending
 import ../words
 import ./charms { Badge, GenePair }
 import ./family { Gallery }
@@ -42,7 +44,7 @@ pub view Planner() {
         <Parent label="Second parent" choice={edit @second}/>
       </div>
       if @first is some(one) and @second is some(other) and not (is_lost(one) or is_lost(other)) {
-        <Outlook one={one} other={other}/>
+        <Outlook one={one} other={other}><MakeCross one={one} other={other}/></Outlook>
         <Seedlings key={(one, other)} one={one} other={other}/>
       } else {
         <p class="prompt">"Choose two families, or one twice, to see what their seed could be."</p>
@@ -74,5 +76,36 @@ view Parent(label: Str, edit choice: FamilyId?) {
         }
       </dl>
     }
+  </div>
+}
+
+view MakeCross(one: FamilyId, other: FamilyId) {
+  live readiness = pairing.readiness(game.current, one, other)
+  live missing: List<Text> = if game.ride.running {
+    ["Wait for the tram to stop."]
+  } else if @readiness is :lacking(lacks) {
+    lacks.map(it => words.lack(game.current, it))
+  } else {
+    []
+  }
+
+  fn make() {
+    if @missing.is_empty() and @readiness is :ready(mother, father) {
+      tending.cross(mother, father)
+    }
+  }
+
+  // It's never quite disabled, or it would lose the focus as its seed fills the last pot.
+  <button
+    class="primary make"
+    aria-disabled={not @missing.is_empty()}
+    aria-describedby="missing"
+    on.click={make()}
+  >
+    <Icon name={icons.heart}/>
+    "Make this cross"
+  </button>
+  <div id="missing" class="missing" role="status">
+    for position, sentence in @missing key position { <p>{sentence}</p> }
   </div>
 }

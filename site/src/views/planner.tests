@@ -1,6 +1,6 @@
 import json
-import test_tabs { BrowserTab, css, open_tab }
-import ../helpers { choose, open_saved, saved_garden }
+import test_tabs { BrowserTab, css, open_tab, wait }
+import ../helpers { choose, open_saved, pots, ride, saved_garden }
 import ../rules/breeding { cross_wild, tour, toured, with_morning_bell }
 import ../rules/garden { Garden, Parents, with_lost_seedling }
 
@@ -8,8 +8,7 @@ with test_tabs
 
 fn planning(of: Garden, first: Str, second: Str) -> BrowserTab {
   tab = open_saved(of)
-  tab.click("Plan a cross")
-  choose(tab, first, second)
+  plan(tab, first, second)
   tab
 }
 
@@ -21,6 +20,8 @@ fn marks(tab: BrowserTab) -> List<Text> {
 
 // The best, and then the chances of a rosette and of gold.
 fn summary(tab: BrowserTab) -> List<Text> { tab.texts(css(".at-best, .chances dd")) }
+
+fn missing(tab: BrowserTab) -> List<Text> { tab.texts(css(".missing p")) }
 
 fn offered(tab: BrowserTab) -> List<Text> {
   names = tab.texts(css(".parent:first-child option"))
@@ -40,6 +41,8 @@ test "in a new game little can be forecast, and planning saves nothing" {
   expect tab.has_text(css(".suggestion"), "More plantings")
   expect tab.texts(css(".key .mark")) == ["Sure", "Likely", "Unknown", "Never"]
   expect tab.count(css(".outlook .planting")) == 0
+  expect missing(tab) == ["This bed has no Ghost Velvet."] and tab.is_disabled("Make this cross")
+  tab.press_in("Make this cross", "enter")
   expect tab.stored_keys(:local) == []
 }
 
@@ -138,6 +141,61 @@ test "a long list of seedlings is in pages, and another pair's starts at its fir
   expect seedlings(tab) == ["Ticket Thimble", "Morning Bell"]
   tab.type("Second parent", "Moon Cushion")
   expect seedlings(tab) == List.filled_by(10, row => it.families[26 - 2 * row].name)
+}
+
+// The tram is at Cloud Gate, and has just planted a cutting of Moon Cushion in plot 1.
+fn with_a_cutting_at_cloud_gate() -> BrowserTab {
+  tab = open_tab("/")
+  tab.click("Take a cutting")
+  ride(tab, "Cloud Gate")
+  tab.click("Plant in plot 1")
+  tab
+}
+
+fn plan(tab: BrowserTab, one: Str, other: Str) {
+  tab.click("Plan a cross")
+  choose(tab, one, other)
+}
+
+test "a planned cross is made once both parents are grown, until the pots are full" {
+  tab = with_a_cutting_at_cloud_gate()
+  saved = tab.stored(:local, "garden")
+  plan(tab, "Ghost Velvet", "Moon Cushion")
+  expect missing(tab) == ["Moon Cushion needs eight leaves. Give it time to grow."]
+  tab.click("Close")
+  expect tab.stored(:local, "garden") == saved
+
+  tab.click("Wait a day")
+  plan(tab, "Ghost Velvet", "Moon Cushion")
+  expect missing(tab) == []
+  tab.click("Make this cross")
+  expect tab.is_visible("A new family! The seed of Morning Bell is in pot 1.")
+  expect tab.texts(css(".seedlings .origin")) == ["Ghost Velvet × Moon Cushion"]
+  for _ in 0..2 { tab.click("Make this cross") }
+  expect missing(tab) == ["The pots are full. Plant or compost one first."]
+  expect tab.is_focused("Make this cross")
+  expect seedlings(tab) == ["Ticket Thimble", "Little Bonnet", "Morning Bell"]
+  expect tab.count(css(".seedlings .lost")) == 0 and tab.count(css(".seedlings .untried")) == 15
+  expect marks(tab)[3] == "LULNL" and summary(tab)[2] == "no chance"
+  tab.click("Close")
+  expect pots(tab) == ["Morning Bell", "Little Bonnet", "Ticket Thimble"]
+}
+
+test "one family takes two plants" {
+  tab = planning(Garden(), "Moon Cushion", "Moon Cushion")
+  expect missing(tab) == ["This bed has only one Moon Cushion, and a cross takes two."]
+}
+
+test "no cross is made while the tram is moving" {
+  tab = with_a_cutting_at_cloud_gate()
+  ride(tab, "Summit")
+  tab.click("Ride to Orchard Halt")
+  plan(tab, "Ghost Velvet", "Moon Cushion")
+  expect missing(tab) == ["Wait for the tram to stop."]
+  tab.press_in("Make this cross", "enter")
+  expect saved_garden(tab).tram == :clouds and saved_garden(tab).families.size == 5
+  wait(3s)
+  expect missing(tab) == ["This bed has no Ghost Velvet.", "This bed has no Moon Cushion."]
 }
 
 test "after a new game in another tab, a chosen family's id doesn't pass to a stranger" {
