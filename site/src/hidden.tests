@@ -2,10 +2,11 @@
 // nothing on it tells them apart.
 import random
 import test_tabs { BrowserTab, css }
-import ./helpers { open_saved }
+import ./helpers { choose, open_saved }
 import ./rules/breeding { travel }
 import ./rules/garden { Garden }
 import ./rules/lookalikes { lookalike, lookalike_until_tomorrow, surprises }
+import ./rules/pairing
 import ./rules/places
 import ./rules/wandering
 import ./words
@@ -23,6 +24,27 @@ fn readings(of: Garden) -> List<Text> {
     tab.click("Family notes")
     screens.push(tab.screen())
     tab.click("Close")
+  }
+
+  tab.close()
+  screens
+}
+
+// The Cross menu, and the plans for four pairs of the newest living families.
+fn plans(of: Garden) -> List<Text> {
+  tab = open_saved(of)
+  var screens = List<Text>()
+  if tab.is_visible("Cross with…") {
+    tab.click("Cross with…")
+    screens.append(tab.texts(css("[role=menuitem]")))
+    tab.press("escape")
+  }
+
+  tab.click("Plan a cross")
+  living = pairing.living(of).map(family => of.families[family].name)
+  for position, name in living[..4] {
+    choose(tab, name, living[position + 1])
+    screens.append(tab.texts(css(".planner")))
   }
 
   tab.close()
@@ -48,6 +70,15 @@ test "the chart, the hearts and the notes read the same, whatever the hidden gen
   }
 
   expect compared >= 8
+}
+
+test "the planner and the Cross menu read the same, whatever the hidden genes" {
+  set_time_limit(4m)
+  seed = each(0..6)
+  var rng = random.new(seed)
+  it = wandering.gardens(seed).last() else Garden()
+  other = lookalike(it, edit rng)
+  expect other != it and plans(other) == plans(it)
 }
 
 test "the day's news tells of that day's plantings, and of no others" {

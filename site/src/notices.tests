@@ -1,6 +1,6 @@
 // Where notices go. These need layout, so they run in Chromium.
 import test_tabs { BoundingBox, BrowserTab, css, open_tab, wait }
-import ./helpers { cross_at_cloud_gate, open_saved, whereabouts }
+import ./helpers { choose, cross_at_cloud_gate, open_saved, pots, whereabouts }
 import ./rules/breeding { one_stop_from_a_rosette, sown }
 import ./rules/names
 import ./rules/garden { Garden }
@@ -145,21 +145,62 @@ fn covered_in_dialog(tab: BrowserTab) -> List<BoundingBox> {
   })
 }
 
+// Three seeds of Ghost Velvet and Moon Cushion have just been planted beside them.
+fn three_seeds_at_cloud_gate() -> Garden {
+  var it = Garden()
+  cutting = it.take_cutting(:bed(:summit, 2))
+  it.pass_day(:clouds)
+  it.move(cutting, :bed(:clouds, 0))
+  it.pass_day(:clouds)
+  for plot in [1, 3, 4] {
+    it.move(it.cross(:bed(:clouds, 2), :bed(:clouds, 0), 0), :bed(:clouds, plot))
+  }
+
+  it
+}
+
 test "the news of three seeds leaves the notes' Close button to be pressed" {
   set_time_limit(120s)
-  tab = open_saved(sown(3))
+  tab = open_saved(three_seeds_at_cloud_gate())
   tab.resize(each(360, 390, 768, 1280), 800)
   tab.click("Wait a day")
   tab.click("Family notes")
   expect covered_in_dialog(tab) == []
   tab.click("Close")
-  expect tab.count(css("dialog")) == 0 and tab.has_text(css(".toast"), "Ticket Thimble at Summit")
+  expect tab.count(css("dialog")) == 0
+  expect tab.has_text(css(".toast"), "Ticket Thimble at Cloud Gate")
+}
+
+test "under that news the planner's buttons can be pressed, and it fits the longest names" {
+  set_time_limit(4m)
+  (one, other) = ("W".repeat(names.longest_name), "M".repeat(names.longest_name))
+  var it = three_seeds_at_cloud_gate()
+  it.rename(3, one)
+  it.rename(4, other)
+  it.rename(5, "O".repeat(names.longest_name))
+  for _ in 0..8 { it.compost(it.cross(:bed(:clouds, 2), :bed(:clouds, 0), 0)) }
+  width = each(360, 390, 768, 1280)
+  tab = open_saved(it)
+  tab.resize(width, 800)
+  for label in ["Wait a day", "Plan a cross"] { tab.click(label) }
+  choose(tab, one, other)
+  expect covered_in_dialog(tab) == []
+  tab.click(css(".seedlings nav button", text: "2"))
+  tab.click("Make this cross")
+  expect covered_in_dialog(tab) == []
+
+  frame = tab.bounding_box(css("dialog"))
+  expect frame.x >= 0.0 and frame.x + frame.width <= F64(width)
+  parts = ["dialog", ".parent", ".stops > *", ".stops td", ".stops th", ".summary"]
+  expect parts.filter(part => tab.overflows_horizontally(css(part))) == []
+  tab.click("Close")
+  expect tab.count(css("dialog")) == 0 and pots(tab).size == 1
 }
 
 test "no notice covers a dialog, in a window of any shape" {
   set_time_limit(4m)
   tab = stage(each(Scene.longest_news, Scene.failed_save))
-  opener = each("Family notes", "How to play", "New game")
+  opener = each("Family notes", "Plan a cross", "How to play", "New game")
   tab.press_in(opener, "enter")
   for width in [360, 768, 1280, 1920] {
     for height in [320, 800] {

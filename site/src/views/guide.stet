@@ -67,7 +67,14 @@ pub view Instructions(on.close) {
     </Topic>
     <Topic title="Think.">
       "A gene may bring its charm always, never, or only in cold, warmth, fog or sun. Either gene "
-      "of the two is enough."
+      "of the two is enough. The Family notes work out a family's genes from its plantings and its "
+      "relatives', with a ? for each that isn't known yet."
+    </Topic>
+    <Topic title="Plan.">
+      "Press Plan a cross, by the chart, and choose two families. It marks each charm at each stop "
+      "Sure, Likely, Unknown or Never, and gives the most stops at which a seed could be lovely, and "
+      "its chance of a rosette. It knows only what you've tried, so more plantings sharpen it. "
+      "Nothing changes until you press Make this cross."
     </Topic>
   </dialog.Dialog>
 }

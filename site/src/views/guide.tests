@@ -61,6 +61,7 @@ test "the instructions open and close" {
   tab = open_tab("/")
   tab.click("How to play")
   expect tab.count(css(".instructions li")) == 4
+  expect tab.has_text(css(".instructions"), "Press Plan a cross")
   tab.click("Close")
   expect tab.count(css(".instructions")) == 0
 }

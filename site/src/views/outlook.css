@@ -34,7 +34,7 @@ h3 { grid-column: 1 / -1; font-size: 1.25rem }
 }
 
 .key li { display: flex; align-items: center; margin: 0 }
-.key .mark { flex: 0 0 84px }
+.key .mark { flex: 0 0 94px }
 
 .summary { display: grid; align-content: start; gap: 4px }
 .at-best { color: var(--pencil); font: italic 700 1.6rem/1.1 var(--font-heading) }
