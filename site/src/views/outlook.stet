@@ -9,7 +9,6 @@ import ../rules/forecast { Mark }
 import ../rules/genes { Charm }
 import ../rules/odds
 import ../rules/plant { FamilyId }
-import ../rules/stations { Station }
 import ../words
 import ./charms { Badge }
 import ./stops { StopTable }
