@@ -1,8 +1,6 @@
 import random
-import ./breeding { one_stop_from_a_rosette }
 import ./garden { Trial, hidden_genes, with_all_genes }
 import ./lookalikes { any_genes, lookalike }
-import ./places { Place }
 import ./stations { Weather }
 import ./wandering
 

@@ -65,7 +65,12 @@ pub fn with_all_genes(take garden: Garden, others: [Genes]) -> Garden {
 pub fn with_lost_seedling(take garden: Garden, parents: Parents, luck: u16) -> Garden {
   (mother, father) = (garden.families[parents.mother], garden.families[parents.father])
   name = names.for_seedling(garden.families.size - 5)
-  garden.families.push(Family { name, genes: genes.cross(mother.genes, father.genes, luck), parents })
+  garden.families.push(Family {
+    name,
+    genes: genes.cross(mother.genes, father.genes, luck),
+    parents,
+  })
+
   garden
 }
 

@@ -1,12 +1,12 @@
 // A seed's chance of a prize.
-//
-// Two families that are barely known can be matched in billions of ways. So the lowest chance is
-// found a charm at a time, keeping only the matches that could still turn out to be the worst.
 import ./chart { Rosette }
-import ./deduction { Known, Pairs }
-import ./forecast { Stops, gaps }
-import ./genes { Charm, Pair, Response }
+import ./deduction { Known }
+import ./forecast { gaps, is_possible }
+import ./garden { Garden }
+import ./genes { Charm, Genes, Pair, Response }
+import ./plant { FamilyId }
 import ./stations { Station }
+import ./tallies
 
 // Each charm's genes can fall in four ways, so there are this many seeds, all equally likely.
 pub const seeds = 256
@@ -14,79 +14,156 @@ pub const seeds = 256
 // The numbers are how many of those seeds win.
 pub type Odds = no_chance | not_known | at_least(Int) | exactly(Int)
 
+pub spec fn wins(seed: Genes, prize: Rosette) -> Bool {
+  opaque
+
+  every station: Station {
+    match prize {
+      :lovely => seed.form_at(station).is_lovely()
+      :flawless => every charm: Charm { seed.form_at(station).shows(charm) }
+    }
+  }
+}
+
+// The true chance: how many of the 256 seeds of these two plants win.
+pub spec fn winners(prize: Rosette, mother: Genes, father: Genes) -> Int {
+  winners_like(mother, 4, prize, mother, father)
+}
+
+// The winners among the seeds that are like this one, but for its first few charms. Each of those
+// falls in all four ways.
+pub spec fn winners_like(
+  seed: Genes,
+  charms: Int,
+  prize: Rosette,
+  mother: Genes,
+  father: Genes,
+) -> Int {
+  require 0 <= charms <= 4
+  decreases charms
+
+  if charms == 0 {
+    return if wins(seed, prize) { 1 } else { 0 }
+  }
+
+  charm = Charm.all[charms - 1]
+  (hers, his) = (mother.pair(charm), father.pair(charm))
+  winners_like(with_pair(seed, charm, hers.first, his.first), charms - 1, prize, mother, father)
+    + winners_like(
+      with_pair(seed, charm, hers.first, his.second),
+      charms - 1,
+      prize,
+      mother,
+      father,
+    )
+    + winners_like(
+      with_pair(seed, charm, hers.second, his.first),
+      charms - 1,
+      prize,
+      mother,
+      father,
+    )
+    + winners_like(
+      with_pair(seed, charm, hers.second, his.second),
+      charms - 1,
+      prize,
+      mother,
+      father,
+    )
+}
+
+pub spec fn with_pair(seed: Genes, charm: Charm, first: Response, second: Response) -> Genes {
+  match charm {
+    :cushion => Genes { ..seed, cushion: Pair { first, second } }
+    :silver => Genes { ..seed, silver: Pair { first, second } }
+    :frill => Genes { ..seed, frill: Pair { first, second } }
+    :bloom => Genes { ..seed, bloom: Pair { first, second } }
+  }
+}
+
+// Some of the parents' remaining pairs give that many winners, and none give fewer.
+pub spec fn is_lowest(count: Int, prize: Rosette, mother: Known, father: Known) -> Bool {
+  (any one: Genes, other: Genes {
+    mother.allows(one) and father.allows(other) and winners(prize, one, other) == count
+  })
+    and (every one: Genes, other: Genes {
+      if mother.allows(one) and father.allows(other) { winners(prize, one, other) >= count }
+    })
+}
+
 pub fn of_winning(prize: Rosette, mother: Known, father: Known) -> Odds {
+  spec are_known = every charm: Charm {
+    mother.pairs(charm).size == 1 and father.pairs(charm).size == 1
+  }
+
+  claim (result == :no_chance) == (every seed: Genes {
+    not (is_possible(seed, mother, father) and wins(seed, prize))
+  })
+
+  claim match result {
+    :no_chance => true
+    :not_known => is_lowest(0, prize, mother, father)
+    :at_least(count) => count != 0 and is_lowest(count, prize, mother, father) and not are_known
+    :exactly(count) => count != 0 and is_lowest(count, prize, mother, father) and are_known
+  }
+
+  claim never panics
+
   if not can_win(prize, mother, father) { return :no_chance }
-  winners = fewest_winners(prize, mother, father)
-  if winners == 0 { return :not_known }
-  if is_complete(mother) and is_complete(father) { :exactly(winners) } else { :at_least(winners) }
+  fewest = tallies.fewest_winners(prize, mother, father)
+  if fewest == 0 { return :not_known }
+  if is_complete(mother) and is_complete(father) { :exactly(fewest) } else { :at_least(fewest) }
 }
 
 fn is_complete(known: Known) -> Bool { Charm.all.all(charm => known.pairs(charm).size == 1) }
 
 fn can_win(prize: Rosette, mother: Known, father: Known) -> Bool {
-  match prize {
-    :lovely => forecast.at_best(mother, father) == Station.all.size
-    :flawless => Charm.all.all(
-      charm => forecast.possible_gaps(mother.pairs(charm), father.pairs(charm)).has(0)
-    )
+  claim result == (any seed: Genes { is_possible(seed, mother, father) and wins(seed, prize) })
+
+  prove every seed: Genes {
+    wins(seed, :lovely) == (forecast.score(seed) == 5)
+      and wins(seed, :flawless)
+        == ((gaps(seed.cushion), gaps(seed.silver), gaps(seed.frill), gaps(seed.bloom))
+          == (0, 0, 0, 0))
+  } by {
+    tallies.gaps_decide(prize, seed)
   }
-}
 
-// A winner can spare one charm at each stop, and for gold it can spare none. For each set of stops
-// that have none left to spare, a tally says in how many ways some charms can fall and still win.
-type Tally = List<Int> where it.size == 32
-
-fn fewest_winners(prize: Rosette, mother: Known, father: Known) -> Int {
-  var tallies: List<Tally> = [List.filled(32, 1)]
+  if prize == :lovely { return forecast.at_best(mother, father) == Station.all.size }
   for charm in Charm.all {
-    tallies = worst(tallies, mother.pairs(charm), father.pairs(charm))
+    if not forecast.possible_gaps(mother.pairs(charm), father.pairs(charm)).has(0) { return false }
   }
 
-  strict = if prize == :flawless { 31 } else { 0 }
-  tallies.map(it => it[strict]).min() else panic("a family always has a pair left")
+  proof forecast.charms_mix_freely(mother, father, 0, 0, 0, 0)
+  true
 }
 
-// Adds one more charm to each tally, for each match of the parents' pairs. A tally is dropped if
-// another is at least as low all through.
-fn worst(tallies: [Tally], hers: Pairs, his: Pairs) -> List<Tally> {
-  var kept = List<Tally>()
-  for falls in Set.of(hers.flat_map(one => his.map(other => falls_of(one, other)))) {
-    for before in tallies {
-      tally = with_charm(before, falls)
-      if not kept.any(it => is_below(it, tally)) {
-        kept.retain(it => not is_below(tally, it))
-        kept.push(tally)
-      }
+// The odds are never wrong about two families' hidden genes, or about any seed that they give.
+pub proof fn odds_are_true(
+  of: Garden,
+  one: FamilyId,
+  other: FamilyId,
+  seed: Genes,
+  prize: Rosette,
+) {
+  require one < of.families.size, other < of.families.size
+  require genes.is_child(seed, of.genes_of(one), of.genes_of(other))
+
+  spec known = deduction.known(of)
+  spec truth = winners(prize, of.genes_of(one), of.genes_of(other))
+  claim match of_winning(prize, known[one], known[other]) {
+    :no_chance => not wins(seed, prize)
+    :not_known => true
+    :at_least(count) => truth >= count
+    :exactly(count) => truth == count
+  }
+
+  forecast.seed_is_possible(seed, of.genes_of(one), of.genes_of(other), known[one], known[other])
+  if of_winning(prize, known[one], known[other]) is :exactly(count) {
+    prove every hers: Genes, his: Genes {
+      if known[one].allows(hers) and known[other].allows(his) { winners(prize, hers, his) == truth }
+    } by {
+      tallies.order_is_no_matter(prize, hers, his, of.genes_of(one), of.genes_of(other))
     }
   }
-
-  kept
-}
-
-// The gaps that each of a match's four seeds would have.
-type Falls = [Stops; 4]
-
-fn falls_of(hers: Pair<Response>, his: Pair<Response>) -> Falls {
-  [
-    gaps(Pair { first: hers.first, second: his.first }),
-    gaps(Pair { first: hers.first, second: his.second }),
-    gaps(Pair { first: hers.second, second: his.first }),
-    gaps(Pair { first: hers.second, second: his.second }),
-  ]
-}
-
-fn with_charm(others: Tally, falls: Falls) -> Tally {
-  List.filled_by(32, strict => falls.sum(it => if it & strict == 0 {
-    others[it | strict]
-  } else {
-    0
-  }))
-}
-
-fn is_below(one: Tally, other: Tally) -> Bool {
-  for strict in 0..32 {
-    if one[strict] > other[strict] { return false }
-  }
-
-  true
 }

@@ -99,6 +99,7 @@ view Partner(one: Place, other: Place) {
   father = game.known_at(other) else return
   label = "{game.name_at(other)} in {words.place(other)}"
   best = words.at_best(forecast.at_best(mother, father))
+
   <menus.MenuItem aria-label={label} aria-description={best} on.click={tending.cross(one, other)}>
     <span class="partner">{label}</span>
     <span class="at-best">{best}</span>

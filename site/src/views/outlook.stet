@@ -38,7 +38,9 @@ view Marks(mother: Known, father: Known) {
   live table = data_table.table(@lines, it => "{it.charm.name}", stops.columns("charm", "Charm"))
 
   <StopTable table={@table} label="Forecast">
-    view heading(line) { <span class="heading"><Badge charm={line.charm}/>{line.charm.title}</span> }
+    view heading(line) {
+      <span class="heading"><Badge charm={line.charm}/>{line.charm.title}</span>
+    }
     view at(line, station) {
       <Pencilled mark={forecast.mark(mother.pairs(line.charm), father.pairs(line.charm), station)}/>
     }

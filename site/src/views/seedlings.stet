@@ -23,6 +23,7 @@ pub view Seedlings(one: FamilyId, other: FamilyId) {
     origin: words.origin(game.current, family),
     is_lost: not @living.has(family),
   })
+
   live columns = stops.columns("name", "Seedling")
   live table =
     data_table.table(@listed, it => "{it.family}", @columns, @query, on.query: @query = value)
@@ -38,7 +39,9 @@ pub view Seedlings(one: FamilyId, other: FamilyId) {
           <small class="origin">{it.origin}</small>
           if it.is_lost { <small class="lost">"Lost"</small> }
         }
-        view at(it, station) { <Planting station={station} cell={game.row(it.family)?.at(station)}/> }
+        view at(it, station) {
+          <Planting station={station} cell={game.row(it.family)?.at(station)}/>
+        }
       </StopTable>
       if @listed.size > rows_to_a_page { <data_table.Footer table={@table}/> }
     }
