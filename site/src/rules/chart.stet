@@ -203,6 +203,8 @@ pub proof fn notes_are_true(of: Garden, family: FamilyId, charm: Charm) {
   }
 
   if known.finding(charm) is :varies(_) {
+    prove any station: Station { known.is_without(charm, station) }
+    prove pair.first != :steady and pair.second != :steady
     prove every weather: Weather { is_judged_fairly(weather, known, charm, pair) } by {
       weathers_that_fit(weather, known, charm, pair)
     }

@@ -162,6 +162,8 @@ fn remaining(seen: [Clue], charm: Charm) -> List<Pairs> {
     spec before = left
     var pass = Pass { left, is_narrowed: List.filled(seen.size, false) }
     for seedling, clue in seen {
+      // No pair goes that could have stayed, and the seedlings so far are done with until there's
+      // news.
       invariant pass.is_narrowed.size == seen.size and fits_the_chart(pass.left, seen, charm)
       invariant has_all_that_could_stay(pass.left, seen, charm)
       invariant every id in 0..seen.size { pass.is_narrowed[id] or pass.left[id] == before[id] }

@@ -184,7 +184,6 @@ fn best_mix(
   claim never panics
 
   mixes = every_two(every_two(cushions, silvers), every_two(frills, blooms))
-  prove mixes.has(((cushions[0], silvers[0]), (frills[0], blooms[0])))
   prove every a in cushions {
     every b in silvers {
       every c in frills {

@@ -25,7 +25,6 @@ pub fn for_seedling(number: Size) -> Text {
   prove digits(words) == []
   prove digits("{words} {round + 1}") == digits("{round + 1}")
   prove digits("{round + 1}") == signed_decimal(round + 1)
-  proof decimal_back(round + 1)
   if round == 0 { words } else { "{words} {round + 1}" }
 }
 
@@ -41,16 +40,14 @@ pub fn first_free(from: Size, taken: Set<Text>) -> Size {
   claim every number in from..result { taken.has(key(for_seedling(number))) }
   claim never panics
 
-  // Each round that's passed has a key of its own among those taken, so there are only so many.
+  // The search can't pass more rounds than there are keys, so it stops before the numbers run out.
   spec rounds = taken.keys().map(it => round_of(it))
   spec first = from / names_to_a_round
   var number = from
   while taken.has(key(for_seedling(number))) {
-    invariant number >= from
-      and (every passed in from..number { taken.has(key(for_seedling(passed))) })
+    // Every round that's been passed is the round of some key that's taken.
     invariant every round in first..number / names_to_a_round { rounds.has(round) }
 
-    prove rounds.has(number / names_to_a_round)
     proof pigeonhole(range_list(first, number / names_to_a_round), round => round, rounds)
     number += 1
   }

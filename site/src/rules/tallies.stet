@@ -60,13 +60,11 @@ fn worst(tallies: [Tally], hers: Pairs, his: Pairs) -> List<Tally> {
   matches = matches_of(hers, his)
   var kept = List<Tally>()
   for done, falls in matches {
-    invariant every it in kept { comes_from(it, tallies, hers, his) }
     invariant every it in matches[..done] {
       every before in tallies { has_below(kept, added(before, it)) }
     }
 
     for at, before in tallies {
-      invariant every it in kept { comes_from(it, tallies, hers, his) }
       invariant every it in matches[..done] {
         every earlier in tallies { has_below(kept, added(earlier, it)) }
       }
@@ -80,6 +78,7 @@ fn worst(tallies: [Tally], hers: Pairs, his: Pairs) -> List<Tally> {
   kept
 }
 
+// Keeps a tally unless a lower one is there already, and drops any that it's lower than.
 fn offer(edit kept: List<Tally>, take tally: Tally) {
   claim every it in kept { it == old tally or (old kept).has(it) }
   claim has_below(kept, old tally) and (every it in old kept { has_below(kept, it) })
@@ -199,6 +198,7 @@ spec fn true_tally(hers: Genes, his: Genes, charms: Int) -> [Int] {
   added(true_tally(hers, his, charms - 1), falls_of(hers.pair(charm), his.pair(charm)))
 }
 
+// No two of the four charms have a gap at one stop, and none has one at a strict stop.
 spec fn fit_together(strict: Stops, a: Stops, b: Stops, c: Stops, d: Stops) -> Bool {
   d & strict == 0
     and c & (d | strict) == 0
@@ -206,6 +206,7 @@ spec fn fit_together(strict: Stops, a: Stops, b: Stops, c: Stops, d: Stops) -> B
     and a & (b | (c | (d | strict))) == 0
 }
 
+// A tally that's at or below the true one is still there once another charm has been added.
 proof fn stays_below(
   tallies: [Tally],
   kept: [Tally],
@@ -253,6 +254,7 @@ proof fn either_way_round(
     == falls_of(one, other).sum(it => onward(truth, it, strict))
 }
 
+// Whether a seed wins can be told from its charms' gaps alone.
 pub proof fn gaps_decide(prize: Rosette, seed: Genes) {
   spec a = gaps(seed.cushion)
   spec b = gaps(seed.silver)
@@ -307,9 +309,7 @@ proof fn tally_counts_winners(seed: Genes, charms: Int, prize: Rosette, hers: Ge
 
   if charms == 0 {
     gaps_decide(prize, seed)
-    prove wins(seed, prize) == (strict_after(seed, 0, prize) is not none) by {
-      unfold strict_after(seed, 0, prize) 5
-    }
+    prove wins(seed, prize) == (strict_after(seed, 0, prize) is not none)
 
     return
   }
@@ -339,7 +339,6 @@ proof fn tally_counts_winners(seed: Genes, charms: Int, prize: Rosette, hers: Ge
     his,
   )
   four_ways_add_up(seed, charm, prize, tally, one, other)
-  prove true_tally(hers, his, charms) == added(tally, falls_of(one, other))
 }
 
 proof fn four_ways_add_up(
@@ -378,20 +377,9 @@ proof fn one_way(
     } else {
       0
     }
-
-  later_charms_decide(with_pair(seed, charm, first, second), seed, Int(charm) + 1, prize)
-  prove with_pair(seed, charm, first, second).pair(Charm.all[Int(charm)]) == Pair { first, second }
 }
 
-proof fn later_charms_decide(one: Genes, other: Genes, charms: Int, prize: Rosette) {
-  require 0 <= charms <= 4,
-    every charm: Charm { Int(charm) < charms or one.pair(charm) == other.pair(charm) }
-  claim strict_after(one, charms, prize) == strict_after(other, charms, prize)
-  decreases 4 - charms
-
-  if charms < 4 { later_charms_decide(one, other, charms + 1, prize) }
-}
-
+// Each tally that's kept is the true one for some of the parents' remaining pairs.
 proof fn is_reached(
   prize: Rosette,
   mother: Known,
@@ -461,7 +449,6 @@ pub proof fn order_is_no_matter(
 
   tallies_agree(4, hers, his, mother, father)
   tally_counts_winners(hers, 4, prize, hers, his)
-  tally_counts_winners(mother, 4, prize, mother, father)
 }
 
 proof fn tallies_agree(charms: Int, hers: Genes, his: Genes, mother: Genes, father: Genes) {
