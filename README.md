@@ -68,8 +68,8 @@ deduction isn't a planting, and planning changes nothing until you make the cros
 - Make this cross uses each family's lowest-numbered plant of eight leaves or more in this bed, or
   the lowest two for one family. If it can't, it says all that's missing. Like any tending, it waits
   for the tram to stop.
-- The planner opens with no family chosen, or from a family's notes with that one first. It lists
-  the pair's seedlings ten to a page, as the chart does.
+- From the chart, the planner opens on the last pair that was chosen since the page loaded. From a
+  family's notes it opens with just that one. It lists the pair's seedlings ten to a page.
 - A save is turned away if a seedling has genes for a charm that its parents couldn't have given it.
 
 ## Names

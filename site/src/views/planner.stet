@@ -18,15 +18,17 @@ var second: FamilyId? = none
 
 live living = pairing.living(game.current)
 
+// Without a family it opens on the last plan, as the player may have been to fetch what it lacked.
 pub fn open(starting_with: FamilyId? = none) {
-  (@is_open, @first, @second) = (true, starting_with, none)
+  @is_open = true
+  if starting_with is not none { (@first, @second) = (starting_with, none) }
 }
 
 fn is_lost(choice: FamilyId?) -> Bool { choice is some(family) and not @living.has(family) }
 
-// Another tab may compost a chosen family, or start a new game and give its id to another.
+// A chosen family may be composted, or go with a new game, which will give its id to another.
 task drop_lost_choices {
-  run while @is_open and (is_lost(@first) or is_lost(@second))
+  run while is_lost(@first) or is_lost(@second)
 
   if is_lost(@first) { @first = none }
   if is_lost(@second) { @second = none }

@@ -204,6 +204,16 @@ test "after a new game in another tab, a chosen family's id doesn't pass to a st
   expect tab.texts(css(".parent .origin")) == ["Wild, from Summit"]
 }
 
+test "the planner reopens on the last plan, unless it's opened from a family's notes" {
+  tab = planning(Garden(), "Maiden Lace", "Ghost Velvet")
+  for label in ["Close", "Wait a day", "Plan a cross"] { tab.click(label) }
+  expect tab.texts(css(".parent .origin")) == ["Wild, from Fern Bridge", "Wild, from Cloud Gate"]
+  expect (tab.value("First parent"), tab.value("Second parent")) == ("1", "3")
+  for label in ["Close", "Family notes", "Plan a cross"] { tab.click(label) }
+  expect tab.texts(css(".parent .origin")) == ["Wild, from Summit"]
+  expect (tab.value("First parent"), tab.value("Second parent")) == ("4", "")
+}
+
 test "closing the planner gives the focus back to the page" {
   tab = open_tab("/")
   opener = each("Plan a cross", "Family notes")
