@@ -31,8 +31,10 @@ bring it up to date, and says so.
 The day's news and refusals come as notices, which hang in the sky of the stop's picture, or at the
 top of the window once that has scrolled away. With the page scrolled to the top, at any width from
 360 pixels, none covers the ticket, a stop's button or Wait a day, and no button moves for one. A
-browser without CSS anchor positioning puts them at the foot of the window instead. While a dialog
-is open they have a strip of their own above it, so that none covers its buttons.
+browser without CSS anchor positioning puts them at the foot of the window instead.
+
+While a dialog is open, notices have a strip of their own above it instead, so that none covers its
+buttons. The newest comes first, and the strip scrolls if they don't all fit.
 
 ## What the brief left open
 
@@ -146,6 +148,24 @@ The advice:
 - When the ticket says that a family is untried here, or lovely wherever it's been tried, or that
   you've won a rosette, the chart agrees.
 
+The planner:
+
+- The pairs that remain are just those that the three rules leave: nothing more could go, and none
+  has gone that could have stayed. A family's true genes are always among them.
+- A gene is named just when every remaining pair has it.
+- Each mark, "At best" and each chance is what "Planning a cross" says it is, for those pairs.
+- No seed that two families can really give contradicts a Sure, a Never, "At best" or "no chance".
+  Where the mark is Likely, one parent really shows the charm. The true chance is never under an
+  "at least", and equals one without it. The true chance here counts the 256 ways that the genes can
+  fall. That the coins make those equally likely is only tested.
+- Two gardens that differ only in their untried plantings have the same remaining pairs. The marks,
+  the best and the chances are worked out from those alone.
+- The families that it offers are just those with a plant. The seedlings that it lists are just
+  those of the two, in either order, with the newest first.
+- It finds plants to cross just when this bed has two that are fit and a pot is free, and takes the
+  lowest-numbered. Otherwise it gives at least one reason, and each is true. That it gives all of
+  them is only tested.
+
 The types allow only three pots, five plots to a bed and one plant to a place. The compiler lets
 only rules/garden.stet name a family's genes, or work out a form from them.
 
@@ -155,13 +175,13 @@ Stet's experimental model of a page.
 
 ### Where the proofs stop
 
-- They end at the rules' answers: which row, finding or advice is chosen. Drawing those or putting
-  them into words is only tested, as is passing the right plant from a button to the rules.
-- A move, a cutting, composting and renaming are proved never to panic, and so is working out the
-  rows, the findings and the advice. So is a cross, unless it runs out of names. That would take a
-  repeat in the order of seeds' names, and the first 20,000 are tested to have none. For the rest,
-  such as passing a day, the proofs are about calls that return. Passing a day does panic if a save
-  is edited to the last day, 2^56.
+- They end at the rules' answers: which row, finding, advice or forecast is chosen. Drawing those or
+  putting them into words is only tested, a chance's lowest terms included. So is passing the right
+  plant or family from a button to the rules.
+- A move, a cutting, a cross, composting and renaming are proved never to panic, and so is working
+  out the rows, the findings, the advice, the genes, the marks, the best and the chances. For the
+  rest, such as passing a day, the proofs are about calls that return. Passing a day does panic if a
+  save is edited to the last day, 2^56.
 - A view could still get at an untried planting in a roundabout way, such as by passing a day in a
   copy of the garden, or reading the genes out of its saved text. Only the tests below would catch
   that.
@@ -169,9 +189,10 @@ Stet's experimental model of a page.
 ### Checked as it runs
 
 - A save is turned away if it breaks a rule of the garden, as one does that has a plant with no
-  family, a sixth wild family, or a leaf from a planting that isn't on record. The page then opens
-  on a new garden without asking, and says so. The first move copies the old save to
-  "garden.unread" in the browser's storage, from which the page has no way to bring it back.
+  family, a sixth wild family, a seedling with genes that its parents couldn't give, or a leaf from
+  a planting that isn't on record. The page then opens on a new garden without asking, and says so.
+  The first move copies the old save to "garden.unread" in the browser's storage, from which the
+  page has no way to bring it back.
 - A move is made only if the saved garden is the one that's showing. The compiler lets nothing but
   New game save without that check.
 - Each time that a leaf is drawn, its planting has to be on record.
@@ -183,8 +204,12 @@ Stet's experimental model of a page.
   station where it grew. The chart's first page, the hearts and the day's news are compared with a
   plain model, in up to 20 games played at random, and the news for up to five plantings in a day.
 - That the page gives away no untried planting. It's opened on two gardens that differ only in their
-  hidden genes. Its words, the notes and the day's news are compared in up to 12 random games. The
-  drawings of the chart, the bed, and a seed and a cutting in their pots are compared in one garden.
+  hidden genes. Its words, the notes and the day's news are compared in up to 12 random games, and
+  the planner and the Cross menu in six. The drawings of the chart, the bed, and a seed and a
+  cutting in their pots are compared in one garden.
+- That planning saves nothing, and that no cross is made on a ride. The planner's rules can only
+  read the garden. The remaining pairs, the marks, the best and the chances are also compared with
+  plain models, which grow every seed. That no pair is listed twice rests on those.
 - That the game can be won, and won with gold, and that no wild plant or first cross wins it.
 - That seeds of one cross differ, and can get either gene of every pair.
 - The ticket's words, in 200 games played at random: that what they say of a plant is true, such as
@@ -196,7 +221,11 @@ Stet's experimental model of a page.
 - That each plot and pot shows the number that the ticket and the menus use for it, clear of every
   name. Both get it from one function.
 - That notices keep off the ticket, the stops and Wait a day, in 33 windows from 360 by 320 pixels
-  to 1920 by 1000, and that they stay in sight as the page scrolls.
+  to 1920 by 1000, and that they stay in sight as the page scrolls. That they keep off every dialog,
+  from 360 by 320 pixels to 1920 by 800, and that the planner fits 360 with the longest names.
+
+The planner's speed is measured by hand. With 300 families, in four kinds of pedigree, the notes,
+the Cross menu and each step of a plan were drawn within 0.2 seconds. With 3,000 it was 0.7.
 
 To check the checks, `slow/planted_mistakes.py` plants each mistake from slow/mistakes.txt in a copy
 of the project, and fails unless it's caught. That takes a few minutes, so the gate doesn't run it.
@@ -206,6 +235,7 @@ of the project, and fails unless it's caught. That takes a few minutes, so the g
 | In site/src | What it has |
 |-|-|
 | rules/ | Stations, genes, plants, the garden, the chart and the advice, with no vars or views |
+| rules/, for the planner | deduction (the genes), forecast (the marks and the best), odds and tallies (the chances), and pairing (which plants) |
 | game.stet | The saved garden, the ride and the day's news |
 | tending.stet | The selected plant, and what the buttons do with it |
 | words.stet | The ticket's sentences, and those that several views share |
@@ -213,6 +243,8 @@ of the project, and fails unless it's caught. That takes a few minutes, so the g
 | art/ | The SVG. Plants are drawn leaf by leaf from their genes, in botany.stet and plants.stet |
 
 The page uses Stet's look, icons, dialogs, menus, toasts and tooltips, and extra/data_table for the
-chart. It leaves out extra/sortable, since plots and pots are fixed places and not a list to put in
-order, and extra/zoomable, since the whole mountain fits on the screen. Notices are placed by CSS,
-and not by widgets/floating, whose panel would move back over the stops to fit in a short window.
+chart, the forecast and the seedlings. It leaves out extra/sortable, since plots and pots are fixed
+places and not a list to put in order, and extra/zoomable, since the whole mountain fits on the
+screen. The planner's parents are chosen from plain selects and not widgets/combobox, since at most
+28 families are alive. Notices are placed by CSS, and not by widgets/floating, whose panel would
+move back over the stops to fit in a short window.
