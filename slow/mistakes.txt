@@ -288,3 +288,50 @@ Notices scroll away with the sky
 in app.css, caught by notices.tests
 - position: sticky
 + position: relative
+
+# The planner.
+
+A seedling tells nothing of its father
+in rules/deduction.stet, caught by rules/deduction.tests
+- @narrow_parent(parents.father, seedling, parents.mother)
++ @narrow_parent(parents.mother, seedling, parents.father)
+
+News of a mother doesn't reach her seedlings
+in rules/deduction.stet, caught by a proof
+- if has_news[seedling] or has_news[parents.mother] or has_news[parents.father] {
++ if has_news[seedling] or has_news[parents.father] {
+
+Likely needs both parents
+in rules/forecast.stet, caught by a proof
+- station)) or his.all(
++ station)) and his.all(
+
+The worst match is dropped
+in rules/tallies.stet, caught by rules/odds.tests
+- kept.retain(it => not is_below(tally, it))
++ kept.clear()
+
+A chance is exact if one parent is known
+in rules/odds.stet, caught by a proof
+- is_complete(mother) and is_complete(father)
++ is_complete(mother) or is_complete(father)
+
+The planner gives the rosette's chance as gold's
+in views/outlook.stet, caught by views/planner.tests
+- odds.of_winning(:flawless, mother, father)
++ odds.of_winning(:lovely, mother, father)
+
+A planned cross names the second family first
+in views/planner.stet, caught by views/planner.tests
+- tending.cross(mother, father)
++ tending.cross(father, mother)
+
+A planned cross is made on a ride
+in views/planner.stet, caught by views/planner.tests
+- if @missing.is_empty() and @readiness
++ if @readiness
+
+A dialog takes the notices' strip
+in ../style.css, caught by notices.tests
+- inset-block: var(--strip) 8px;
++ inset-block: 0 var(--strip);
