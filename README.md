@@ -228,7 +228,7 @@ The planner's speed is measured by hand. With 300 families, in four kinds of ped
 the Cross menu and each step of a plan were drawn within 0.2 seconds. With 3,000 it was 0.7.
 
 To check the checks, `slow/planted_mistakes.py` plants each mistake from slow/mistakes.txt in a copy
-of the project, and fails unless it's caught. That takes a few minutes, so the gate doesn't run it.
+of the project, and fails unless it's caught. That takes some 20 minutes, so the gate doesn't run it.
 
 ## The code
 
