@@ -15,6 +15,7 @@ It's written in Stet, whose pages are experimental. It has been tried only in Ch
 - Press a plant to select it, and then take a cutting, dig it up, or cross it with another in the
   same bed. Whatever you take goes in one of the tram's three pots.
 - Press a stop on the map to ride there, and an empty plot to plant a pot.
+- Press Weed this bed to compost the plants in it that aren't lovely at this stop.
 - Plots are marked 1 to 5 and pots 1 to 3, and the ticket and the menus call them by those numbers.
 - The chart fills in as your plantings grow. Press a family's name to see what they tell you.
 - Press Plan a cross, by the chart or in a family's notes, to see what two families could give.
@@ -48,6 +49,22 @@ buttons. The newest comes first, and the strip scrolls if they don't all fit.
 - A plant has two genes for each charm. Each brings the charm always, never, or with cold, warmth,
   fog or sun, and the stronger of the two decides. So two fickle genes can cover for each other.
 - A bed has five plots. Any plant can be composted, except the last of a wild family.
+
+## Weeding
+
+Weed this bed composts each plant in this bed whose family the chart shows as not lovely at this
+stop. Its old leaves don't count, and nor do other stops. One notice names what went, in the order
+of the plots, or says "Nothing to weed here." The rest keep their plots, no day passes, and the chart
+keeps its plantings. Like any tending, it's saved at once, and waits for the tram to stop.
+
+Three older rules come first:
+
+- An untried planting is never given away. So a plant whose family hasn't been tried at this stop
+  stays, however it will turn out, and whatever the planner can deduce.
+- No wild family dies out. If all of one's plants would go, the one in the highest-numbered plot
+  stays. The notice doesn't mention it, but How to play does.
+- A bred family is lost only after a yes. If weeding would take the last plants of any, one question
+  names them all. A no weeds nothing, and so does a yes if another tab has changed the garden since.
 
 ## Planning a cross
 
