@@ -123,6 +123,7 @@ pub fn refusal(why: Refusal) -> Text {
       "A plant needs {plant.leaves_when_grown} leaves to give a cutting or a seed. Wait a day."
     :same_plant => "A cross takes two plants."
     :last_wild_plant => "That's the last of a wild family, so the conductor won't part with it."
+    :nothing_to_weed => "Nothing to weed here."
     :unfit_name => "A name needs 1 to {names.longest_name} letters."
     :name_taken(spelling) => "There's already a family called {spelling}."
     :out_of_date => "The garden had changed in another tab, so that wasn't done. Here it is now."

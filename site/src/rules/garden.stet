@@ -5,6 +5,7 @@ import ./names
 import ./places { Place }
 import ./plant { FamilyId, Plant }
 import ./stations { Station }
+import ./weeding
 import ./wild
 
 pub data Parents { mother: FamilyId, father: FamilyId }
@@ -28,6 +29,7 @@ pub type Refusal =
   | too_small
   | same_plant
   | last_wild_plant
+  | nothing_to_weed
   | unfit_name
   | name_taken(Text)  // It's spelled as the family that has it spells it.
   | out_of_date
@@ -291,6 +293,37 @@ pub fn Garden.compost(edit self, place: Place) {
   }
 
   _ = @plants.swap_remove(place)
+}
+
+// Composts the weeds in the bed where the tram stands, and returns the plots that it emptied.
+pub fn Garden.weed(edit self) -> List<Place> {
+  claim succeeds == (any place: Place { weeding.should_go(old self, place) })
+  claim if fails why { why == :nothing_to_weed and identical(self, old self) }
+  claim every place: Place {
+    @plants.get(place)
+      == if weeding.should_go(old self, place) { none } else { old @plants.get(place) }
+  }
+
+  // A lovely plant is never lost, and nor is one in a pot or in another bed.
+  claim every place, it in old @plants {
+    if weeding.is_lovely_here(old self, it.family) or place.station() != @tram {
+      @plants.get(place) == it
+    }
+  }
+
+  claim if succeeds {
+    weeding.is_in_order(result)
+      and (every place: Place {
+        result.has(place) == (old @plants.has(place) and not @plants.has(place))
+      })
+  }
+
+  claim never panics
+
+  weeds = weeding.weeds(self)
+  if weeds.is_empty() { fail Refusal.nothing_to_weed }
+  @plants.retain((place, _) => not weeds.has(place))
+  weeds
 }
 
 pub fn Garden.rename(edit self, family: FamilyId, typed: Str) {

@@ -1,0 +1,59 @@
+// Which plants go when the bed where the tram stands is weeded.
+import ./garden { Garden, Trial }
+import ./genes { Charm }
+import ./places { Place, Plot }
+import ./plant { FamilyId }
+
+// Their plots, from the lowest number up.
+pub fn weeds(of: Garden) -> List<Place> {
+  claim every place: Place { result.has(place) == should_go(of, place) }
+  claim is_in_order(result)
+  claim never panics
+
+  places.bed_at(of.tram).filter(place => is_plain(of, place) and can_be_spared(of, place))
+}
+
+// It goes by the chart. Taking a plant that's untried here, or leaving only a lovely one, would
+// give its planting away.
+fn is_plain(of: Garden, place: Place) -> Bool {
+  it = of.plants.get(place) else return false
+  of.form_seen(it.family, of.tram) is some(form) and not form.is_lovely()
+}
+
+// A wild family that has no plant outside this bed keeps its last one in it.
+fn can_be_spared(of: Garden, place: Place) -> Bool {
+  family = (of.plants.get(place) else return false).family
+  of.families[family].parents is not none or of.plants.any((other, kin) => {
+    kin.family == family and (other.station() != of.tram or other.number() > place.number())
+  })
+}
+
+pub spec fn should_go(of: Garden, place: Place) -> Bool {
+  place is :bed(station, plot)
+    and station == of.tram
+    and of.plants.get(place) is some(it)
+    and of.trials.has(Trial { family: it.family, station })
+    and not is_lovely_here(of, it.family)
+    and (it.family >= 5
+      or (any other, kin in of.plants {
+        kin.family == it.family
+          and not (other is :bed(there, beside) and there == station and beside <= plot)
+      }))
+}
+
+// This is the truth, whether or not it's in the chart.
+pub spec fn is_lovely_here(of: Garden, family: FamilyId) -> Bool {
+  Charm.all.count(charm => of.genes_of(family).bring(charm, of.tram)) >= 3
+}
+
+pub spec fn is_in_order(plots: [Place]) -> Bool {
+  every later in 0..plots.size {
+    every earlier in 0..later { plots[earlier].number() < plots[later].number() }
+  }
+}
+
+// The same plants go, whatever the untried plantings would show.
+pub proof fn gives_nothing_away(one: Garden, other: Garden) {
+  require garden.look_alike(one, other)
+  claim weeds(one) == weeds(other)
+}
