@@ -135,3 +135,14 @@ pub fn sown(seeds: Int) -> Garden {
 
   it
 }
+
+// At Orchard Halt, where none of them is lovely, Little Bonnet is in plots 1 and 5, Morning Bell is
+// in plot 2 and Orchard Star is in plot 3. They have no plants anywhere else.
+pub fn plain_seedlings() -> Garden {
+  var it = Garden()
+  bed = places.bed_at(:orchard)
+  it.move(breed(edit it, bed[2], bed[2]), bed[1])
+  _ = spread(edit it, breed(edit it, bed[2], bed[2]), :orchard)
+  it.move(bed[3], bed[4])
+  it
+}

@@ -1,6 +1,7 @@
 // Which plants go when the bed where the tram stands is weeded.
 import ./garden { Garden, Trial }
 import ./genes { Charm }
+import ./pairing
 import ./places { Place, Plot }
 import ./plant { FamilyId }
 
@@ -50,6 +51,21 @@ pub spec fn is_in_order(plots: [Place]) -> Bool {
   every later in 0..plots.size {
     every earlier in 0..later { plots[earlier].number() < plots[later].number() }
   }
+}
+
+// The families that weeding would leave with no plant, with the newest first.
+pub fn families_lost(of: Garden) -> List<FamilyId> {
+  claim every family: FamilyId { result.has(family) == would_lose(of, family) }
+  claim never panics
+
+  going = weeds(of)
+  pairing.living(of)
+    .filter(family => of.plants.all((place, it) => it.family != family or going.has(place)))
+}
+
+pub spec fn would_lose(of: Garden, family: FamilyId) -> Bool {
+  (any _, it in of.plants { it.family == family })
+    and (every place, it in of.plants { it.family != family or should_go(of, place) })
 }
 
 // The same plants go, whatever the untried plantings would show.

@@ -1,4 +1,4 @@
-import ./breeding { sown, travel }
+import ./breeding { plain_seedlings, sown, travel }
 import ./chart
 import ./garden { Refusal }
 import ./stations { Station }
@@ -33,7 +33,17 @@ test "a plant stays until its family has been tried here, and then even a new cu
   expect weeds(it) == plots(:clouds, [0, 4])
 }
 
-expect weeds(sown(5)) == []
+test "a bred family is lost just when all its plants are weeds, and is named once" {
+  var it = sown(2)
+  expect weeds(it) == []
+  for _ in 0..2 { it.pass_day(:summit) }
+  expect weeds(it) == [] and families_lost(it) == []
+
+  it = plain_seedlings()
+  expect weeds(it) == plots(:orchard, [0, 1, 4]) and families_lost(it) == [6, 5]
+  _ = it.take_cutting(:bed(:orchard, 1))
+  expect weeds(it) == plots(:orchard, [0, 1, 4]) and families_lost(it) == [6]
+}
 
 // What a conductor would do by hand: look each plant up in the chart, and try to compost the plain.
 fn weed_by_hand(edit it: Garden) -> List<Place> {
@@ -57,6 +67,8 @@ test "weeding does what composting by the chart would, one plant at a time" {
       var by_hand = copy before, at_once = copy before
       gone = at_once.weed() catch _ { [] }
       expect gone == weed_by_hand(edit by_hand) and at_once == by_hand
+      lost = pairing.living(before).filter(family => not pairing.living(by_hand).has(family))
+      expect families_lost(before) == lost
       counts.add(gone.size)
     }
   }
