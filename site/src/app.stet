@@ -4,6 +4,8 @@ import widgets/toasts
 import widgets/tooltips
 import ./game
 import ./rules/garden { Garden }
+import ./rules/plant { FamilyId }
+import ./rules/weeding
 import ./tending
 import ./views/comparison { Comparison }
 import ./views/family { Notebook }
@@ -22,9 +24,13 @@ const new_game_question = "Start a new game?"
 claim before game.erase() { dialog.confirm(title: new_game_question) returned true }
 claim never uses Garden.new except [game.erase, game.saved]
 
-// The last plant of a bred family is never composted without asking.
+// The last plant of a bred family is never composted or weeded out without asking.
 claim before Garden.compost(it, place) {
   if it.has_last_seedling_at(place) { dialog.confirm returned true }
+}
+
+claim before Garden.weed(it) {
+  if (any family: FamilyId { weeding.would_lose(it, family) }) { dialog.confirm returned true }
 }
 
 // No move is made on a garden that the player hasn't seen.

@@ -103,6 +103,15 @@ pub fn compost(place: Place, family: FamilyId) {
   })
 }
 
+// A yes to losing a family holds only for the garden that it was asked about, and another tab may
+// have changed that while the question was open.
+pub fn weed(seen: Garden) -> List<Place> {
+  change(it => {
+    if it != seen { fail Refusal.out_of_date }
+    it.weed()
+  })
+}
+
 pub fn rename(family: FamilyId, name: Str) { change(it => it.rename(family, name)) }
 
 // It's a plain notice, since warnings pile up without limit.

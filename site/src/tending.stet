@@ -3,6 +3,7 @@ import widgets/dialog
 import widgets/toasts
 import ./game { refuse }
 import ./rules/places { Place }
+import ./rules/weeding
 import ./words
 
 var chosen: Place? = none
@@ -67,6 +68,23 @@ pub action compost(place: Place) {
   game.compost(place, family) catch refusal { return refuse(refusal) }
   @chosen = place
   @news = "{name} is on the compost heap."
+}
+
+// As with composting, only the loss of a whole family is asked about.
+pub action weed() {
+  skip if running
+
+  seen = copy game.current
+  lost = weeding.families_lost(seen)
+  if not lost.is_empty() {
+    (title, detail) = words.weeding_question(seen, lost)
+    if not await dialog.confirm(title, detail, accept: "Weed anyway", is_destructive: true) {
+      return
+    }
+  }
+
+  gone = game.weed(seen) catch refusal { return refuse(refusal) }
+  toasts.show(words.weeded(seen, gone), duration: 3s + 2s * gone.size)
 }
 
 pub fn plant_in(plot: Place) {

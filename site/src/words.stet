@@ -130,6 +130,27 @@ pub fn refusal(why: Refusal) -> Text {
   }
 }
 
+// `before` is the garden that still had these plants.
+pub fn weeded(before: Garden, plots: [Place]) -> Text {
+  gone = plots.map(plot => "{name(before, before.plants[plot].family)} ({place(plot)})")
+  "Weeded out: {gone.join(", ")}."
+}
+
+// Its title and its detail.
+pub fn weeding_question(of: Garden, lost: [FamilyId]) -> (Text, Text) {
+  require not lost.is_empty()
+
+  (others, last) = (lost[..lost.size - 1].map(it => name(of, it)), name(of, lost[lost.size - 1]))
+  if others.is_empty() {
+    ("Weed out the last {last}?", "This family has no plants elsewhere, so it will be gone for good.")
+  } else {
+    (
+      "Weed out the last {others.join(", ")} and {last}?",
+      "These families have no plants elsewhere, so they will be gone for good.",
+    )
+  }
+}
+
 pub fn lack(of: Garden, missing: Lack) -> Text {
   match missing {
     :no_plant(family) => "This bed has no {name(of, family)}."

@@ -61,6 +61,11 @@ pub view Instructions(on.close) {
       "A cutting has exactly its parent's genes, and belongs to the same family. Give it a day in "
       "another bed, and the chart will show how the family looks there."
     </Topic>
+    <Topic title="Weed.">
+      "Press Weed this bed to compost its plants that the chart shows aren't lovely at this stop. "
+      "It leaves any that haven't been tried here, and the last plant of a wild family. It asks "
+      "before taking the last of a family that you've bred."
+    </Topic>
     <Topic title="Cross.">
       "Two plants in one bed can give a seed, which starts a new family. A plant has two genes for "
       "each charm, and a seed gets one from each parent, by chance."

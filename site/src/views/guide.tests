@@ -62,6 +62,7 @@ test "the instructions open and close" {
   tab.click("How to play")
   expect tab.count(css(".instructions li")) == 4
   expect tab.has_text(css(".instructions"), "Press Plan a cross")
+  expect tab.has_text(css(".instructions"), "Press Weed this bed")
   tab.click("Close")
   expect tab.count(css(".instructions")) == 0
 }

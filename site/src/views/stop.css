@@ -2,8 +2,7 @@
   position: relative;
   display: flex;
   flex-direction: column;
-  justify-content: space-between;
-  min-height: 350px;
+  min-height: 410px;
   overflow: hidden;
   border-radius: 16px;
   background: linear-gradient(var(--sky), var(--horizon) 200px);
@@ -38,7 +37,7 @@ h2 small { margin-left: 10px; font-size: 0.95rem; font-weight: 400; color: #d5dc
   outline: none;
   display: flex;
   flex-wrap: wrap;
-  margin: 0;
+  margin: auto 0 0;
   padding: 0;
   list-style: none;
 }
@@ -98,8 +97,27 @@ h2 small { margin-left: 10px; font-size: 0.95rem; font-weight: 400; color: #d5dc
   box-shadow: 0 1px 2px #0005;
 }
 
+/*
+  A gravel path runs below the wall, and keeps its button clear of the plots and the notices. That's
+  on the left, away from the yes of its question, which a double press might otherwise hit.
+*/
+.path {
+  position: relative;
+  display: flex;
+  padding: 20px 14px 8px;
+  background:
+    linear-gradient(#0003, #0000 7px),
+    radial-gradient(#0002 1px, #0000 1.6px) 0 0 / 17px 13px,
+    radial-gradient(#fff8 1px, #0000 1.6px) 5px 4px / 23px 11px,
+    var(--rule);
+}
+
+.weed { border: 1.5px solid var(--ink); background: var(--sheet); color: var(--ink) }
+.weed:enabled:hover { background: #ffe9ab }
+
 @media (max-width: 700px) {
-  .stop { min-height: 384px }
+  .stop { min-height: 444px }
+  .path { padding-inline: 8px }
   .sign { margin: 8px; padding: 6px 12px 8px }
   h2 { font-size: 1.2rem }
   .plot { flex-basis: 33% }

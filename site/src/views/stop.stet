@@ -20,6 +20,12 @@ pub view Stop() {
     <ul class="bed" aria-label="Flower bed" tabindex="-1">
       for place in places.bed_at(@station) key place { <Plot place={place}/> }
     </ul>
+    <div class="path">
+      <button class="weed" on.click={tending.weed()}>
+        <Icon name={icons.sprout}/>
+        "Weed this bed"
+      </button>
+    </div>
   </section>
 }
 
