@@ -1,7 +1,7 @@
 import json
 import test_tabs { BrowserTab, css, open_tab, role, wait }
 import ./helpers { open_saved, pots, ride, saved_garden, whereabouts }
-import ./rules/breeding { one_stop_from_a_rosette }
+import ./rules/breeding { hoard, one_stop_from_a_rosette, travel }
 import ./rules/garden { with_name }
 import ./rules/names
 
@@ -155,6 +155,23 @@ test "wherever a name is shown on a phone, the longest one fits" {
     tab.click(label)
     expect_to_fit(tab)
   }
+}
+
+test "on a phone, a bed of the longest names can be asked about and weeded out" {
+  var it = hoard()
+  travel(edit it, :orchard)
+  it.compost(:pot(0))
+  _ = it.take_cutting(:bed(:orchard, 2))
+  for family in 0..it.families.size { it = with_name(it, family, widest_name) }
+  tab = open_saved(it)
+  tab.resize(320, 800)
+  for label in ["Weed this bed", "Weed anyway"] {
+    tab.click(label)
+    expect_to_fit(tab)
+  }
+
+  expect helpers.bed(tab) == []
+  expect not tab.bounding_box(css(".toast")).overlaps(tab.bounding_box("Weed this bed"))
 }
 
 test "on a phone, the day's news doesn't cover the button that brought it" {

@@ -3,7 +3,7 @@
 import json
 import test_tabs { BrowserTab, css, open_tab, wait }
 import ./helpers { bed, choose, cross_at_cloud_gate, open_saved, pots, saved_garden, whereabouts }
-import ./rules/breeding { one_stop_from_a_rosette }
+import ./rules/breeding { one_stop_from_a_rosette, plain_seedlings }
 import ./rules/wandering
 
 with test_tabs
@@ -113,6 +113,17 @@ test "a press changes only the garden that was showing, and a tab that's behind 
     expect tab.is_visible(newer.families[4].name)
     expect tab.has_text(css(".toast"), "another tab")
   }
+}
+
+test "a tab that's behind weeds nothing, whether or not it showed any weeds" {
+  var weedy = plain_seedlings()
+  for plot in [0, 1] { _ = weedy.take_cutting(:bed(:orchard, plot)) }
+  tab = open_saved(if each(false, true) { weedy } else { Garden() })
+  save_unheard(tab, plain_seedlings())
+  tab.click("Weed this bed")
+  expect saved_garden(tab) == plain_seedlings() and tab.has_text(css(".toast"), "another tab")
+  tab.click("Weed this bed")
+  expect tab.is_visible("Weed out the last Little Bonnet and Morning Bell?")
 }
 
 test "moves that couldn't be saved outlast a refusal, and are saved once there's room" {

@@ -4,7 +4,7 @@ import random
 import test_tabs { BrowserTab, css }
 import ./helpers { choose, open_saved }
 import ./rules/breeding { travel }
-import ./rules/garden { Garden }
+import ./rules/garden { Garden, hidden_genes }
 import ./rules/lookalikes { lookalike, lookalike_until_tomorrow, surprises }
 import ./rules/pairing
 import ./rules/places
@@ -92,6 +92,32 @@ test "the day's news tells of that day's plantings, and of no others" {
   }
 
   expect notices >= 8
+}
+
+fn after_weeding(of: Garden) -> Text {
+  tab = open_saved(of)
+  tab.click("Weed this bed")
+  screen = tab.screen()
+  tab.close()
+  screen
+}
+
+fn would_be_lovely(of: Garden, family: Size) -> Bool {
+  hidden_genes(of, family).form_at(of.tram).is_lovely()
+}
+
+test "weeding doesn't tell whether an untried cutting or seed will be lovely" {
+  set_time_limit(120s)
+  var it = just_arrived()
+  it.move(:pot(0), :bed(:meadow, 1))
+  (moon, seed) = (4, 5)
+  family = each(moon, seed)
+  var rng = random.new(1), other = it
+  while would_be_lovely(other, family) == would_be_lovely(it, family) {
+    other = lookalike(other, edit rng)
+  }
+
+  expect after_weeding(other) == after_weeding(it)
 }
 
 const looks: List<Text> = ["class", "d", "fill", "stroke", "transform", "style", "data-tip"]

@@ -2,7 +2,7 @@
 import json
 import test_tabs { BrowserTab, css, open_blank_tab, open_tab, wait }
 import ./helpers { bed, open_saved, pots, ride, saved_garden, whereabouts }
-import ./rules/breeding { hoard, plain_seedlings }
+import ./rules/breeding { hoard, plain_seedlings, travel }
 import ./rules/garden { Garden }
 
 with test_tabs
@@ -142,6 +142,16 @@ test "bred families are weeded out for good only after a yes, and a no weeds not
   expect notices_from(tab, ["Weed this bed", "Weed anyway"])
     == ["Weeded out: Little Bonnet (plot 1), Morning Bell (plot 2), Little Bonnet (plot 5)."]
   expect planted(tab) == ["3 Orchard Star"]
+}
+
+test "one question names every family that would be lost" {
+  var it = hoard()
+  travel(edit it, :orchard)
+  tab = open_saved(it)
+  tab.click("Weed this bed")
+  expect tab.texts(css("dialog h2")) == [
+    "Weed out the last {[8, 7, 6].map(id => it.families[id].name).join(", ")} and Morning Bell?",
+  ]
 }
 
 test "a bred family with a cutting aboard isn't asked about" {

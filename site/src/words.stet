@@ -142,7 +142,10 @@ pub fn weeding_question(of: Garden, lost: [FamilyId]) -> (Text, Text) {
 
   (others, last) = (lost[..lost.size - 1].map(it => name(of, it)), name(of, lost[lost.size - 1]))
   if others.is_empty() {
-    ("Weed out the last {last}?", "This family has no plants elsewhere, so it will be gone for good.")
+    (
+      "Weed out the last {last}?",
+      "This family has no plants elsewhere, so it will be gone for good.",
+    )
   } else {
     (
       "Weed out the last {others.join(", ")} and {last}?",
