@@ -7,6 +7,7 @@ import ./rules/garden { Garden, Refusal }
 import ./rules/places { Place }
 import ./rules/plant { FamilyId }
 import ./rules/stations { Station }
+import ./rules/weeding
 import ./words
 
 // This is how long the tram takes to slide between two stops, in views/line.css.
@@ -108,6 +109,7 @@ pub fn compost(place: Place, family: FamilyId) {
 pub fn weed(seen: Garden) -> List<Place> {
   change(it => {
     if it != seen { fail Refusal.out_of_date }
+    proof weeding.ignores_order(it, seen)
     it.weed()
   })
 }

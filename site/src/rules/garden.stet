@@ -74,6 +74,12 @@ pub type Garden {
   // so this is a rule for moves, and not for gardens.
   claim every method { gives_only_free_names(old @families, @families) }
   claim every method except [cross] { @families.size == old @families.size }
+  // A family can be lost in just these two ways, for which the page has to ask first.
+  claim every method except [compost, weed] {
+    every _, before in old @plants {
+      any _, after in @plants { after.family == before.family }
+    }
+  }
   // A planting is tried only by letting a day pass, and nothing else takes time or moves the tram.
   claim every method except [pass_day] { @trials == old @trials }
   claim every method except [pass_day] { @day == old @day and @tram == old @tram }

@@ -9,7 +9,17 @@ import ./plant { FamilyId }
 pub fn weeds(of: Garden) -> List<Place> {
   claim every place: Place { result.has(place) == should_go(of, place) }
   claim is_in_order(result)
+  claim every family in 0..5 {
+    any place, it in of.plants { it.family == family and not result.has(place) }
+  }
+
   claim never panics
+
+  prove every family in 0..5 {
+    any place, it in of.plants { it.family == family and not should_go(of, place) }
+  } by {
+    keeps_a_wild_plant(of, family)
+  }
 
   places.bed_at(of.tram).filter(place => is_plain(of, place) and can_be_spared(of, place))
 }
@@ -17,6 +27,11 @@ pub fn weeds(of: Garden) -> List<Place> {
 // It goes by the chart. Taking a plant that's untried here, or leaving only a lovely one, would
 // give its planting away.
 fn is_plain(of: Garden, place: Place) -> Bool {
+  claim result
+    == (of.plants.get(place) is some(it)
+      and of.trials.has(Trial { family: it.family, station: of.tram })
+      and not is_lovely_here(of, it.family))
+
   it = of.plants.get(place) else return false
   of.form_seen(it.family, of.tram) is some(form) and not form.is_lovely()
 }
@@ -68,8 +83,53 @@ pub spec fn would_lose(of: Garden, family: FamilyId) -> Bool {
     and (every place, it in of.plants { it.family != family or should_go(of, place) })
 }
 
+// Either the family has a plant outside this bed, or one of its plots here is the highest.
+proof fn keeps_a_wild_plant(of: Garden, family: FamilyId) {
+  require family < 5
+  claim any place, it in of.plants { it.family == family and not should_go(of, place) }
+
+  prove of.families[family].parents is none
+  prove any _, it in of.plants { it.family == family }
+
+  if of.plants.get(:bed(of.tram, 4))?.family == family {
+    prove not should_go(of, :bed(of.tram, 4)) or is_elsewhere(of, family)
+  } else if of.plants.get(:bed(of.tram, 3))?.family == family {
+    prove not should_go(of, :bed(of.tram, 3)) or is_elsewhere(of, family)
+  } else if of.plants.get(:bed(of.tram, 2))?.family == family {
+    prove not should_go(of, :bed(of.tram, 2)) or is_elsewhere(of, family)
+  } else if of.plants.get(:bed(of.tram, 1))?.family == family {
+    prove not should_go(of, :bed(of.tram, 1)) or is_elsewhere(of, family)
+  } else if of.plants.get(:bed(of.tram, 0))?.family == family {
+    prove not should_go(of, :bed(of.tram, 0)) or is_elsewhere(of, family)
+  } else {
+    prove is_elsewhere(of, family)
+  }
+}
+
+spec fn is_elsewhere(of: Garden, family: FamilyId) -> Bool {
+  any place, it in of.plants { it.family == family and place.station() != of.tram }
+}
+
 // The same plants go, whatever the untried plantings would show.
 pub proof fn gives_nothing_away(one: Garden, other: Garden) {
   require garden.look_alike(one, other)
-  claim weeds(one) == weeds(other)
+  claim every place: Place { weeds(one).has(place) == weeds(other).has(place) }
+  claim every family: FamilyId {
+    families_lost(one).has(family) == families_lost(other).has(family)
+  }
+
+  prove every place: Place { is_plain(one, place) == is_plain(other, place) }
+  prove every place: Place { should_go(one, place) == should_go(other, place) }
+}
+
+// Equal gardens may list their plants in different orders, which makes no difference to what's
+// lost.
+pub proof fn ignores_order(one: Garden, other: Garden) {
+  require one == other
+  claim every family: FamilyId { would_lose(one, family) == would_lose(other, family) }
+
+  prove one.tram == other.tram and one.families == other.families
+  prove every place: Place { one.plants.get(place) == other.plants.get(place) }
+  prove every trial: Trial { one.trials.has(trial) == other.trials.has(trial) }
+  prove every place: Place { should_go(one, place) == should_go(other, place) }
 }
