@@ -89,20 +89,10 @@ proof fn keeps_a_wild_plant(of: Garden, family: FamilyId) {
   claim any place, it in of.plants { it.family == family and not should_go(of, place) }
 
   prove of.families[family].parents is none
-  prove any _, it in of.plants { it.family == family }
 
-  if of.plants.get(:bed(of.tram, 4))?.family == family {
-    prove not should_go(of, :bed(of.tram, 4)) or is_elsewhere(of, family)
-  } else if of.plants.get(:bed(of.tram, 3))?.family == family {
-    prove not should_go(of, :bed(of.tram, 3)) or is_elsewhere(of, family)
-  } else if of.plants.get(:bed(of.tram, 2))?.family == family {
-    prove not should_go(of, :bed(of.tram, 2)) or is_elsewhere(of, family)
-  } else if of.plants.get(:bed(of.tram, 1))?.family == family {
-    prove not should_go(of, :bed(of.tram, 1)) or is_elsewhere(of, family)
-  } else if of.plants.get(:bed(of.tram, 0))?.family == family {
-    prove not should_go(of, :bed(of.tram, 0)) or is_elsewhere(of, family)
-  } else {
-    prove is_elsewhere(of, family)
+  match places.bed_at(of.tram).last_where(place => of.plants.get(place)?.family == family) {
+    some(highest) => { prove not should_go(of, highest) or is_elsewhere(of, family) }
+    none => { prove is_elsewhere(of, family) }
   }
 }
 
@@ -118,7 +108,6 @@ pub proof fn gives_nothing_away(one: Garden, other: Garden) {
     families_lost(one).has(family) == families_lost(other).has(family)
   }
 
-  prove every place: Place { is_plain(one, place) == is_plain(other, place) }
   prove every place: Place { should_go(one, place) == should_go(other, place) }
 }
 
