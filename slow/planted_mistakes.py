@@ -3,6 +3,7 @@
 
 Run it from the project's top. Any arguments are words that pick mistakes by their titles.
 """
+import json
 import shutil
 import subprocess
 import sys
@@ -19,14 +20,28 @@ def mistakes():
             yield title, file.removeprefix("in "), catcher, right[2:], wrong[2:]
 
 
-def passes(project, *command):
-    return subprocess.run(["stet", *command], cwd=project, capture_output=True).returncode == 0
+def stet(project, *command):
+    return subprocess.run(["stet", *command], cwd=project, capture_output=True, text=True)
 
 
-def command_for(catcher):
-    if catcher == "a proof":
-        return ["prove", "--time-limit", "60"]
-    return ["test", f"site/src/{catcher}"]
+def verdict(project, catcher):
+    """Gives "passed", "failed", or "undecided" if the check was cut short."""
+    if catcher != "a proof":
+        command = ["check"] if catcher == "the compiler" else ["test", f"site/src/{catcher}"]
+        return {0: "passed", 1: "failed"}.get(stet(project, *command).returncode, "undecided")
+
+    # It searches as far as the gate does, with no clock, since after a mistake even sound proofs
+    # have to be found again. A refusal has the same exit code as a search that was cut short.
+    run = stet(project, "prove", "--thorough", "--time-limit", "none", "--json")
+    if run.returncode == 0:
+        return "passed"
+    try:
+        claims = json.loads(run.stdout).get("all_claims", [])
+    except json.JSONDecodeError:
+        return "undecided"
+    reasons = [it["why"] for it in claims if it["outcome"] == "unproved"]
+    is_refused = reasons and not any("time limit ended" in it for it in reasons)
+    return "failed" if is_refused else "undecided"
 
 
 def outcome(project, file, catcher, right, wrong):
@@ -36,14 +51,14 @@ def outcome(project, file, catcher, right, wrong):
         return "STALE"
     path.write_text(original.replace(right, wrong))
     try:
-        compiles = passes(project, "check")
-        if catcher == "the compiler":
-            return "MISSED" if compiles else "caught"
-        if not compiles:
+        if catcher != "the compiler" and verdict(project, "the compiler") != "passed":
             return "STALE"
-        return "MISSED" if passes(project, *command_for(catcher)) else "caught"
+        outcomes = {"passed": "MISSED", "failed": "caught", "undecided": "UNSURE"}
+        return outcomes[verdict(project, catcher)]
     finally:
         path.write_text(original)
+        # Proving drops the saved proofs that the mistake had no use for.
+        shutil.copytree("proofs", project / "proofs", dirs_exist_ok=True)
 
 
 def main(words):
@@ -52,9 +67,9 @@ def main(words):
         project = Path(folder) / "project"
         shutil.copytree(".", project, ignore=shutil.ignore_patterns(".git", "tmp", "out", "dist"))
         # A check that fails anyway would seem to catch everything.
-        for catcher in sorted({it[2] for it in chosen} - {"the compiler"}):
-            if not passes(project, *command_for(catcher)):
-                sys.exit(f"With no mistake planted, this already fails: {catcher}")
+        for catcher in sorted({it[2] for it in chosen}):
+            if verdict(project, catcher) != "passed":
+                sys.exit(f"With no mistake planted, this doesn't pass: {catcher}")
 
         caught = 0
         for title, *mistake in chosen:
