@@ -335,3 +335,45 @@ A dialog takes the notices' strip
 in ../style.css, caught by notices.tests
 - inset-block: var(--strip) 8px;
 + inset-block: 0 var(--strip);
+
+# Weeding.
+
+Weeding takes a plant that's untried here
+in rules/weeding.stet, caught by a proof
+- is some(form) and not form.is_lovely()
++ is none or of.form_seen(it.family, of.tram) is some(form) and not form.is_lovely()
+
+Weeding goes by a plant's newest leaf
+in rules/weeding.stet, caught by rules/weeding.tests
+- of.form_seen(it.family, of.tram)
++ of.form_seen(it.family, it.leaves.last() else of.tram)
+
+Two wild plants in one bed are each other's spare
+in rules/weeding.stet, caught by a proof
+- other.number() > place.number()
++ other.number() != place.number()
+
+Weeding empties the pots
+in rules/garden.stet, caught by a proof
+- => not weeds.has(place))
++ => not weeds.has(place) and place is :bed(_, _))
+
+One bred family is weeded out without asking
+in tending.stet, caught by a proof
+- if not lost.is_empty() {
++ if lost.size > 1 {
+
+A yes to weeding outlasts another tab's move
+in game.stet, caught by weeding.tests
+- if it != seen {
++ if it.day != seen.day {
+
+The notice of a weeding names only the first plant
+in words.stet, caught by weeding.tests
+- gone.join(", ")
++ gone[..1].join(", ")
+
+Weed this bed is hard against the plots
+in views/stop.css, caught by weeding.tests
+- padding: 20px 14px 8px;
++ padding: 0 14px 8px;
