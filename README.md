@@ -136,6 +136,17 @@ Plants and moves:
 - No move gives a family a name that another has. A seed gets the first free name, counting from its
   own turn in the order. Telling which names are the same is only tested, and so is that order.
 
+Weeding:
+
+- It takes just the plants that "Weeding" says, and changes no other. So it never takes one that's
+  lovely at this stop, tried or not, or one in a pot or another bed. If there's none to take, it
+  changes nothing.
+- It reports just the plots that it emptied, once each and in order. Putting names to those in the
+  notice is only tested.
+- The families that it's said to lose are just those that it would leave with no plant. No move but
+  weeding and composting loses one.
+- Two gardens that differ only in their untried plantings lose the same plants and families.
+
 The chart and the notes:
 
 - The chart has a cell for a family at a stop if a plant of that family has been in that bed as a
@@ -187,18 +198,18 @@ The types allow only three pots, five plots to a bed and one plant to a place. T
 only rules/garden.stet name a family's genes, or work out a form from them.
 
 It's also proved that the page starts a new game over a save that it can read only if you've said
-yes to that question, and composts the last plant of a bred family only after a yes. Both rest on
-Stet's experimental model of a page.
+yes to that question, and composts or weeds out the last plant of a bred family only after a yes.
+Both rest on Stet's experimental model of a page. What those last questions say is only tested.
 
 ### Where the proofs stop
 
 - They end at the rules' answers: which row, finding, advice or forecast is chosen. Drawing those or
   putting them into words is only tested, a chance's lowest terms included. So is passing the right
   plant or family from a button to the rules.
-- A move, a cutting, a cross, composting and renaming are proved never to panic, and so is working
-  out the rows, the findings, the advice, the genes, the marks, the best and the chances. For the
-  rest, such as passing a day, the proofs are about calls that return. Passing a day does panic if a
-  save is edited to the last day, 2^56.
+- A move, a cutting, a cross, composting, weeding and renaming are proved never to panic, and so is
+  working out the rows, the findings, the advice, the genes, the marks, the best and the chances.
+  For the rest, such as passing a day, the proofs are about calls that return. Passing a day does
+  panic if a save is edited to the last day, 2^56.
 - A view could still get at an untried planting in a roundabout way, such as by passing a day in a
   copy of the garden, or reading the genes out of its saved text. Only the tests below would catch
   that.
@@ -212,6 +223,7 @@ Stet's experimental model of a page.
   page has no way to bring it back.
 - A move is made only if the saved garden is the one that's showing. The compiler lets nothing but
   New game save without that check.
+- A bed is weeded only if the garden is still the one in which the button was pressed.
 - Each time that a leaf is drawn, its planting has to be on record.
 
 ### Only tested
@@ -223,10 +235,13 @@ Stet's experimental model of a page.
 - That the page gives away no untried planting. It's opened on two gardens that differ only in their
   hidden genes. Its words, the notes and the day's news are compared in up to 12 random games, and
   the planner and the Cross menu in six. The drawings of the chart, the bed, and a seed and a
-  cutting in their pots are compared in one garden.
+  cutting in their pots are compared in one garden, and so is weeding.
 - That planning saves nothing, and that no cross is made on a ride. The planner's rules can only
   read the garden. The remaining pairs, the marks, the best and the chances are also compared with
   plain models, which grow every seed. That no pair is listed twice rests on those.
+- That weeding is saved at once and waits for the tram, and that its button is at least 14 pixels
+  from every plot and pot, at four widths from 360, by mouse or by touch. Weeding is also compared
+  with composting by the chart one plant at a time, in 30 games played at random.
 - That the game can be won, and won with gold, and that no wild plant or first cross wins it.
 - That seeds of one cross differ, and can get either gene of every pair.
 - The ticket's words, in 200 games played at random: that what they say of a plant is true, such as
@@ -246,12 +261,14 @@ the Cross menu and each step of a plan were drawn within 0.2 seconds. With 3,000
 
 To check the checks, `slow/planted_mistakes.py` plants each mistake from slow/mistakes.txt in a copy
 of the project, and fails unless it's caught. That takes some 20 minutes, so the gate doesn't run it.
+It first sees that each check passes with nothing planted. The proofs get the gate's search and no
+time limit, and a run that's cut short is marked UNSURE, which isn't a catch.
 
 ## The code
 
 | In site/src | What it has |
 |-|-|
-| rules/ | Stations, genes, plants, the garden, the chart and the advice, with no vars or views |
+| rules/ | Stations, genes, plants, the garden, weeding, the chart and the advice, with no vars or views |
 | rules/, for the planner | deduction (the genes), forecast (the marks and the best), odds and tallies (the chances), and pairing (which plants) |
 | game.stet | The saved garden, the ride and the day's news |
 | tending.stet | The selected plant, and what the buttons do with it |
