@@ -124,45 +124,54 @@ Plants and moves:
   adds a family, and it adds one. Only renaming changes a name.
 - A seed's recorded parents are the families of the two plants that were crossed. Of each pair of
   genes, it has one from its mother and one from its father.
-- A move, a cutting or a cross is refused just when its conditions aren't met, and a refusal changes
-  nothing. None of them disturbs any other plant. The reason that's given for refusing one, or for
-  refusing to compost, is true.
-- Composting is refused just when there's no such plant within reach, or it's the last of a wild
-  family. There are five wild families, and none ever dies out.
+- A plant can be moved just when it's within reach, in a pot or this stop's bed, and is going to an
+  empty place within reach.
+- A cutting or a cross can be made just when a pot is free, and each parent is in this bed with eight
+  leaves or more. A cross takes two plants.
+- Any plant within reach can be composted, except the last of a wild family. There are five wild
+  families, and none ever dies out.
+- Moving, taking a cutting, crossing and composting disturb no other plant. When the rules refuse
+  one, nothing changes, and their reason is true.
+
+Names:
+
 - Renaming gives that family the name that was typed, less the spaces round it, and changes no
   other. It's refused just when there's no such family, the name isn't 1 to 24 characters, none
-  of it shows, or another family has it. A refusal for that last reason quotes such a family's own
-  spelling. Telling which characters show is only tested.
+  of it shows, or another family has it. In that last case it quotes the other family's spelling.
 - No move gives a family a name that another has. A seed gets the first free name, counting from its
-  own turn in the order. Telling which names are the same is only tested, and so is that order.
+  own turn in the order.
+- That order is only tested, and so is telling which names are the same, and which characters show.
 
 Weeding:
 
-- It takes just the plants that "Weeding" says, and changes no other. So it never takes one that's
-  lovely at this stop, tried or not, or one in a pot or another bed. If there's none to take, it
-  changes nothing.
+- It takes just the plants in this bed that the chart shows aren't lovely here, but spares the last
+  of a wild family. So it never takes one that's lovely at this stop, or touches a pot or another
+  bed. If there's none to take, it changes nothing.
 - It reports just the plots that it emptied, once each and in order. Putting names to those in the
   notice is only tested.
 - The families that it's said to lose are just those that it would leave with no plant. No move but
   weeding and composting loses one.
-- Two gardens that differ only in their untried plantings lose the same plants and families.
 
 The chart and the notes:
 
 - The chart has a cell for a family at a stop if a plant of that family has been in that bed as a
   day passed, or began the game there, and not otherwise. The cell holds the form that the family's
-  genes take at that stop. Each family with a cell has one row, and no other has any.
+  genes take at that stop. Each family with a cell has one row, and no other has any. Which rows are
+  on screen is only tested: there are ten to a page, and lost families are hidden until you ask.
 - A row's score is how many of its cells are lovely, and the hearts are the best score.
 - A row earns a rosette just when it shows three or more charms at all five stops, and gold just
   when it shows all four.
-- Each finding in a family's notes is the one that its row calls for. A charm is the plant's own
-  just when it has shown at all five stops, and belongs to the altitude just when it has shown at
-  one tried stop and not at another.
-- A note names each weather that could be behind those plantings, given that a charm has only two
-  genes, and no other. Wherever the charm was seen, the weather that really brought it is among
-  them. With all five stops tried, it names just the weathers that the family's genes follow.
-- The garden gives a family's form only for a stop where it has been tried. Two gardens that differ
-  only in their untried plantings have the same chart, and get the same advice.
+- A family's notes agree with its row. They call a charm the plant's own just when it has shown at
+  all five stops. That needn't mean an "always" gene, since fog and sun together cover the line too.
+- They say that a charm belongs to the altitude just when it has shown at one tried stop and not at
+  another. They then name just the weathers that could explain it, given two genes. Those include
+  the real cause wherever it was seen, and with all five stops tried, only the real ones are left.
+
+Untried plantings:
+
+- The rules tell the page how a family looks only at a stop where it has been tried.
+- However the untried plantings would turn out, the chart, the notes, the advice and the planner's
+  answers are the same, and weeding takes the same plants.
 
 The advice:
 
@@ -178,16 +187,15 @@ The advice:
 
 The planner:
 
-- The pairs that remain are just those that the three rules leave: nothing more could go, and none
-  has gone that could have stayed. A family's true genes are always among them.
-- A gene is named just when every remaining pair has it.
-- Each mark, "At best" and each chance is what "Planning a cross" says it is, for those pairs.
+- A pair of genes is struck out just when "Planning a cross" says so: by a planting, by the family's
+  parents or by its seedlings. A family's true pair is never struck out.
+- A gene is named just when every remaining pair has it. Whether it's named twice, as in
+  "cold + cold" and not "cold + ?", is only tested.
+- Each mark, "At best" and each chance is what "Planning a cross" says, for the pairs that remain.
 - No seed that two families can really give contradicts a Sure, a Never, "At best" or "no chance".
   Where the mark is Likely, one parent really shows the charm. The true chance is never under an
   "at least", and equals one without it. The true chance here counts the 256 ways that the genes can
   fall. That the coins make those equally likely is only tested.
-- Two gardens that differ only in their untried plantings have the same remaining pairs. The marks,
-  the best and the chances are worked out from those alone.
 - The families that it offers are just those with a plant. The seedlings that it lists are just
   those of the two, in either order, with the newest first.
 - It finds plants to cross just when this bed has two that are fit and a pot is free, and takes the
@@ -197,15 +205,21 @@ The planner:
 The types allow only three pots, five plots to a bed and one plant to a place. The compiler lets
 only rules/garden.stet name a family's genes, or work out a form from them.
 
-It's also proved that the page starts a new game over a save that it can read only if you've said
-yes to that question, and composts or weeds out the last plant of a bred family only after a yes.
-Both rest on Stet's experimental model of a page. What those last questions say is only tested.
+Two things are also proved of the page, by Stet's experimental model of one:
+
+- A save that can be read is replaced by a new game only after a yes to "Start a new game?". That
+  erases whatever is saved, even another tab's moves that this one hasn't shown.
+- The last plant of a bred family is composted or weeded out only after a yes. That the question
+  names the right family is only tested.
 
 ### Where the proofs stop
 
 - They end at the rules' answers: which row, finding, advice or forecast is chosen. Drawing those or
   putting them into words is only tested, a chance's lowest terms included. So is passing the right
   plant or family from a button to the rules.
+- When you plant or dig up, it's the page that looks for the pot or the free plot. Its refusals, that
+  the pots are empty or full or the bed is full, are only tested. They go by the garden that's
+  showing, so they can be wrong in a tab that has missed another's moves.
 - A move, a cutting, a cross, composting, weeding and renaming are proved never to panic, and so is
   working out the rows, the findings, the advice, the genes, the marks, the best and the chances.
   For the rest, such as passing a day, the proofs are about calls that return. Passing a day does
