@@ -29,6 +29,10 @@ about that first, and while the tram moves it asks for nothing. The game is save
 you go. If a tab has missed another's moves, as a frozen one can, a press there does nothing but
 bring it up to date, and says so.
 
+A press can put another button under your finger. So Compost, Weed this bed and the yes to a
+question silently ignore a press that's within two seconds and 24 pixels of one on anything else.
+Any other press counts at once, and so does a key.
+
 The day's news and refusals come as notices, which hang in the sky of the stop's picture, or at the
 top of the window once that has scrolled away. With the page scrolled to the top, at any width from
 360 pixels, none covers the ticket, a stop's button or Wait a day, and no button moves for one. A
@@ -256,6 +260,9 @@ Two things are also proved of the page, by Stet's experimental model of one:
 - That weeding is saved at once and waits for the tram, and that its button is at least 14 pixels
   from every plot and pot, at four widths from 360, by mouse or by touch. Weeding is also compared
   with composting by the chart one plant at a time, in 30 games played at random.
+- That a second press at one spot loses no plant, by finger or mouse at widths from 360, when the
+  first was on a button, a menu, a dialog or a notice. A new button that can cost a plant is covered
+  only if it has the class `costly`.
 - That the game can be won, and won with gold, and that no wild plant or first cross wins it.
 - That seeds of one cross differ, and can get either gene of every pair.
 - The ticket's words, in 200 games played at random: that what they say of a plant is true, such as
@@ -286,6 +293,7 @@ time limit, and a run that's cut short is marked UNSURE, which isn't a catch.
 | rules/, for the planner | deduction (the genes), forecast (the marks and the best), odds and tallies (the chances), and pairing (which plants) |
 | game.stet | The saved garden, the ride and the day's news |
 | tending.stet | The selected plant, and what the buttons do with it |
+| presses.stet | The guard against a second press at one spot |
 | words.stet | The ticket's sentences, and those that several views share |
 | views/ | The map, the stop, the tram, the chart and the dialogs |
 | art/ | The SVG. Plants are drawn leaf by leaf from their genes, in botany.stet and plants.stet |

@@ -3,6 +3,7 @@ import widgets/dialog
 import widgets/toasts
 import widgets/tooltips
 import ./game
+import ./presses
 import ./rules/garden { Garden }
 import ./rules/plant { FamilyId }
 import ./rules/weeding
@@ -37,7 +38,7 @@ claim before Garden.weed(it) {
 claim never uses Storage.set except [game.change, game.erase]
 
 view Page() {
-  <main class="page light">
+  <main class="page light" on.mount={presses.watch()}>
     <Masthead/>
     if game.is_save_lost {
       <p class="alert warning" role="alert">

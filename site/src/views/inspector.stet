@@ -77,7 +77,7 @@ view Actions(place: Place) {
       <CrossMenu place={place}/>
       <button on.click={tending.lift(place)}>"Dig up"</button>
     }
-    <button class="ghost end" on.click={tending.compost(place)}>"Compost"</button>
+    <button class="ghost end costly" on.click={tending.compost(place)}>"Compost"</button>
   </div>
 }
 

@@ -21,7 +21,7 @@ pub view Stop() {
       for place in places.bed_at(@station) key place { <Plot place={place}/> }
     </ul>
     <div class="path">
-      <button class="weed" on.click={tending.weed()}>
+      <button class="weed costly" on.click={tending.weed()}>
         <Icon name={icons.sprout}/>
         "Weed this bed"
       </button>
