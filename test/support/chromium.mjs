@@ -39,8 +39,8 @@ export function newProfile() {
 export function launch(profile = newProfile()) {
   const program = process.env.CHROME_PATH ?? "chromium"
   const flags = ["--headless", "--remote-debugging-pipe", `--user-data-dir=${profile}`]
-  // Chromium can't start its sandbox as root.
-  if (process.getuid() === 0) flags.push("--no-sandbox")
+  // As for stet's own tests. Root can't have Chromium's sandbox.
+  if (process.env.STET_NO_BROWSER_SANDBOX === "1") flags.push("--no-sandbox")
   const stdio = ["ignore", "ignore", "ignore", "pipe", "pipe"]
   const child = spawn(program, [...flags, "about:blank"], { stdio, detached: true })
   const ended = once(child, "exit")
@@ -115,6 +115,7 @@ class Tab {
 
   // A picture of the window, which gives the luminance of each pixel in a box.
   async picture() {
+    await this.run(() => document.getAnimations().forEach(it => it.finish()))
     const { data } = await this.send("Page.captureScreenshot", { optimizeForSpeed: true })
     return luminances(Buffer.from(data, "base64"))
   }
