@@ -6,6 +6,7 @@ belong to the altitude, and then breed a family that's lovely at every stop.
 
     stet run --watch    # serves it at http://127.0.0.1:8080
     stet test           # some of the tests need Chromium
+    stet test --scripts # also runs test/, which drives the built page with node 22 and Chromium
     stet release        # writes the site to site/dist
 
 It's written in Stet, whose pages are experimental. It has been tried only in Chromium.
@@ -40,6 +41,10 @@ browser without CSS anchor positioning puts them at the foot of the window inste
 
 While a dialog is open, notices have a strip of their own above it instead, so that none covers its
 buttons. The newest comes first, and the strip scrolls if they don't all fit.
+
+In high contrast, the words and the buttons take your colors, and the pictures keep their own. A lit
+charm is still a colored disc, a lovely planting has a thick border, and hearts and pips are full or
+hollow.
 
 ## What the brief left open
 
@@ -271,6 +276,10 @@ Two things are also proved of the page, by Stet's experimental model of one:
   by example, as is what it says on a ride.
 - Saving, reloading, playing in two tabs at once, and fitting a phone's screen, even with the
   longest names. There the bed has two rows, and the stop's own ground runs behind both.
+- High contrast, in Chromium's emulation of it, light and dark. A new game's marks are read from its
+  pixels. On five screens at two widths, each state that a view gives an element has to change its
+  pixels at least three quarters as much as in the ordinary colors, and all the words have to have a
+  contrast of 4.5 to 1. Notices are left out of that.
 - That each plot and pot shows the number that the ticket and the menus use for it, clear of every
   name. Both get it from one function.
 - That notices keep off the ticket, the stops and Wait a day, in 33 windows from 360 by 320 pixels

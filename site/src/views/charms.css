@@ -21,3 +21,9 @@
 
 /* What's deduced is in pencil, to tell it from what's been seen. */
 .genes { color: var(--pencil); font: italic 600 1rem/1.3 var(--font-heading); white-space: nowrap }
+
+/* High contrast would drop the discs, which are all that tells a lit badge from an unlit one. */
+@media (forced-colors: active) {
+  .charm { forced-color-adjust: none; box-shadow: inset 0 0 0 1px CanvasText }
+  .unlit { background: none; color: CanvasText; opacity: 0.3; box-shadow: none }
+}

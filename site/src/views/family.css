@@ -80,3 +80,7 @@ form { position: relative; display: flex; flex-direction: row; gap: 6px; margin:
   dt { flex-basis: 120px }
   .gallery { gap: 3px; font-size: 0.72rem; --planting-height: 72px; --badge: 11px }
 }
+
+@media (forced-colors: active) {
+  .clash { border: 2px solid }
+}

@@ -34,3 +34,9 @@
   .aim { flex: none }
   .advice { flex: none; min-height: 66px; font-size: 0.98rem }
 }
+
+@media (forced-colors: active) {
+  .hearts { forced-color-adjust: none; color: Canvas; -webkit-text-stroke: 0.5px CanvasText }
+  .won { color: CanvasText }
+  .advice { outline: 1px solid }
+}

@@ -65,3 +65,7 @@ li {
   .actions :global(svg), .shown { display: none }
   .strip { font-size: 0.64rem; letter-spacing: -0.02em; --badge: 11px }
 }
+
+@media (forced-colors: active) {
+  .at-best { color: inherit }
+}

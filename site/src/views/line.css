@@ -70,3 +70,15 @@ svg { display: block; width: 100% }
 
   .tufts i { width: 8px }
 }
+
+@media (forced-colors: active) {
+  /* The picture keeps its sky, and the buttons take the player's colors. */
+  .line { forced-color-adjust: none }
+  .halt:not([aria-current]) { forced-color-adjust: auto }
+  .halt[aria-current] { border-color: CanvasText; background: CanvasText; color: Canvas }
+
+  /* The tufts keep their colors, with an edge, on a ground of their own. */
+  .tufts { forced-color-adjust: none; border-radius: 2px; outline: 2px solid Canvas; background: Canvas }
+  .tufts i { box-shadow: inset 0 0 0 1px CanvasText }
+  .tufts .silver { box-shadow: inset 0 0 0 2px CanvasText }
+}

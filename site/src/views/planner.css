@@ -58,3 +58,8 @@ dd { margin: 0 }
   .parents { grid-template-columns: minmax(0, 1fr) }
   h2 { font-size: 1.5rem }
 }
+
+@media (forced-colors: active) {
+  .make { forced-color-adjust: none; background: Highlight; color: HighlightText }
+  .make[aria-disabled="true"] { background: none; color: GrayText }
+}

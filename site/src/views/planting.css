@@ -27,3 +27,9 @@ svg {
   color: #8a8064;
   font: italic 1.4rem var(--font-heading);
 }
+
+/* High contrast would show the clear border that only a lovely planting should have. */
+@media (forced-colors: active) {
+  .planting { border-width: 1px }
+  .lovely { border: 3px solid Highlight }
+}

@@ -124,3 +124,19 @@ h2 small { margin-left: 10px; font-size: 0.95rem; font-weight: 400; color: #d5dc
   .plot svg { height: 76px }
   .tag { font-size: 0.85rem }
 }
+
+@media (forced-colors: active) {
+  /* The picture keeps its sky, and what's in front of it takes the player's colors. */
+  .stop { forced-color-adjust: none }
+  .sign, .bed, .path { forced-color-adjust: auto }
+
+  .pips i { width: 9px; height: 9px; border: 1px solid }
+  .pips .lit { background: CanvasText }
+
+  /* Highlight may be see-through, and the scenery is behind it. */
+  .plot button[aria-pressed="true"] .tag {
+    outline-color: CanvasText;
+    background: linear-gradient(Highlight, Highlight) Canvas;
+    color: HighlightText;
+  }
+}
