@@ -59,6 +59,21 @@ hollow.
   fog or sun, and the stronger of the two decides. So two fickle genes can cover for each other.
 - A bed has five plots. Any plant can be composted, except the last of a wild family.
 
+## Saving
+
+Each move is saved at once, and is on disk a moment later. One that's two seconds old outlasts a
+killed browser. These limits remain:
+
+- A move from the last two seconds may be lost, or an older one if the disk has stalled. A power
+  cut hasn't been tried.
+- After a crash, the page may show an older garden for a moment before the latest comes back. A move
+  that's made in that moment is replaced by it.
+- The copy that outlasts a crash is in IndexedDB. A browser that refuses that can still lose a minute
+  of moves, and a private window keeps nothing once it's closed.
+- A game from an earlier version opens as it is. Its first move saves it in a new place, and the old
+  save is left alone and never shown again. So reload any tab that's still on an earlier version,
+  since from then on it has a separate game.
+
 ## Weeding
 
 Weed this bed composts each plant in this bed whose family the chart shows as not lovely at this
@@ -242,8 +257,8 @@ Two things are also proved of the page, by Stet's experimental model of one:
 - A save is turned away if it breaks a rule of the garden, as one does that has a plant with no
   family, a sixth wild family, a seedling with genes that its parents couldn't give, or a leaf from
   a planting that isn't on record. The page then opens on a new garden without asking, and says so.
-  The first move copies the old save to "garden.unread" in the browser's storage, from which the
-  page has no way to bring it back.
+  The first move copies the old save to "garden.unread" in the browser's storage, or leaves it where
+  it is if an earlier version saved it. The page has no way to bring it back.
 - A move is made only if the saved garden is the one that's showing. The compiler lets nothing but
   New game save without that check.
 - A bed is weeded only if the garden is still the one in which the button was pressed.
@@ -280,6 +295,8 @@ Two things are also proved of the page, by Stet's experimental model of one:
   pixels. On five screens at two widths, each state that a view gives an element has to change its
   pixels at least three quarters as much as in the ordinary colors, and all the words have to have a
   contrast of 4.5 to 1. Notices are left out of that.
+- That a move of each kind outlasts a real Chromium that's killed two seconds later, with two tabs
+  open, starting from an earlier version's save.
 - That each plot and pot shows the number that the ticket and the menus use for it, clear of every
   name. Both get it from one function.
 - That notices keep off the ticket, the stops and Wait a day, in 33 windows from 360 by 320 pixels

@@ -40,7 +40,7 @@ test "a new game in another tab takes away the notes of a family that's no more"
   other.click("New game")
   other.click("Start over")
   expect tab.count(css(".notebook")) == 0 and tab.count(css("tbody .name")) == 5
-  tab.store(:local, "garden", json.encode(one_stop_from_a_rosette(false)))
+  tab.store(:unsent, "garden", json.encode(one_stop_from_a_rosette(false)))
   expect tab.count(css(".notebook")) == 0 and tab.count(css("tbody .name")) == 7
 }
 
@@ -63,7 +63,7 @@ test "nothing that's pressed at random breaks the page" {
 
 test "a save that can't be read gives a new game, and the page says so" {
   tab = open_tab("/")
-  tab.store(:local, "garden", `{"day": "soon"}`)
+  tab.store(:unsent, "garden", `{"day": "soon"}`)
   tab.reload()
   expect tab.has_text(css("main"), "couldn't be read")
   tab.click("Wait a day")
@@ -82,22 +82,22 @@ test "a save is either shown, or else owned up to and set aside whole" {
 
   tab = open_tab("/")
   expect tab.texts(role(:alert)) == []
-  tab.store(:local, "garden", whole)
+  tab.store(:unsent, "garden", whole)
   expect whereabouts(tab) == "Day 20 at Summit" and tab.texts(role(:alert)) == []
 
   // A tab that's open keeps the garden that it has, so nothing is lost until it's reloaded.
-  tab.store(:local, "garden", damaged)
+  tab.store(:unsent, "garden", damaged)
   expect whereabouts(tab) == "Day 20 at Summit" and tab.texts(role(:alert)) == []
   tab.reload()
   expect whereabouts(tab) == "Day 1 at Summit" and tab.has_text(role(:alert), "couldn't be read")
   if each(false, true) {
     tab.click("New game")
     tab.click("Start over")
-    expect tab.stored(:local, "garden") == damaged
+    expect tab.stored(:unsent, "garden") == damaged
   }
 
   tab.click("Wait a day")
-  expect tab.stored(:local, "garden.unread") == damaged and tab.texts(role(:alert)) == []
+  expect tab.stored(:unsent, "garden.unread") == damaged and tab.texts(role(:alert)) == []
 }
 
 test "the page and all five stops of the chart fit the screen" {
@@ -150,7 +150,7 @@ test "wherever a name is shown on a phone, the longest one fits" {
   // The seed is the last of its family, so the question names it.
   it = saved_garden(tab)
   it = with_name(it, it.families.size - 1, widest_name)
-  tab.store(:local, "garden", json.encode(it))
+  tab.store(:unsent, "garden", json.encode(it))
   for label in ["{widest_name}, pot 1", "Plant at Summit", "Wait a day", "Compost"] {
     tab.click(label)
     expect_to_fit(tab)

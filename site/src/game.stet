@@ -13,7 +13,15 @@ import ./words
 // This is how long the tram takes to slide between two stops, in views/line.css.
 const time_between_stops = 650ms
 
-live saved = storage.slot("garden", Garden(), on.outside_change: halt())
+// Earlier versions saved here, where a killed browser can lose a minute of moves. It's only read.
+live earlier = storage.slot("garden", Garden(), on.outside_change: halt())
+
+// The earlier save stands in until the first move. It isn't copied as the page opens, since what a
+// crash has taken from `:unsent` only comes back a moment later.
+var is_carried_over = Storage.get(:unsent, "garden") is none
+live stand_in = if @is_carried_over { @earlier.value } else { Garden() }
+
+live saved = storage.slot("garden", @stand_in, area: :unsent, on.outside_change: halt())
 
 pub live current = @saved.value
 pub live rows = chart.rows(@current)
@@ -22,7 +30,8 @@ pub live rows = chart.rows(@current)
 pub live deduced = deduction.known(@current)
 
 // A new garden is standing in for a saved one that can't be read.
-pub live is_save_lost = @saved.is_unreadable and @saved.found is none
+pub live is_save_lost = @saved.found is none
+  and (@saved.is_unreadable or (@earlier.is_unreadable and @earlier.found is none))
 
 // A frozen tab can miss another's saves. Whatever the player decides there is about a garden that's
 // gone, so it isn't done, and the tab catches up.

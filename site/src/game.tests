@@ -9,7 +9,7 @@ import ./rules/wandering
 with test_tabs
 
 fn save_unheard(tab: BrowserTab, newer: Garden) {
-  tab.store(:local, "garden", json.encode(newer), is_heard: false)
+  tab.store(:unsent, "garden", json.encode(newer), is_heard: false)
 }
 
 test "a tab that's behind doesn't compost the last of a family without asking" {
@@ -104,7 +104,7 @@ test "a press changes only the garden that was showing, and a tab that's behind 
   var renamed = copy shown
   renamed.rename(4, "Pincushion")
   for newer in [renamed, wandering.gardens(Int(press))[20]] {
-    tab.store(:local, "garden", json.encode(shown))
+    tab.store(:unsent, "garden", json.encode(shown))
     tab.reload()
     save_unheard(tab, newer)
     make(press, tab)
@@ -136,4 +136,64 @@ test "moves that couldn't be saved outlast a refusal, and are saved once there's
   tab.click("Wait a day")
   tab.reload()
   expect whereabouts(tab) == "Day 3 at Summit" and pots(tab).size == 3
+}
+
+// Opens the page on a save from a version that kept it in `:local`.
+fn open_earlier(text: Str) -> BrowserTab {
+  tab = open_tab("/")
+  tab.store(:local, "garden", text)
+  tab.reload()
+  tab
+}
+
+test "an earlier version's save opens as it is, and doesn't come back after a new game" {
+  var crossed = Garden()
+  cutting = crossed.take_cutting(:bed(:summit, 2))
+  crossed.pass_day(:clouds)
+  crossed.move(cutting, :bed(:clouds, 0))
+  crossed.pass_day(:clouds)
+  _ = crossed.cross(:bed(:clouds, 0), :bed(:clouds, 2), 0)
+  tab = open_earlier(json.encode(crossed))
+  expect whereabouts(tab) == "Day 3 at Cloud Gate" and pots(tab) == ["Morning Bell"]
+  if each(false, true) { tab.click("Wait a day") }
+  for label in ["New game", "Start over"] { tab.click(label) }
+  tab.reload()
+  expect whereabouts(tab) == "Day 1 at Summit" and saved_garden(tab) == Garden()
+}
+
+test "play goes on from any earlier save, in both tabs, and leaves that save alone" {
+  var it = copy wandering.gardens(each(0..4))[20]
+  text = json.encode(it)
+  (one, other) = (open_earlier(text), open_tab("/"))
+  for tab in [one, other] {
+    it.pass_day(it.tram)
+    tab.click("Wait a day")
+    expect saved_garden(tab) == it
+  }
+
+  expect whereabouts(one) == whereabouts(other) and one.stored(:local, "garden") == text
+}
+
+test "until its first move, the page follows a tab that's still on an earlier version" {
+  tab = open_earlier(json.encode(Garden()))
+  tab.store(:local, "garden", json.encode(ready_for_anything()))
+  expect pots(tab) == ["Moon Cushion"]
+  tab.click("Wait a day")
+  tab.store(:local, "garden", json.encode(Garden()))
+  expect whereabouts(tab) == "Day 3 at Summit" and pots(tab) == ["Moon Cushion"]
+}
+
+test "an earlier save that can't be read is owned up to, and left where it is" {
+  tab = open_earlier("\{")
+  expect tab.has_text(css("main"), "couldn't be read")
+  tab.click("Wait a day")
+  tab.reload()
+  expect not tab.has_text(css("main"), "couldn't be read") and tab.stored(:local, "garden") == "\{"
+}
+
+test "an earlier save doesn't stand in for a later one that can't be read" {
+  tab = open_earlier(json.encode(ready_for_anything()))
+  tab.store(:unsent, "garden", "\{")
+  tab.reload()
+  expect whereabouts(tab) == "Day 1 at Summit" and tab.has_text(css("main"), "couldn't be read")
 }

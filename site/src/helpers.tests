@@ -57,11 +57,11 @@ pub fn choose(tab: BrowserTab, first: Str, second: Str) {
 // Opens the page on a garden that was saved earlier.
 pub fn open_saved(saved: Garden) -> BrowserTab {
   tab = open_tab("/")
-  tab.store(:local, "garden", json.encode(saved))
+  tab.store(:unsent, "garden", json.encode(saved))
   tab.reload()
   tab
 }
 
 pub fn saved_garden(tab: BrowserTab) -> Garden {
-  json.decode<Garden>(tab.stored(:local, "garden") else panic("nothing was saved"))
+  json.decode<Garden>(tab.stored(:unsent, "garden") else panic("nothing was saved"))
 }

@@ -77,7 +77,7 @@ fn stage(scene: Scene) -> BrowserTab {
       tab.click("Wait a day")
     }
     :lost_save => {
-      tab.store(:local, "garden", "\{")
+      tab.store(:unsent, "garden", "\{")
       tab.reload()
       tab.click("Plant in plot 1")
     }

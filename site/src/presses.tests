@@ -71,7 +71,7 @@ test "a second tap on a partner's At best doesn't compost the parent" {
 }
 
 fn load(tab: BrowserTab, it: Garden) {
-  tab.store(:local, "garden", json.encode(it))
+  tab.store(:unsent, "garden", json.encode(it))
   tab.reload()
 }
 

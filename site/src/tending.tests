@@ -228,7 +228,7 @@ test "a cross made on the page can hand down either gene of every pair" {
   var seeds = List<Genes>()
   tab = open_tab("/")
   for _ in 0..16 {
-    tab.store(:local, "garden", json.encode(it))
+    tab.store(:unsent, "garden", json.encode(it))
     tab.click("Cross with…")
     tab.click("Moon Cushion in plot 3")
     seeds.push(hidden_genes(saved_garden(tab), 5))

@@ -109,7 +109,7 @@ test "the button keeps a finger's slip away from every plot and pot, and fits th
   tab = open_blank_tab()
   if each(false, true) { tab.add_touch_screen() }
   tab.visit("/")
-  tab.store(:local, "garden", json.encode(if each(false, true) { hoard() } else { Garden() }))
+  tab.store(:unsent, "garden", json.encode(if each(false, true) { hoard() } else { Garden() }))
   for width in [360, 390, 768, 1280] {
     tab.resize(width, 900)
     (button, frame) = (tab.bounding_box("Weed this bed"), tab.bounding_box(css(".stop")))

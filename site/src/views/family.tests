@@ -47,7 +47,7 @@ test "a trial down the whole line settles which charms are the plant's own" {
 test "one planting gives away no gene, and five give away most" {
   tab = open_tab("/")
   expect genes_in_notes(tab, "Moon Cushion") == ["? + ?", "? + ?", "? + ?", "? + ?"]
-  tab.store(:local, "garden", json.encode(toured(Garden(), [:summit, :clouds])))
+  tab.store(:unsent, "garden", json.encode(toured(Garden(), [:summit, :clouds])))
   expect genes_in_notes(tab, "Moon Cushion") == ["cold + ?", "cold + ?", "never + never", "sun + ?"]
   expect genes_in_notes(tab, "Ghost Velvet")
     == ["never + never", "fog + ?", "cold + fog", "never + never"]
@@ -121,10 +121,10 @@ fn rename_to(tab: BrowserTab, name: Str) {
 test "a family can't take another's name, but can respell its own" {
   tab = open_tab("/")
   tab.click("Wait a day")
-  saved = tab.stored(:local, "garden")
+  saved = tab.stored(:unsent, "garden")
   tab.click("Family notes")
   rename_to(tab, "ghost  VELVET")
-  expect tab.stored(:local, "garden") == saved and tab.value("New name") == "ghost  VELVET"
+  expect tab.stored(:unsent, "garden") == saved and tab.value("New name") == "ghost  VELVET"
   expect tab.is_visible("There's already a family called Ghost Velvet.")
   for name in ["MOON CUSHION", "Ghost Velvet 2"] {
     rename_to(tab, name)
@@ -192,7 +192,7 @@ test "a lost family keeps its name" {
 
 test "an old save with two families of one name opens as it is, and either can be renamed" {
   tab = open_tab("/")
-  tab.store(:local, "garden", json.encode(Garden()).replace("Moon Cushion", "Ghost Velvet"))
+  tab.store(:unsent, "garden", json.encode(Garden()).replace("Moon Cushion", "Ghost Velvet"))
   tab.reload()
   expect tab.texts(css("tbody .name"))[..2] == ["Ghost Velvet", "Ghost Velvet"]
   expect tab.texts(role(:alert)) == []
