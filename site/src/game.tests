@@ -3,7 +3,7 @@
 import json
 import test_tabs { BrowserTab, css, open_tab, wait }
 import ./helpers { bed, choose, cross_at_cloud_gate, open_saved, pots, saved_garden, whereabouts }
-import ./rules/breeding { one_stop_from_a_rosette, plain_seedlings }
+import ./rules/breeding { hoard, one_stop_from_a_rosette, plain_seedlings }
 import ./rules/wandering
 
 with test_tabs
@@ -124,6 +124,47 @@ test "a tab that's behind weeds nothing, whether or not it showed any weeds" {
   expect saved_garden(tab) == plain_seedlings() and tab.has_text(css(".toast"), "another tab")
   tab.click("Weed this bed")
   expect tab.is_visible("Weed out the last Little Bonnet and Morning Bell?")
+}
+
+const caught_up = "The garden had changed in another tab, so that wasn't done. Here it is now. ×"
+
+test "a tab that missed a cutting doesn't say that the pots are empty" {
+  tab = open_tab("/")
+  tab.click("Wait a day")
+  var newer = saved_garden(tab)
+  _ = newer.take_cutting(:bed(:summit, 2))
+  save_unheard(tab, newer)
+  tab.click("Plant in plot 1")
+  expect tab.texts(css(".toast")) == [caught_up]
+  expect pots(tab) == ["Moon Cushion"] and bed(tab) == ["Moon Cushion"]
+  tab.click("Plant in plot 1")
+  expect pots(tab) == [] and tab.is_visible("Moon Cushion, plot 1")
+}
+
+test "a tab that missed a composting doesn't say that the pots are full" {
+  tab = open_tab("/")
+  for _ in 0..3 { tab.click("Take a cutting") }
+  tab.click("Dig up")
+  expect tab.texts(css(".toast")) == ["All three pots are full. Plant or compost one first. ×"]
+  wait(10s)
+
+  var newer = saved_garden(tab)
+  newer.compost(:pot(0))
+  save_unheard(tab, newer)
+  tab.click("Dig up")
+  expect tab.texts(css(".toast")) == [caught_up]
+  expect tab.texts(css(".window")) == ["1 Empty", "2 Moon Cushion", "3 Moon Cushion"]
+  expect tab.texts(css(".plot:has(.name)")) == ["3 Moon Cushion"]
+}
+
+test "a tab that missed a composting doesn't say that the bed is full" {
+  var newer = hoard()
+  tab = open_saved(newer)
+  tab.click(css(".window:first-child button"))
+  newer.compost(:bed(:summit, 0))
+  save_unheard(tab, newer)
+  tab.click("Plant at Summit")
+  expect tab.texts(css(".toast")) == [caught_up] and bed(tab).size == 4 and pots(tab).size == 3
 }
 
 test "moves that couldn't be saved outlast a refusal, and are saved once there's room" {
