@@ -37,6 +37,10 @@ claim before Garden.weed(it) {
 // No move is made on a garden that the player hasn't seen.
 claim never uses Storage.set except [game.change, game.erase]
 
+// Nor is the player told or asked anything of a garden without a look at the one that's saved.
+claim before toasts.show(_) { game.change called }
+claim before dialog.confirm(title) { title == new_game_question or game.change returned _ }
+
 view Page() {
   <main class="page light" on.mount={presses.watch()}>
     <Masthead/>

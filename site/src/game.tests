@@ -3,7 +3,8 @@
 import json
 import test_tabs { BrowserTab, css, open_tab, wait }
 import ./helpers { bed, choose, cross_at_cloud_gate, open_saved, pots, saved_garden, whereabouts }
-import ./rules/breeding { hoard, one_stop_from_a_rosette, plain_seedlings }
+import ./rules/breeding { hoard, one_stop_from_a_rosette, plain_seedlings, sown }
+import ./rules/places
 import ./rules/wandering
 
 with test_tabs
@@ -165,6 +166,74 @@ test "a tab that missed a composting doesn't say that the bed is full" {
   save_unheard(tab, newer)
   tab.click("Plant at Summit")
   expect tab.texts(css(".toast")) == [caught_up] and bed(tab).size == 4 and pots(tab).size == 3
+}
+
+// Gets as far as a press that would change the garden, ask about it or refuse, and makes that one
+// in a tab that has just fallen behind.
+fn expect_only_to_catch_up(tab: BrowserTab, shown: Garden, ready: fn(), last_press: fn()) {
+  tab.store(:unsent, "garden", json.encode(shown))
+  wait(20s)
+  ready()
+  var newer = copy shown
+  newer.pass_day(shown.tram)
+  save_unheard(tab, newer)
+  last_press()
+  wait(3s)
+  expect tab.texts(css(".toast")) == [caught_up] and tab.count(css(".confirm, [role=menu]")) == 0
+  expect saved_garden(tab) == newer and tab.texts(css(".day")) == ["Day {newer.day}"]
+}
+
+test "whatever the old garden would make of a press, a tab that's behind only catches up" {
+  set_time_limit(120s)
+  shown = each(
+    [Garden(), hoard(), plain_seedlings(), sown(2)]
+      + [1, 2, 3].map(seed => wandering.gardens(seed)[40])
+  )
+  tab = open_saved(shown)
+  var buttons = Station.all.map(it => css(".halt.at-{it.name}")) + [css(".wait"), css(".weed")]
+  for plot, place in places.bed_at(shown.tram) {
+    if not shown.plants.has(place) { buttons.push(css(".plot:nth-child({plot + 1}) button")) }
+  }
+
+  for button in buttons {
+    expect_only_to_catch_up(tab, shown, () => {}, () => tab.click(button))
+  }
+
+  for place in places.bed_at(shown.tram) + places.pots {
+    plant = shown.plants.get(place) else continue
+    label = "{shown.families[plant.family].name}, {words.place(place)}"
+    tab.click(label)
+    for button in tab.texts(css(".actions > button")) {
+      expect_only_to_catch_up(
+        tab,
+        shown,
+        () => tab.click(label),
+        () => {
+          tab.click(button)
+          if tab.count(css(".partner")) > 0 { tab.click(css("[role=menuitem]:first-child")) }
+        },
+      )
+    }
+  }
+
+  tab.click("Plan a cross")
+  for family in [0, Int(shown.tram)] {
+    name = shown.families[family].name
+    expect_only_to_catch_up(
+      tab,
+      shown,
+      () => choose(tab, name, name),
+      () => { tab.press_in("Make this cross", "enter") },
+    )
+  }
+}
+
+test "a refusal in a tab that isn't behind saves nothing" {
+  tab = open_tab("/")
+  for label in ["Plant in plot 1", "Ride to Summit", "Cross with…"] { tab.click(label) }
+  expect tab.is_disabled("Bring a second plant to this bed first")
+  expect tab.texts(css(".toast")) == ["The pots are empty. Take a cutting first. ×"]
+  expect tab.stored_keys(:unsent) == []
 }
 
 test "moves that couldn't be saved outlast a refusal, and are saved once there's room" {
