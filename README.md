@@ -27,8 +27,9 @@ It's written in Stet, whose pages are experimental. It has been tried only in Ch
 The yellow ticket suggests what to do next, in a sentence or two. It names the plant that it means,
 whichever is selected. If a full bed, full pots or a small plant is in the way, it says what to do
 about that first, and while the tram moves it asks for nothing. The game is saved in the browser as
-you go. If a tab has missed another's moves, as a frozen one can, a press there does nothing but
-bring it up to date, and says so.
+you go. If a tab has missed another's moves, as a frozen one can, any press that would make a move,
+ask about one or be refused does nothing but bring it up to date, and says so. New game is the
+exception, and erases whatever is saved.
 
 A press can put another button under your finger. So Compost, Weed this bed and the yes to a
 question silently ignore a press that's within two seconds and 24 pixels of one on anything else.
@@ -229,12 +230,15 @@ The planner:
 The types allow only three pots, five plots to a bed and one plant to a place. The compiler lets
 only rules/garden.stet name a family's genes, or work out a form from them.
 
-Two things are also proved of the page, by Stet's experimental model of one:
+Three things are also proved of the page, by Stet's experimental model of one:
 
 - A save that can be read is replaced by a new game only after a yes to "Start a new game?". That
   erases whatever is saved, even another tab's moves that this one hasn't shown.
 - The last plant of a bred family is composted or weeded out only after a yes. That the question
   names the right family is only tested.
+- The game shows no notice, and asks no question but New game's, without first checking whether the
+  tab is behind. That the check is right, and that such a tab says just that, is only tested. So are
+  the refusals in the Cross menu and the planner.
 
 ### Where the proofs stop
 
@@ -242,8 +246,7 @@ Two things are also proved of the page, by Stet's experimental model of one:
   putting them into words is only tested, a chance's lowest terms included. So is passing the right
   plant or family from a button to the rules.
 - When you plant or dig up, it's the page that looks for the pot or the free plot. Its refusals, that
-  the pots are empty or full or the bed is full, are only tested. They go by the garden that's
-  showing, so they can be wrong in a tab that has missed another's moves.
+  the pots are empty or full or the bed is full, are only tested.
 - A move, a cutting, a cross, composting, weeding and renaming are proved never to panic, and so is
   working out the rows, the findings, the advice, the genes, the marks, the best and the chances.
   For the rest, such as passing a day, the proofs are about calls that return. Passing a day does

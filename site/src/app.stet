@@ -38,8 +38,8 @@ claim before Garden.weed(it) {
 claim never uses Storage.set except [game.change, game.erase]
 
 // Nor is the player told or asked anything of a garden without a look at the one that's saved.
-claim before toasts.show(_) { game.change called }
-claim before dialog.confirm(title) { title == new_game_question or game.change returned _ }
+claim before toasts.show(_) { game.change called or game.find_missed_save called }
+claim before dialog.confirm(title) { title == new_game_question or game.catch_up returned false }
 
 view Page() {
   <main class="page light" on.mount={presses.watch()}>

@@ -43,6 +43,20 @@ fn change<R: Owned>(make_change: pure fn(edit Garden) -> R fails Refusal) -> R f
   })
 }
 
+// Brings a tab that's behind up to date, says so, and returns true. A move does that for itself, so
+// this is for a press that the page would refuse, or ask about, before it tries one.
+pub fn catch_up() -> Bool {
+  was_behind = find_missed_save()
+  if was_behind { refuse(:out_of_date) }
+  was_behind
+}
+
+fn find_missed_save() -> Bool {
+  shown = copy @current
+  @saved.read_again()
+  @current != shown
+}
+
 // The families that have just earned a rosette, and are waiting to be given it.
 pub var winners: List<FamilyId> = []
 
@@ -54,6 +68,8 @@ pub fn applaud() {
 // reload or by choosing another stop, leaves the tram at a station.
 pub action ride(goal: Station) {
   restart if running
+
+  if @current.tram == goal and catch_up() { return }
 
   // The tram stops for a prize-giving.
   while @current.tram != goal and @winners.is_empty() {

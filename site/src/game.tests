@@ -242,6 +242,8 @@ test "moves that couldn't be saved outlast a refusal, and are saved once there's
   tab.set_storage_full(true)
   for _ in 0..4 { tab.click("Take a cutting") }
   expect tab.is_visible("All three pots are full. Plant or compost one first.")
+  tab.click("Dig up")
+  expect pots(tab).size == 3 and not tab.has_text(css(".toast"), "another tab")
   tab.set_storage_full(false)
   tab.click("Wait a day")
   tab.reload()

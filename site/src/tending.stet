@@ -58,6 +58,7 @@ pub action compost(place: Place) {
   name = game.name_at(place)
   is_bred = game.current.families[family].parents is not none
   if is_bred and game.current.is_last_of_family(place) {
+    if game.catch_up() { return }
     title = "Compost the last {name}?"
     detail = "There are no other plants of this family, so it will be gone for good."
     if not await dialog.confirm(title, detail, accept: "Compost it", is_destructive: true) {
@@ -77,6 +78,7 @@ pub action weed() {
   seen = copy game.current
   lost = weeding.families_lost(seen)
   if not lost.is_empty() {
+    if game.catch_up() { return }
     (title, detail) = words.weeding_question(seen, lost)
     if not await dialog.confirm(title, detail, accept: "Weed anyway", is_destructive: true) {
       return
@@ -88,18 +90,23 @@ pub action weed() {
 }
 
 pub fn plant_in(plot: Place) {
-  pot = @next_to_plant else return toasts.show("The pots are empty. Take a cutting first.")
+  pot = @next_to_plant else return decline("The pots are empty. Take a cutting first.")
   move(pot, plot)
 }
 
 pub fn plant_out(pot: Place) {
-  plot = game.current.first_free(@bed) else return refuse(:no_free_plot)
+  plot = game.current.first_free(@bed) else return decline(words.refusal(:no_free_plot))
   move(pot, plot)
 }
 
 pub fn lift(plot: Place) {
-  pot = game.current.first_free(places.pots) else return refuse(:no_free_pot)
+  pot = game.current.first_free(places.pots) else return decline(words.refusal(:no_free_pot))
   move(plot, pot)
+}
+
+// The reason comes from the garden that's showing, so it holds only if that's the saved one.
+fn decline(reason: Str) {
+  if not game.catch_up() { toasts.show(reason) }
 }
 
 fn move(from: Place, to: Place) {

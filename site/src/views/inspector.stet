@@ -88,10 +88,17 @@ view CrossMenu(place: Place) {
       "Cross with…"
     }
     for other in tending.partners(place) key other { <Partner one={place} other={other}/> }
-    if tending.partners(place).is_empty() {
-      <menus.MenuItem disabled>"Bring a second plant to this bed first"</menus.MenuItem>
-    }
+    if tending.partners(place).is_empty() { <NoPartner/> }
   </menus.Menu>
+}
+
+// This is drawn as the menu opens, and refuses that press.
+view NoPartner() {
+  task close_if_behind {
+    if game.catch_up() { menus.close_menu() }
+  }
+
+  <menus.MenuItem disabled>"Bring a second plant to this bed first"</menus.MenuItem>
 }
 
 view Partner(one: Place, other: Place) {

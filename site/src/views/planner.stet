@@ -94,6 +94,8 @@ view MakeCross(one: FamilyId, other: FamilyId) {
   fn make() {
     if @missing.is_empty() and @readiness is :ready(mother, father) {
       tending.cross(mother, father)
+    } else {
+      _ = game.catch_up()
     }
   }
 
