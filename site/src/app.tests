@@ -1,5 +1,5 @@
 import json
-import test_tabs { BrowserTab, css, open_tab, role, wait }
+import test_tabs { BoundingBox, BrowserTab, css, open_blank_tab, open_tab, role, wait }
 import ./helpers { open_saved, pots, ride, saved_garden, whereabouts }
 import ./rules/breeding { hoard, one_stop_from_a_rosette, travel }
 import ./rules/garden { with_name }
@@ -191,4 +191,36 @@ test "on a phone, refusals don't pile up over the button that brings them" {
   expect tab.is_visible("All three pots are full. Plant or compost one first.")
   button = tab.bounding_box("Take a cutting")
   expect not tab.bounding_boxes(css(".toast")).any(it => it.overlaps(button))
+}
+
+fn set_day(tab: BrowserTab, day: Int) {
+  tab.store(:unsent, "garden", json.encode(Garden()).replace(`"day":1,`, "\"day\":{day},"))
+  expect tab.texts(css(".day")) == ["Day {day}"]
+}
+
+fn open_by(is_touch: Bool) -> BrowserTab {
+  tab = open_blank_tab()
+  if is_touch { tab.add_touch_screen() }
+  tab.visit("/")
+  tab
+}
+
+fn wait_and_summit(tab: BrowserTab) -> List<BoundingBox> {
+  tab.bounding_boxes(css(".wait, .halt.at-summit"))
+}
+
+test "Wait a day and the Summit keep their places as the day gains a digit" {
+  set_time_limit(120s)
+  tab = open_by(is_touch: each(false, true))
+  for width in [360, 390, 768, 1280] {
+    tab.resize(width, 800)
+    set_day(tab, 9)
+    places = wait_and_summit(tab)
+    for day in [9, 99, 998] {
+      set_day(tab, day)
+      expect (width, day, wait_and_summit(tab)) == (width, day, places)
+      tab.click("Wait a day")
+      expect (width, day + 1, wait_and_summit(tab)) == (width, day + 1, places)
+    }
+  }
 }
