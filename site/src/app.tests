@@ -224,3 +224,20 @@ test "Wait a day and the Summit keep their places as the day gains a digit" {
     }
   }
 }
+
+// A digit is wider than the step between these widths, so no width at which one wraps is passed
+// over.
+test "at any width, no button moves for the date, up to day 999" {
+  set_time_limit(4m)
+  tab = open_by(is_touch: each(false, true))
+  widths = List.filled_by(70, step => 360 + 8 * step) + [1280, 1920]
+  var on_day_one = Map<Int, List<BoundingBox>>()
+  for day in [1, 11, 80, 111, 400, 999] {
+    set_day(tab, day)
+    for width in widths {
+      tab.resize(width, 800)
+      boxes = tab.bounding_boxes(css(".masthead button, .halt"))
+      expect (day, width, boxes) == (day, width, on_day_one.get_or_insert(width, boxes))
+    }
+  }
+}
