@@ -43,6 +43,8 @@ browser without CSS anchor positioning puts them at the foot of the window inste
 While a dialog is open, notices have a strip of their own above it instead, so that none covers its
 buttons. The newest comes first, and the strip scrolls if they don't all fit.
 
+Wait a day keeps its place as the days pass, at any width from 360 pixels, up to day 999.
+
 In high contrast, the words and the buttons take your colors, and the pictures keep their own. A lit
 charm is still a colored disc, a lovely planting has a thick border, and hearts and pips are full or
 hollow.
@@ -300,6 +302,8 @@ Three things are also proved of the page, by Stet's experimental model of one:
   contrast of 4.5 to 1. Notices are left out of that.
 - That a move of each kind outlasts a real Chromium that's killed two seconds later, with two tabs
   open, starting from an earlier version's save.
+- That the date moves neither Wait a day nor a stop's button, on six days up to 999, at 72 widths
+  from 360, by mouse or by touch.
 - That each plot and pot shows the number that the ticket and the menus use for it, clear of every
   name. Both get it from one function.
 - That notices keep off the ticket, the stops and Wait a day, in 33 windows from 360 by 320 pixels

@@ -23,6 +23,9 @@
   --muted-foreground: var(--faint-ink);
 }
 
+/* A day's growth can make the page outgrow a tall window, and a new scroll bar would shift it all. */
+html { overflow-y: scroll }
+
 h1, h2, h3, p { margin: 0 }
 h1, h2, h3 { font-family: var(--font-heading) }
 
