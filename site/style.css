@@ -23,8 +23,8 @@
   --muted-foreground: var(--faint-ink);
 }
 
-/* A day's growth can make the page outgrow a tall window, and a new scroll bar would shift it all. */
-html { overflow-y: scroll }
+/* The scroll bar is always there. If it came as a day lengthened the page, it would shift it all. */
+html { min-height: calc(100% + 1px) }
 
 h1, h2, h3, p { margin: 0 }
 h1, h2, h3 { font-family: var(--font-heading) }
