@@ -75,7 +75,8 @@ killed browser. These limits remain:
   of moves, and a private window keeps nothing once it's closed.
 - A game from an earlier version opens as it is. Its first move saves it in a new place, and the old
   save is left alone and never shown again. So reload any tab that's still on an earlier version,
-  since from then on it has a separate game.
+  since from then on it has a separate game. The two saves share about 5 MB, which holds a game of
+  some 6,000 families twice over.
 
 ## Weeding
 
@@ -314,7 +315,7 @@ The planner's speed is measured by hand. With 300 families, in four kinds of ped
 the Cross menu and each step of a plan were drawn within 0.2 seconds. With 3,000 it was 0.7.
 
 To check the checks, `slow/planted_mistakes.py` plants each mistake from slow/mistakes.txt in a copy
-of the project, and fails unless it's caught. That takes some 20 minutes, so the gate doesn't run it.
+of the project, and fails unless it's caught. That takes some 30 minutes, so the gate doesn't run it.
 It first sees that each check passes with nothing planted. The proofs get the gate's search and no
 time limit, and a run that's cut short is marked UNSURE, which isn't a catch.
 

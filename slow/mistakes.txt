@@ -377,3 +377,45 @@ Weed this bed is hard against the plots
 in views/stop.css, caught by weeding.tests
 - padding: 20px 14px 8px;
 + padding: 0 14px 8px;
+
+# Second presses, saves and tabs that are behind.
+
+A second press counts after one second
+in presses.stet, caught by presses.tests
+- second_press_time = 2s
++ second_press_time = 1s
+
+A second press has to be on the same pixel
+in presses.stet, caught by presses.tests
+- second_press_reach = 24.0
++ second_press_reach = 0.5
+
+A second press can weed
+in views/stop.stet, caught by presses.tests
+- class="weed costly"
++ class="weed"
+
+A second press anywhere is dropped
+in presses.stet, caught by presses.tests
+- second_press_reach = 24.0
++ second_press_reach = 2400.0
+
+An earlier version's save is ignored
+in game.stet, caught by game.tests
+- "garden") is none
++ "garden") is not none
+
+A refusal is given without a look at the saved garden
+in tending.stet, caught by a proof
+- if not game.catch_up() { toasts.show(reason) }
++ toasts.show(reason)
+
+The planner refuses in a tab that's behind, and stays behind
+in views/planner.stet, caught by game.tests
+- _ = game.catch_up()
++ return
+
+The date has room for only two digits
+in app.css, caught by app.tests
+- "Day 000"
++ "Day 00"
