@@ -236,7 +236,8 @@ only rules/garden.stet name a family's genes, or work out a form from them.
 Three things are also proved of the page, by Stet's experimental model of one:
 
 - A save that can be read is replaced by a new game only after a yes to "Start a new game?". That
-  erases whatever is saved, even another tab's moves that this one hasn't shown.
+  erases whatever is saved, even another tab's moves that this one hasn't shown. That an earlier
+  version's save is found and carried on is only tested.
 - The last plant of a bred family is composted or weeded out only after a yes. That the question
   names the right family is only tested.
 - The game shows no notice, and asks no question but New game's, without first checking whether the

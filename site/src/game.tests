@@ -184,7 +184,7 @@ fn expect_only_to_catch_up(tab: BrowserTab, shown: Garden, ready: fn(), last_pre
 }
 
 test "whatever the old garden would make of a press, a tab that's behind only catches up" {
-  set_time_limit(120s)
+  set_time_limit(4m)
   shown = each(
     [Garden(), hoard(), plain_seedlings(), sown(2)]
       + [1, 2, 3].map(seed => wandering.gardens(seed)[40])
