@@ -168,6 +168,37 @@ test "a tab that missed a composting doesn't say that the bed is full" {
   expect tab.texts(css(".toast")) == [caught_up] and bed(tab).size == 4 and pots(tab).size == 3
 }
 
+// The tab shows day 2 at the Summit, and has missed the tram's going to Cloud Gate.
+fn miss_a_ride() -> BrowserTab {
+  tab = open_tab("/")
+  tab.click("Wait a day")
+  var newer = saved_garden(tab)
+  newer.pass_day(:clouds)
+  save_unheard(tab, newer)
+  tab
+}
+
+test "selecting and reading don't catch a tab up, but Rename does, and keeps what was typed" {
+  tab = miss_a_ride()
+  for label in ["Moon Cushion, plot 3", "Family notes"] { tab.click(label) }
+  expect whereabouts(tab) == "Day 2 at Summit" and tab.count(css(".toast")) == 0
+  tab.type("New name", "Doily")
+  tab.click("Rename")
+  expect tab.texts(css(".toast")) == [caught_up] and whereabouts(tab) == "Day 3 at Cloud Gate"
+  expect tab.texts(css(".notebook h2")) == ["Moon Cushion"] and tab.value("New name") == "Doily"
+}
+
+test "New game in a tab that's behind asks as usual, and erases the moves that it missed" {
+  tab = miss_a_ride()
+  tab.click("New game")
+  expect tab.texts(css("dialog h2")) == ["Start a new game?"]
+  expect tab.is_visible("Your families and your chart will be gone for good.")
+  tab.click("Start over")
+  expect tab.count(css(".toast")) == 0
+  tab.reload()
+  expect whereabouts(tab) == "Day 1 at Summit"
+}
+
 // Gets as far as a press that would change the garden, ask about it or refuse, and makes that one
 // in a tab that has just fallen behind.
 fn expect_only_to_catch_up(tab: BrowserTab, shown: Garden, ready: fn(), last_press: fn()) {

@@ -46,6 +46,34 @@ test "an old leaf is drawn just as it was, until it drops" {
   expect drawn(tab, 1, ".silver") == 0 and drawn(tab, 1, ".flower") == 0
 }
 
+test "a screen reader is told what each press did, and no notice shows" {
+  tab = open_tab("/")
+  for (label, told) in [
+    ("Take a cutting", "A cutting of Moon Cushion is in pot 1."),
+    ("Plant in plot 1", "Moon Cushion is in plot 1."),
+    ("Dig up", "Moon Cushion is in pot 1."),
+    ("Compost", "Moon Cushion is on the compost heap."),
+  ] {
+    tab.click(label)
+    expect tab.texts(css("main > .sr-only[role=status]")) == [told]
+    expect tab.count(css(".toast")) == 0
+  }
+}
+
+test "a plant's panel says why it has no leaves from this stop, until it has some" {
+  tab = open_tab("/")
+  tab.click("Take a cutting")
+  ride(tab, "Orchard Halt")
+  tab.click("Moon Cushion, pot 1")
+  why = css(".inspector .leaves p")
+  expect tab.texts(why) == ["It rests in its pot, and won't grow until it's planted."]
+  tab.click("Plant at Orchard Halt")
+  expect tab.texts(why) == ["It has no new leaves here yet. Wait a day, or ride on."]
+  tab.click("Wait a day")
+  expect tab.texts(why) == [] and tab.texts(css(".day")) == ["Day 6"]
+  expect tab.texts(css(".toast")) == ["Moon Cushion at Orchard Halt: Flowers. ×"]
+}
+
 test "a fourth pot is refused" {
   tab = open_tab("/")
   for _ in 0..4 { tab.click("Take a cutting") }

@@ -83,6 +83,17 @@ test "a long chart is in pages, and can be sorted" {
   expect tab.count(css("tbody .name")) == 5
 }
 
+test "a press on Family sorts the chart by name, and a second reverses it" {
+  tab = open_tab("/")
+  by_name: List<Text> = [
+    "Ghost Velvet", "Maiden Lace", "Meadow Button", "Moon Cushion", "Orchard Star",
+  ]
+  tab.click("Family")
+  expect tab.texts(css("tbody .name")) == by_name
+  tab.click("Family")
+  expect tab.texts(css("tbody .name")) == by_name.reversed()
+}
+
 test "a badge says which charm it stands for" {
   tab = open_tab("/")
   tab.hover(css("tbody .at-summit .is-silver"))

@@ -72,6 +72,28 @@ test "a seedling's plantings tell of its parents, even once it's lost" {
   expect pots(tab) == [] and genes_in_notes(tab, "Meadow Button")[0] == "always + ?"
 }
 
+test "the notes list where a family's plants are from the valley up, and then the tram" {
+  tab = open_tab("/")
+  tab.click("Take a cutting")
+  ride(tab, "Cloud Gate")
+  for label in ["Plant in plot 1", "Wait a day", "Take a cutting", "Family notes"] {
+    tab.click(label)
+  }
+
+  expect tab.texts(css(".whereabouts")) == ["Find it at: Cloud Gate, Summit, the tram."]
+}
+
+test "a family's last plant goes with a warning, and its notes then say that none is left" {
+  tab = open_tab("/")
+  cross_at_cloud_gate(tab)
+  for label in ["Plant in plot 5", "Wait a day", "Compost"] { tab.click(label) }
+  expect tab.texts(css("dialog h2")) == ["Compost the last Morning Bell?"]
+  expect tab.is_visible("There are no other plants of this family, so it will be gone for good.")
+  for label in ["Compost it", "Show 1 lost family"] { tab.click(label) }
+  tab.click(css("tbody .name", text: "Morning Bell"))
+  expect tab.texts(css(".whereabouts")) == ["No plants of this family are left."]
+}
+
 test "a family takes a new name everywhere, but not a blank one" {
   tab = open_tab("/")
   tab.click("Take a cutting")

@@ -186,6 +186,17 @@ test "one family takes two plants" {
   expect missing(tab) == ["This bed has only one Moon Cushion, and a cross takes two."]
 }
 
+test "every reason is given, with the first parent's first and the pots last" {
+  tab = open_tab("/")
+  for _ in 0..3 { tab.click("Take a cutting") }
+  plan(tab, "Orchard Star", "Ghost Velvet")
+  expect missing(tab) == [
+    "This bed has no Orchard Star.",
+    "This bed has no Ghost Velvet.",
+    "The pots are full. Plant or compost one first.",
+  ]
+}
+
 test "no cross is made while the tram is moving" {
   tab = with_a_cutting_at_cloud_gate()
   ride(tab, "Summit")
