@@ -124,13 +124,13 @@ in game.stet, caught by the compiler
 
 The hearts count tomorrow's plantings
 in views/guide.stet, caught by hidden.tests
-- chart.hearts(game.rows)
+- chart.hearts(lookups.rows)
 + chart.hearts([game.current].flat_map(it => { var next = copy it; next.pass_day(it.tram); chart.rows(next) }))
 
 The notes and the chart's pictures are tomorrow's
-in game.stet, caught by hidden.tests
-- { chart.row(@current, family) } else
-+ { var next = copy @current; next.pass_day(next.tram); chart.row(next, family) } else
+in lookups.stet, caught by hidden.tests
+- { chart.row(game.current, family) } else
++ { var next = copy game.current; next.pass_day(next.tram); chart.row(next, family) } else
 
 A plant is drawn as it will look tomorrow
 in art/plants.stet, caught by hidden.tests

@@ -2,7 +2,6 @@
 import storage
 import widgets/toasts
 import ./rules/chart
-import ./rules/deduction { Known }
 import ./rules/garden { Garden, Refusal }
 import ./rules/places { Place }
 import ./rules/plant { FamilyId }
@@ -24,10 +23,6 @@ live stand_in = if @is_carried_over { @earlier.value } else { Garden() }
 live saved = storage.slot("garden", @stand_in, area: :unsent, on.outside_change: halt())
 
 pub live current = @saved.value
-pub live rows = chart.rows(@current)
-
-// What can be deduced of each family's genes. It's worked out only while something shows it.
-pub live deduced = deduction.known(@current)
 
 // A new garden is standing in for a saved one that can't be read.
 pub live is_save_lost = @saved.found is none
@@ -143,17 +138,3 @@ pub fn rename(family: FamilyId, name: Str) { change(it => it.rename(family, name
 
 // It's a plain notice, since warnings pile up without limit.
 pub fn refuse(refusal: Refusal) { toasts.show(words.refusal(refusal)) }
-
-// The name of the family of the plant that's there.
-pub fn name_at(place: Place) -> Text {
-  plant = @current.plants.get(place) else return "Nothing"
-  @current.families[plant.family].name
-}
-
-// What can be deduced of the plant that's there.
-pub fn known_at(place: Place) -> Known? { @deduced[(try @current.plants.get(place)).family] }
-
-// A view may hold a family's id for a moment after a new game has done away with it.
-pub fn row(family: FamilyId) -> chart.Row? {
-  if family < @current.families.size { chart.row(@current, family) } else { none }
-}

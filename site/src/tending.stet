@@ -2,6 +2,7 @@
 import widgets/dialog
 import widgets/toasts
 import ./game { refuse }
+import ./lookups
 import ./rules/places { Place }
 import ./rules/weeding
 import ./words
@@ -37,7 +38,7 @@ pub fn put_down() { @chosen = none }
 
 pub fn take_cutting(from: Place) {
   pot = game.take_cutting(from) catch refusal { return refuse(refusal) }
-  @news = "A cutting of {game.name_at(pot)} is in {words.place(pot)}."
+  @news = "A cutting of {lookups.name_at(pot)} is in {words.place(pot)}."
 }
 
 // The other plants in the bed, with which this one might be crossed.
@@ -47,7 +48,7 @@ pub fn partners(one: Place) -> List<Place> {
 
 pub fn cross(one: Place, other: Place) {
   pot = game.cross(one, other) catch refusal { return refuse(refusal) }
-  toasts.show("A new family! The seed of {game.name_at(pot)} is in {words.place(pot)}.")
+  toasts.show("A new family! The seed of {lookups.name_at(pot)} is in {words.place(pot)}.")
 }
 
 // Losing a whole family can't be undone, so that alone is asked about first.
@@ -55,7 +56,7 @@ pub action compost(place: Place) {
   skip if running
 
   family = (game.current.plants.get(place) else return).family
-  name = game.name_at(place)
+  name = lookups.name_at(place)
   is_bred = game.current.families[family].parents is not none
   if is_bred and game.current.is_last_of_family(place) {
     if game.catch_up() { return }
@@ -112,5 +113,5 @@ fn decline(reason: Str) {
 fn move(from: Place, to: Place) {
   game.move(from, to) catch refusal { return refuse(refusal) }
   @chosen = to
-  @news = "{game.name_at(to)} is in {words.place(to)}."
+  @news = "{lookups.name_at(to)} is in {words.place(to)}."
 }

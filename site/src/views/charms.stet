@@ -1,6 +1,7 @@
 // The four charms as a row of badges, which are lit for those that a form shows.
 import icons { Icon }
 import ../game
+import ../lookups
 import ../rules/genes { Charm, Form }
 import ../rules/plant { FamilyId }
 import ../words
@@ -24,7 +25,7 @@ pub view Badge(charm: Charm, is_lit: Bool = true) {
 
 // What has been deduced of a family's two genes for a charm.
 pub view GenePair(family: FamilyId, charm: Charm) {
-  if game.deduced.get(family) is some(known) {
+  if lookups.deduced.get(family) is some(known) {
     <span class="genes" data-tip="Its two genes, as far as your plantings tell">
       {words.pair(known.pairs(charm))}
     </span>

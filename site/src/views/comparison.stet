@@ -4,6 +4,7 @@ import icons { Icon }
 import extra/data_table { Query }
 import ../art/prizes { Rosette }
 import ../game
+import ../lookups
 import ../rules/chart
 import ../rules/genes { Charm }
 import ../rules/plant { FamilyId }
@@ -34,7 +35,7 @@ pub view Comparison() {
   var shows_lost = false
   var query = Query { page_size: rows_to_a_page }
 
-  live entries = game.rows.reversed().map(row => entry(row))
+  live entries = lookups.rows.reversed().map(row => entry(row))
   live lost = @entries.count(it => it.living == 0)
   live listed = @entries.filter(it => @shows_lost or it.living > 0)
   live columns = [data_table.column("name", "Family")]
@@ -81,11 +82,11 @@ view Legend() {
 
 view Cell(entry: Entry, field: Str) {
   if Station.from_name(field) is some(station) {
-    <Planting station={station} cell={game.row(entry.family)?.at(station)}/>
+    <Planting station={station} cell={lookups.row(entry.family)?.at(station)}/>
   } else if field == "name" {
     <div class="family">
       <button class="name link" on.click={family.open(entry.family)}>{entry.name}</button>
-      if game.row(entry.family)?.rosette() is some(kind) { <Rosette kind={kind} size={22}/> }
+      if lookups.row(entry.family)?.rosette() is some(kind) { <Rosette kind={kind} size={22}/> }
       <small class="origin">{words.origin(game.current, entry.family)}</small>
       <small class="living">{entry.living.with_noun("plant", "plants")}</small>
     </div>

@@ -1,6 +1,7 @@
 // A family's page in the conductor's notebook: how it looks at each stop, and what that tells us.
 import widgets/dialog
 import ../game
+import ../lookups
 import ../rules/chart { Row }
 import ../rules/genes { Charm }
 import ../rules/names
@@ -23,13 +24,13 @@ fn plan_with(family: FamilyId) {
 
 // A new game in another tab may do away with the family, and later give its id to another.
 task close_if_gone {
-  run while @opened is some(family) and game.row(family) is none
+  run while @opened is some(family) and lookups.row(family) is none
 
   @opened = none
 }
 
 pub view Notebook() {
-  if @opened is some(family) and game.row(family) is some(row) {
+  if @opened is some(family) and lookups.row(family) is some(row) {
     <dialog.Dialog class="notebook" aria-label="Family notes" on.close={@opened = none}>
       <header>
         <h2>{game.current.families[family].name}</h2>

@@ -1,6 +1,7 @@
 // The aim of the game, the conductor's advice, and the page of instructions.
 import widgets/dialog
 import ../game
+import ../lookups
 import ../rules/chart
 import ../rules/genes { Charm }
 import ../rules/stations { Station }
@@ -8,7 +9,7 @@ import ../words
 import ./charms { Badge }
 
 pub view Guide() {
-  live best = chart.hearts(game.rows)
+  live best = chart.hearts(lookups.rows)
 
   <section class="guide" aria-label="What to do">
     <div class="aim">

@@ -2,6 +2,7 @@
 import icons { Icon }
 import widgets/menus
 import ../game
+import ../lookups
 import ../rules/chart { Row }
 import ../rules/forecast
 import ../rules/places { Place }
@@ -17,11 +18,11 @@ pub view Inspector() {
   <section class="inspector" aria-label="Selected plant" tabindex="-1">
     if tending.selected is some(place) and game.current.plants.get(place) is some(it) {
       <header>
-        <h2>{game.name_at(place)}</h2>
+        <h2>{lookups.name_at(place)}</h2>
         <p class="origin">{words.origin(game.current, it.family)}</p>
         <button class="link end" on.click={family.open(it.family)}>"Family notes"</button>
       </header>
-      if game.row(it.family) is some(row) { <Strip row={row}/> }
+      if lookups.row(it.family) is some(row) { <Strip row={row}/> }
       <Leaves of={it} is_potted={place is :pot(_)}/>
       <Actions place={place}/>
     } else {
@@ -102,9 +103,9 @@ view NoPartner() {
 }
 
 view Partner(one: Place, other: Place) {
-  mother = game.known_at(one) else return
-  father = game.known_at(other) else return
-  label = "{game.name_at(other)} in {words.place(other)}"
+  mother = lookups.known_at(one) else return
+  father = lookups.known_at(other) else return
+  label = "{lookups.name_at(other)} in {words.place(other)}"
   best = words.at_best(forecast.at_best(mother, father))
 
   <menus.MenuItem aria-label={label} aria-description={best} on.click={tending.cross(one, other)}>

@@ -4,6 +4,7 @@ import icons { Icon }
 import extra/data_table
 import ../art/prizes { Rosette }
 import ../game
+import ../lookups
 import ../rules/deduction { Known }
 import ../rules/forecast { Mark }
 import ../rules/genes { Charm }
@@ -14,8 +15,8 @@ import ./charms { Badge }
 import ./stops { StopTable }
 
 pub view Outlook(one: FamilyId, other: FamilyId, children: view()) {
-  live mother = game.deduced[one]
-  live father = game.deduced[other]
+  live mother = lookups.deduced[one]
+  live father = lookups.deduced[other]
 
   <section class="outlook" aria-labelledby="forecast">
     <h3 id="forecast">"Forecast for a seed"</h3>

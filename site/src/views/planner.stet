@@ -2,6 +2,7 @@
 import icons { Icon }
 import widgets/dialog
 import ../game
+import ../lookups
 import ../rules/genes { Charm }
 import ../rules/pairing
 import ../rules/plant { FamilyId }
@@ -66,7 +67,7 @@ view Parent(label: Str, edit choice: FamilyId?) {
         }
       </select>
     </label>
-    if @choice is some(family) and game.row(family) is some(row) {
+    if @choice is some(family) and lookups.row(family) is some(row) {
       <p class="origin">{words.origin(game.current, family)}</p>
       <Gallery row={row}/>
       <dl>

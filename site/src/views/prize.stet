@@ -2,12 +2,13 @@
 import widgets/dialog
 import ../art/prizes { Rosette }
 import ../game
+import ../lookups
 import ../words
 import ./family { Gallery }
 
 pub view PrizeGiving() {
   if game.winners.first() is some(winner)
-      and game.row(winner) is some(row)
+      and lookups.row(winner) is some(row)
       and row.rosette() is some(kind) {
     <dialog.AlertDialog key={winner} class="prize" aria-label="A rosette" on.close={game.applaud()}>
       <Rosette kind={kind} size={72}/>

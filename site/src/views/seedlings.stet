@@ -2,6 +2,7 @@
 import fields
 import extra/data_table { Query }
 import ../game
+import ../lookups
 import ../rules/pairing
 import ../rules/plant { FamilyId }
 import ../words
@@ -40,7 +41,7 @@ pub view Seedlings(one: FamilyId, other: FamilyId) {
           if it.is_lost { <small class="lost">"Lost"</small> }
         }
         view at(it, station) {
-          <Planting station={station} cell={game.row(it.family)?.at(station)}/>
+          <Planting station={station} cell={lookups.row(it.family)?.at(station)}/>
         }
       </StopTable>
       if @listed.size > rows_to_a_page { <data_table.Footer table={@table}/> }

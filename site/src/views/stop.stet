@@ -4,6 +4,7 @@ import ../art/plants
 import ../art/prizes { Bunting }
 import ../art/scenery { Scenery }
 import ../game
+import ../lookups
 import ../rules/places { Place }
 import ../rules/stations { Level, Station }
 import ../tending
@@ -15,7 +16,7 @@ pub view Stop() {
 
   <section class="stop at-{@station.name}" aria-label="This stop">
     <Scenery station={@station}/>
-    if game.rows.any(row => row.rosette() is not none) { <Bunting/> }
+    if lookups.rows.any(row => row.rosette() is not none) { <Bunting/> }
     <Sign station={@station}/>
     <ul class="bed" aria-label="Flower bed" tabindex="-1">
       for place in places.bed_at(@station) key place { <Plot place={place}/> }
@@ -57,7 +58,7 @@ view Plot(place: Place) {
     if game.current.plants.get(place) is some(plant) {
       <button
         class="plain"
-        aria-label="{game.name_at(place)}, {words.place(place)}"
+        aria-label="{lookups.name_at(place)}, {words.place(place)}"
         aria-pressed={tending.selected == place}
         on.click={tending.select(place)}
       >
@@ -65,7 +66,7 @@ view Plot(place: Place) {
           <plants.Living garden={game.current} plant={plant}/>
         </svg>
         <Marker place={place}/>
-        <span class="tag name">{game.name_at(place)}</span>
+        <span class="tag name">{lookups.name_at(place)}</span>
       </button>
     } else {
       <EmptyPlot place={place}/>

@@ -1,6 +1,7 @@
 // The tram, with a pot in each of its windows.
 import ../art/plants
 import ../game
+import ../lookups
 import ../rules/places { Place }
 import ../tending
 import ../words
@@ -24,7 +25,7 @@ view Pot(place: Place) {
   if game.current.plants.get(place) is some(plant) {
     <button
       class="plain"
-      aria-label="{game.name_at(place)}, {words.place(place)}"
+      aria-label="{lookups.name_at(place)}, {words.place(place)}"
       aria-pressed={tending.selected == place}
       on.click={tending.select(place)}
     >
@@ -36,7 +37,7 @@ view Pot(place: Place) {
         </g>
       </svg>
       <Marker place={place}/>
-      <span class="name">{game.name_at(place)}</span>
+      <span class="name">{lookups.name_at(place)}</span>
     </button>
   } else {
     <svg class="spare" viewBox="-60 -90 120 130" aria-hidden="true"><Terracotta/></svg>
