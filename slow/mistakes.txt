@@ -185,14 +185,14 @@ in views/line.stet, caught by views/line.tests
 + plant.leaves.first()
 
 The day's news tells of old plantings too
-in game.stet, caught by views/comparison.tests
+in news.stet, caught by views/comparison.tests
 - filter(it => not known.has(it))
-+ filter(it => known.size < @current.trials.size)
++ filter(it => known.size < today.trials.size)
 
 The day's news stops at its first planting
-in game.stet, caught by views/comparison.tests
-- toasts.show(news.join(
-+ toasts.show(news[..1].join(
+in news.stet, caught by views/comparison.tests
+- toasts.show(lines.join(
++ toasts.show(lines[..1].join(
 
 The chart's cells are lovely with two charms
 in views/planting.stet, caught by views/comparison.tests
@@ -245,7 +245,7 @@ in rules/plant.stet, caught by rules/plant.stet
 + if not runs.any(run => run.station == leaf) {
 
 Only one of two winners gets a rosette
-in game.stet, caught by views/prize.tests
+in news.stet, caught by views/prize.tests
 - if not @winners.has(trial.family) {
 + if @winners.is_empty() {
 

@@ -60,7 +60,7 @@ view Page() {
       </fieldset>
     </div>
     <Comparison/>
-    <p class="sr-only" role="status">{tending.news}</p>
+    <p class="sr-only" role="status">{tending.last_deed}</p>
     <Notebook/>
     <Planner/>
     <PrizeGiving/>

@@ -1,7 +1,7 @@
 // The game in progress, which is saved in the browser after every change.
 import storage
 import widgets/toasts
-import ./rules/chart
+import ./news
 import ./rules/garden { Garden, Refusal }
 import ./rules/places { Place }
 import ./rules/plant { FamilyId }
@@ -52,13 +52,6 @@ fn find_missed_save() -> Bool {
   @current != shown
 }
 
-// The families that have just earned a rosette, and are waiting to be given it.
-pub var winners: List<FamilyId> = []
-
-pub fn applaud() {
-  if not @winners.is_empty() { _ = @winners.remove(0) }
-}
-
 // Each stop on the way is a day, and is saved as it's reached. So a ride that's cut short, by a
 // reload or by choosing another stop, leaves the tram at a station.
 pub action ride(goal: Station) {
@@ -67,7 +60,7 @@ pub action ride(goal: Station) {
   if @current.tram == goal and catch_up() { return }
 
   // The tram stops for a prize-giving.
-  while @current.tram != goal and @winners.is_empty() {
+  while @current.tram != goal and news.winners.is_empty() {
     pass_day(goal) catch refusal { return refuse(refusal) }
     if @current.tram != goal { await sleep(time_between_stops) }
   }
@@ -77,7 +70,7 @@ pub action ride(goal: Station) {
 // tabs' rides could otherwise pull the tram to and fro for ever.
 fn halt() {
   ride.stop()
-  @winners = []
+  news.call_off_prizes()
 }
 
 pub fn erase() {
@@ -89,22 +82,10 @@ pub fn wait_a_day() {
   pass_day(@current.tram) catch refusal { refuse(refusal) }
 }
 
-// Tells the player of each planting that the day adds to the chart. They share one notice, since
-// only three can show at once, and a bed can bring five.
 fn pass_day(goal: Station) {
   known = copy @current.trials
   change(it => it.pass_day(goal))
-
-  var news = List<Text>()
-  for trial in @current.trials.filter(it => not known.has(it)) {
-    if chart.row(@current, trial.family).rosette() is none {
-      news.push(words.planting(@current, trial))
-    } else if not @winners.has(trial.family) {
-      @winners.push(trial.family)
-    }
-  }
-
-  if not news.is_empty() { toasts.show(news.join("\n"), duration: 3s + 2s * news.size) }
+  news.tell(@current, known)
 }
 
 pub fn move(from: Place, to: Place) { change(it => it.move(from, to)) }

@@ -10,7 +10,7 @@ import ./words
 var chosen: Place? = none
 
 // What has just been done, for a screen reader.
-pub var news = ""
+pub var last_deed = ""
 
 live bed = places.bed_at(game.current.tram)
 
@@ -38,7 +38,7 @@ pub fn put_down() { @chosen = none }
 
 pub fn take_cutting(from: Place) {
   pot = game.take_cutting(from) catch refusal { return refuse(refusal) }
-  @news = "A cutting of {lookups.name_at(pot)} is in {words.place(pot)}."
+  @last_deed = "A cutting of {lookups.name_at(pot)} is in {words.place(pot)}."
 }
 
 // The other plants in the bed, with which this one might be crossed.
@@ -69,7 +69,7 @@ pub action compost(place: Place) {
 
   game.compost(place, family) catch refusal { return refuse(refusal) }
   @chosen = place
-  @news = "{name} is on the compost heap."
+  @last_deed = "{name} is on the compost heap."
 }
 
 // As with composting, only the loss of a whole family is asked about.
@@ -113,5 +113,5 @@ fn decline(reason: Str) {
 fn move(from: Place, to: Place) {
   game.move(from, to) catch refusal { return refuse(refusal) }
   @chosen = to
-  @news = "{lookups.name_at(to)} is in {words.place(to)}."
+  @last_deed = "{lookups.name_at(to)} is in {words.place(to)}."
 }

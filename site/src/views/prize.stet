@@ -3,14 +3,15 @@ import widgets/dialog
 import ../art/prizes { Rosette }
 import ../game
 import ../lookups
+import ../news
 import ../words
 import ./family { Gallery }
 
 pub view PrizeGiving() {
-  if game.winners.first() is some(winner)
+  if news.winners.first() is some(winner)
       and lookups.row(winner) is some(row)
       and row.rosette() is some(kind) {
-    <dialog.AlertDialog key={winner} class="prize" aria-label="A rosette" on.close={game.applaud()}>
+    <dialog.AlertDialog key={winner} class="prize" aria-label="A rosette" on.close={news.applaud()}>
       <Rosette kind={kind} size={72}/>
       <h2>
         <em>{game.current.families[winner].name}</em>
@@ -27,7 +28,7 @@ pub view PrizeGiving() {
           "Passengers are missing their stops to look at it. The gold rosette takes all four charms at all five."
         }
       </p>
-      <button class="primary" on.click={game.applaud()}>"Keep gardening"</button>
+      <button class="primary" on.click={news.applaud()}>"Keep gardening"</button>
     </dialog.AlertDialog>
   }
 }
