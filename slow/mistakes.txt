@@ -118,7 +118,7 @@ in views/tram.stet, caught by the compiler
 Waiting erases the garden
 in game.stet, caught by the compiler
 - pass_day(@current.tram) catch refusal { refuse(refusal) }
-+ @saved.set(Garden())
++ @save.slot.set(Garden())
 
 # Leaks that the compiler allows, since they let a day pass in a copy of the garden.
 
@@ -257,7 +257,7 @@ in game.stet, caught by game.tests
 A move is saved without a look at what was showing
 in game.stet, caught by the compiler
 - { change(it => it.move(from, to)) }
-+ { @saved.change(it => it.move(from, to)) }
++ { @save.slot.change(it => it.move(from, to)) }
 
 The last of a bred family is composted without asking
 in tending.stet, caught by a proof
@@ -401,7 +401,7 @@ in presses.stet, caught by presses.tests
 + second_press_reach = 2400.0
 
 An earlier version's save is ignored
-in game.stet, caught by game.tests
+in saves.stet, caught by game.tests
 - "garden") is none
 + "garden") is not none
 

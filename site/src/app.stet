@@ -23,7 +23,7 @@ const new_game_question = "Start a new game?"
 // A garden is never thrown away without asking. The only other new one is for when there's no save
 // that can be read.
 claim before game.erase() { dialog.confirm(title: new_game_question) returned true }
-claim never uses Garden.new except [game.erase, game.earlier, game.stand_in]
+claim never uses Garden.new except [game.erase, game.save]
 
 // The last plant of a bred family is never composted or weeded out without asking.
 claim before Garden.compost(it, place) {

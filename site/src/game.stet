@@ -1,5 +1,4 @@
 // The game in progress, which is saved in the browser after every change.
-import storage
 import widgets/toasts
 import ./news
 import ./rules/garden { Garden, Refusal }
@@ -7,32 +6,22 @@ import ./rules/places { Place }
 import ./rules/plant { FamilyId }
 import ./rules/stations { Station }
 import ./rules/weeding
+import ./saves
 import ./words
 
 // This is how long the tram takes to slide between two stops, in views/line.css.
 const time_between_stops = 650ms
 
-// Earlier versions saved here, where a killed browser can lose a minute of moves. It's only read.
-live earlier = storage.slot("garden", Garden(), on.outside_change: halt())
+live save = saves.save(Garden(), on.outside_change: halt())
 
-// The earlier save stands in until the first move. It isn't copied as the page opens, since what a
-// crash has taken from `:unsent` only comes back a moment later.
-var is_carried_over = Storage.get(:unsent, "garden") is none
-live stand_in = if @is_carried_over { @earlier.value } else { Garden() }
-
-live saved = storage.slot("garden", @stand_in, area: :unsent, on.outside_change: halt())
-
-pub live current = @saved.value
-
-// A new garden is standing in for a saved one that can't be read.
-pub live is_save_lost = @saved.found is none
-  and (@saved.is_unreadable or (@earlier.is_unreadable and @earlier.found is none))
+pub live current = @save.slot.value
+pub live is_save_lost = @save.is_lost
 
 // A frozen tab can miss another's saves. Whatever the player decides there is about a garden that's
 // gone, so it isn't done, and the tab catches up.
 fn change<R: Owned>(make_change: pure fn(edit Garden) -> R fails Refusal) -> R fails Refusal {
   shown = copy @current
-  @saved.change(it => {
+  @save.slot.change(it => {
     if it != shown { fail Refusal.out_of_date }
     make_change(edit it)
   })
@@ -48,7 +37,7 @@ pub fn catch_up() -> Bool {
 
 fn find_missed_save() -> Bool {
   shown = copy @current
-  @saved.read_again()
+  @save.slot.read_again()
   @current != shown
 }
 
@@ -75,7 +64,7 @@ fn halt() {
 
 pub fn erase() {
   halt()
-  @saved.set(Garden())
+  @save.slot.set(Garden())
 }
 
 pub fn wait_a_day() {

@@ -8,8 +8,8 @@ import ./words
 // The families that have just earned a rosette, and are waiting to be given it.
 pub var winners: List<FamilyId> = []
 
-// Tells the player of each planting that wasn't `known` yesterday. They share one notice, since only
-// three can show at once, and a bed can bring five.
+// Tells the player of each planting that wasn't `known` yesterday. They share one notice, since
+// only three can show at once, and a bed can bring five.
 pub fn tell(today: Garden, known: Set<Trial>) {
   var lines = List<Text>()
   for trial in today.trials.filter(it => not known.has(it)) {
@@ -20,7 +20,9 @@ pub fn tell(today: Garden, known: Set<Trial>) {
     }
   }
 
-  if not lines.is_empty() { toasts.show(lines.join("\n"), duration: 3s + 2s * lines.size) }
+  if not lines.is_empty() {
+    toasts.show(lines.join("\n"), duration: 3s + 2s * lines.size)
+  }
 }
 
 pub fn applaud() {
