@@ -256,8 +256,8 @@ in game.stet, caught by game.tests
 
 A move is saved without a look at what was showing
 in game.stet, caught by the compiler
-- { change(it => it.move(from, to)) }
-+ { @save.slot.change(it => it.move(from, to)) }
+- { change(it => it.take_cutting(from)) }
++ { @save.slot.change(it => it.take_cutting(from)) }
 
 The last of a bred family is composted without asking
 in tending.stet, caught by a proof
@@ -407,12 +407,12 @@ in saves.stet, caught by game.tests
 
 A refusal is given without a look at the saved garden
 in tending.stet, caught by a proof
-- if not game.catch_up() { toasts.show(reason) }
-+ toasts.show(reason)
+- game.plant_in(plot, @next_to_plant)
++ if @next_to_plant is none { return refuse(:nothing_aboard) }; game.plant_in(plot, @next_to_plant)
 
 The planner refuses in a tab that's behind, and stays behind
 in views/planner.stet, caught by game.tests
-- _ = game.catch_up()
+- game.ignore_press()
 + return
 
 The date has room for only two digits

@@ -1,4 +1,9 @@
-// The game in progress, which is saved in the browser after every change.
+// The game in progress, and the moves that can be made in it. Each is saved as it's made.
+//
+// A frozen tab can miss another's saves. Whatever the player decides there is about a garden that's
+// gone, so it isn't done, and the tab catches up and says so. That's checked as a press tries a
+// move (`change`), asks about one (`ask`) or has none to try (`ignore_press`).
+import widgets/dialog
 import widgets/toasts
 import ./news
 import ./rules/garden { Garden, Refusal }
@@ -7,7 +12,7 @@ import ./rules/plant { FamilyId }
 import ./rules/stations { Station }
 import ./rules/weeding
 import ./saves
-import ./words
+import ./words { Question }
 
 // This is how long the tram takes to slide between two stops, in views/line.css.
 const time_between_stops = 650ms
@@ -17,8 +22,6 @@ live save = saves.save(Garden(), on.outside_change: halt())
 pub live current = @save.slot.value
 pub live is_save_lost = @save.is_lost
 
-// A frozen tab can miss another's saves. Whatever the player decides there is about a garden that's
-// gone, so it isn't done, and the tab catches up.
 fn change<R: Owned>(make_change: pure fn(edit Garden) -> R fails Refusal) -> R fails Refusal {
   shown = copy @current
   @save.slot.change(it => {
@@ -27,8 +30,20 @@ fn change<R: Owned>(make_change: pure fn(edit Garden) -> R fails Refusal) -> R f
   })
 }
 
-// Brings a tab that's behind up to date, says so, and returns true. A move does that for itself, so
-// this is for a press that the page would refuse, or ask about, before it tries one.
+// Says why a move failed. It's a plain notice, since warnings pile up without limit.
+pub fn refuse(refusal: Refusal) { toasts.show(words.refusal(refusal)) }
+
+// Returns true for a yes. A tab that's behind isn't asked.
+pub fn ask(question: Question) -> Bool {
+  if catch_up() { return false }
+  await dialog.confirm(question.title, question.detail, accept: question.yes, is_destructive: true)
+}
+
+// For a press that can do nothing in the garden that's showing, where the page already shows why.
+// The press ends here, so it makes no difference whether the tab was behind.
+pub fn ignore_press() { _ = catch_up() }
+
+// Brings a tab that's behind up to date, says so, and returns true.
 pub fn catch_up() -> Bool {
   was_behind = find_missed_save()
   if was_behind { refuse(:out_of_date) }
@@ -46,7 +61,7 @@ fn find_missed_save() -> Bool {
 pub action ride(goal: Station) {
   restart if running
 
-  if @current.tram == goal and catch_up() { return }
+  if @current.tram == goal { return ignore_press() }
 
   // The tram stops for a prize-giving.
   while @current.tram != goal and news.winners.is_empty() {
@@ -77,7 +92,28 @@ fn pass_day(goal: Station) {
   news.tell(@current, known)
 }
 
-pub fn move(from: Place, to: Place) { change(it => it.move(from, to)) }
+// `pot` is none if they're all empty.
+pub fn plant_in(plot: Place, pot: Place?) {
+  change(it => it.move(pot else fail Refusal.nothing_aboard, plot))
+}
+
+// Plants in the first free plot, and returns that.
+pub fn plant_out(pot: Place) -> Place {
+  change(it => {
+    plot = it.first_free(places.bed_at(it.tram)) else fail Refusal.no_free_plot
+    it.move(pot, plot)
+    plot
+  })
+}
+
+// Puts a plant in the first free pot, and returns that.
+pub fn lift(plot: Place) -> Place {
+  change(it => {
+    pot = it.first_free(places.pots) else fail Refusal.no_free_pot
+    it.move(plot, pot)
+    pot
+  })
+}
 
 pub fn take_cutting(from: Place) -> Place { change(it => it.take_cutting(from)) }
 
@@ -105,6 +141,3 @@ pub fn weed(seen: Garden) -> List<Place> {
 }
 
 pub fn rename(family: FamilyId, name: Str) { change(it => it.rename(family, name)) }
-
-// It's a plain notice, since warnings pile up without limit.
-pub fn refuse(refusal: Refusal) { toasts.show(words.refusal(refusal)) }

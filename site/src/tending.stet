@@ -1,8 +1,6 @@
 // Which plant the conductor has in hand, and what the buttons do with it.
-import widgets/dialog
 import widgets/toasts
 import ./game { refuse }
-import ./lookups
 import ./rules/places { Place }
 import ./rules/weeding
 import ./words
@@ -38,7 +36,7 @@ pub fn put_down() { @chosen = none }
 
 pub fn take_cutting(from: Place) {
   pot = game.take_cutting(from) catch refusal { return refuse(refusal) }
-  @last_deed = "A cutting of {lookups.name_at(pot)} is in {words.place(pot)}."
+  @last_deed = words.cutting(game.current, pot)
 }
 
 // The other plants in the bed, with which this one might be crossed.
@@ -48,7 +46,7 @@ pub fn partners(one: Place) -> List<Place> {
 
 pub fn cross(one: Place, other: Place) {
   pot = game.cross(one, other) catch refusal { return refuse(refusal) }
-  toasts.show("A new family! The seed of {lookups.name_at(pot)} is in {words.place(pot)}.")
+  toasts.show(words.seed(game.current, pot))
 }
 
 // Losing a whole family can't be undone, so that alone is asked about first.
@@ -56,20 +54,15 @@ pub action compost(place: Place) {
   skip if running
 
   family = (game.current.plants.get(place) else return).family
-  name = lookups.name_at(place)
+  name = copy game.current.families[family].name
   is_bred = game.current.families[family].parents is not none
   if is_bred and game.current.is_last_of_family(place) {
-    if game.catch_up() { return }
-    title = "Compost the last {name}?"
-    detail = "There are no other plants of this family, so it will be gone for good."
-    if not await dialog.confirm(title, detail, accept: "Compost it", is_destructive: true) {
-      return
-    }
+    if not await game.ask(words.composting_question(name)) { return }
   }
 
   game.compost(place, family) catch refusal { return refuse(refusal) }
   @chosen = place
-  @last_deed = "{name} is on the compost heap."
+  @last_deed = words.composted(name)
 }
 
 // As with composting, only the loss of a whole family is asked about.
@@ -79,11 +72,7 @@ pub action weed() {
   seen = copy game.current
   lost = weeding.families_lost(seen)
   if not lost.is_empty() {
-    if game.catch_up() { return }
-    (title, detail) = words.weeding_question(seen, lost)
-    if not await dialog.confirm(title, detail, accept: "Weed anyway", is_destructive: true) {
-      return
-    }
+    if not await game.ask(words.weeding_question(seen, lost)) { return }
   }
 
   gone = game.weed(seen) catch refusal { return refuse(refusal) }
@@ -91,27 +80,22 @@ pub action weed() {
 }
 
 pub fn plant_in(plot: Place) {
-  pot = @next_to_plant else return decline("The pots are empty. Take a cutting first.")
-  move(pot, plot)
+  game.plant_in(plot, @next_to_plant) catch refusal { return refuse(refusal) }
+  follow(plot)
 }
 
 pub fn plant_out(pot: Place) {
-  plot = game.current.first_free(@bed) else return decline(words.refusal(:no_free_plot))
-  move(pot, plot)
+  plot = game.plant_out(pot) catch refusal { return refuse(refusal) }
+  follow(plot)
 }
 
 pub fn lift(plot: Place) {
-  pot = game.current.first_free(places.pots) else return decline(words.refusal(:no_free_pot))
-  move(plot, pot)
+  pot = game.lift(plot) catch refusal { return refuse(refusal) }
+  follow(pot)
 }
 
-// The reason comes from the garden that's showing, so it holds only if that's the saved one.
-fn decline(reason: Str) {
-  if not game.catch_up() { toasts.show(reason) }
-}
-
-fn move(from: Place, to: Place) {
-  game.move(from, to) catch refusal { return refuse(refusal) }
+// A plant that has been moved is selected in its new place.
+fn follow(to: Place) {
   @chosen = to
-  @last_deed = "{lookups.name_at(to)} is in {words.place(to)}."
+  @last_deed = words.moved(game.current, to)
 }

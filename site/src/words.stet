@@ -118,6 +118,7 @@ pub fn refusal(why: Refusal) -> Text {
     :occupied => "There's a plant there already."
     :no_free_pot => "All three pots are full. Plant or compost one first."
     :no_free_plot => "This bed is full. Compost a plant, or ride to another stop."
+    :nothing_aboard => "The pots are empty. Take a cutting first."
     :not_in_a_bed => "It has to be growing in a bed first."
     :too_small =>
       "A plant needs {plant.leaves_when_grown} leaves to give a cutting or a seed. Wait a day."
@@ -130,18 +131,40 @@ pub fn refusal(why: Refusal) -> Text {
   }
 }
 
+pub fn moved(of: Garden, to: Place) -> Text { "{name_at(of, to)} is in {place(to)}." }
+
+pub fn cutting(of: Garden, pot: Place) -> Text {
+  "A cutting of {name_at(of, pot)} is in {place(pot)}."
+}
+
+pub fn seed(of: Garden, pot: Place) -> Text {
+  "A new family! The seed of {name_at(of, pot)} is in {place(pot)}."
+}
+
+pub fn composted(family: Str) -> Text { "{family} is on the compost heap." }
+
 // `before` is the garden that still had these plants.
 pub fn weeded(before: Garden, plots: [Place]) -> Text {
-  gone = plots.map(plot => "{name(before, before.plants[plot].family)} ({place(plot)})")
+  gone = plots.map(plot => "{name_at(before, plot)} ({place(plot)})")
   "Weeded out: {gone.join(", ")}."
 }
 
-// Its title and its detail.
-pub fn weeding_question(of: Garden, lost: [FamilyId]) -> (Text, Text) {
+// What's asked before a family is lost. `yes` is the label on the button that goes ahead.
+pub data Question { title: Text, detail: Text, yes: Text }
+
+pub fn composting_question(family: Str) -> Question {
+  Question {
+    title: "Compost the last {family}?",
+    detail: "There are no other plants of this family, so it will be gone for good.",
+    yes: "Compost it",
+  }
+}
+
+pub fn weeding_question(of: Garden, lost: [FamilyId]) -> Question {
   require not lost.is_empty()
 
   (others, last) = (lost[..lost.size - 1].map(it => name(of, it)), name(of, lost[lost.size - 1]))
-  if others.is_empty() {
+  (title, detail) = if others.is_empty() {
     (
       "Weed out the last {last}?",
       "This family has no plants elsewhere, so it will be gone for good.",
@@ -152,6 +175,8 @@ pub fn weeding_question(of: Garden, lost: [FamilyId]) -> (Text, Text) {
       "These families have no plants elsewhere, so they will be gone for good.",
     )
   }
+
+  Question { title, detail, yes: "Weed anyway" }
 }
 
 pub fn lack(of: Garden, missing: Lack) -> Text {
@@ -166,6 +191,8 @@ pub fn lack(of: Garden, missing: Lack) -> Text {
 expect plant.leaves_when_grown == 8
 
 fn name(of: Garden, family: FamilyId) -> Text { of.families[family].name }
+
+fn name_at(of: Garden, filled: Place) -> Text { name(of, of.plants[filled].family) }
 
 // What the yellow ticket says.
 pub fn ticket(of: Garden) -> Text {
@@ -210,8 +237,7 @@ fn errand(source: Source) -> Text {
 
 fn remedy(of: Garden, how: Remedy) -> Text {
   match how {
-    :compost(spare) =>
-      "Compost {name(of, of.plants[spare].family)} in {place(spare)} to make room first."
+    :compost(spare) => "Compost {name_at(of, spare)} in {place(spare)} to make room first."
     :dig_up => "Dig up a plant to make room first."
     :plant_out => "Plant one here to make room first."
     :ride_on => "Ride on, and look for room at another stop."

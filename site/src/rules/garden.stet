@@ -25,6 +25,7 @@ pub type Refusal =
   | occupied
   | no_free_pot
   | no_free_plot
+  | nothing_aboard
   | not_in_a_bed
   | too_small
   | same_plant

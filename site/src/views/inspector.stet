@@ -93,7 +93,8 @@ view CrossMenu(place: Place) {
   </menus.Menu>
 }
 
-// This is drawn as the menu opens, and refuses that press.
+// This is drawn as the menu opens, and refuses that press. In a tab that was behind it may be
+// wrong, so the menu closes.
 view NoPartner() {
   task close_if_behind {
     if game.catch_up() { menus.close_menu() }

@@ -96,7 +96,7 @@ view MakeCross(one: FamilyId, other: FamilyId) {
     if @missing.is_empty() and @readiness is :ready(mother, father) {
       tending.cross(mother, father)
     } else {
-      _ = game.catch_up()
+      game.ignore_press()
     }
   }
 
