@@ -1,6 +1,9 @@
 import json
 import test_tabs { BoundingBox, BrowserTab, css, open_blank_tab, open_tab, role, wait }
-import ./helpers { open_saved, pots, ride, saved_garden, whereabouts }
+import ./helpers {
+  Pointer, open_for, open_saved, pots, ride, saved_garden, saved_text, set_aside_text, store,
+  store_text, whereabouts,
+}
 import ./rules/breeding { hoard, one_stop_from_a_rosette, travel }
 import ./rules/garden { with_name }
 import ./rules/names
@@ -40,7 +43,7 @@ test "a new game in another tab takes away the notes of a family that's no more"
   other.click("New game")
   other.click("Start over")
   expect tab.count(css(".notebook")) == 0 and tab.count(css("tbody .name")) == 5
-  tab.store(:unsent, "garden", json.encode(one_stop_from_a_rosette(false)))
+  store(tab, one_stop_from_a_rosette(false))
   expect tab.count(css(".notebook")) == 0 and tab.count(css("tbody .name")) == 7
 }
 
@@ -63,7 +66,7 @@ test "nothing that's pressed at random breaks the page" {
 
 test "a save that can't be read gives a new game, and the page says so" {
   tab = open_tab("/")
-  tab.store(:unsent, "garden", `{"day": "soon"}`)
+  store_text(tab, `{"day": "soon"}`)
   tab.reload()
   expect tab.has_text(css("main"), "couldn't be read")
   tab.click("Wait a day")
@@ -82,22 +85,22 @@ test "a save is either shown, or else owned up to and set aside whole" {
 
   tab = open_tab("/")
   expect tab.texts(role(:alert)) == []
-  tab.store(:unsent, "garden", whole)
+  store_text(tab, whole)
   expect whereabouts(tab) == "Day 20 at Summit" and tab.texts(role(:alert)) == []
 
   // A tab that's open keeps the garden that it has, so nothing is lost until it's reloaded.
-  tab.store(:unsent, "garden", damaged)
+  store_text(tab, damaged)
   expect whereabouts(tab) == "Day 20 at Summit" and tab.texts(role(:alert)) == []
   tab.reload()
   expect whereabouts(tab) == "Day 1 at Summit" and tab.has_text(role(:alert), "couldn't be read")
   if each(false, true) {
     tab.click("New game")
     tab.click("Start over")
-    expect tab.stored(:unsent, "garden") == damaged
+    expect saved_text(tab) == damaged
   }
 
   tab.click("Wait a day")
-  expect tab.stored(:unsent, "garden.unread") == damaged and tab.texts(role(:alert)) == []
+  expect set_aside_text(tab) == damaged and tab.texts(role(:alert)) == []
 }
 
 test "the page and all five stops of the chart fit the screen" {
@@ -150,7 +153,7 @@ test "wherever a name is shown on a phone, the longest one fits" {
   // The seed is the last of its family, so the question names it.
   it = saved_garden(tab)
   it = with_name(it, it.families.size - 1, widest_name)
-  tab.store(:unsent, "garden", json.encode(it))
+  store(tab, it)
   for label in ["{widest_name}, pot 1", "Plant at Summit", "Wait a day", "Compost"] {
     tab.click(label)
     expect_to_fit(tab)
@@ -194,15 +197,8 @@ test "on a phone, refusals don't pile up over the button that brings them" {
 }
 
 fn set_day(tab: BrowserTab, day: Int) {
-  tab.store(:unsent, "garden", json.encode(Garden()).replace(`"day":1,`, "\"day\":{day},"))
+  store_text(tab, json.encode(Garden()).replace(`"day":1,`, "\"day\":{day},"))
   expect tab.texts(css(".day")) == ["Day {day}"]
-}
-
-fn open_by(is_touch: Bool) -> BrowserTab {
-  tab = open_blank_tab()
-  if is_touch { tab.add_touch_screen() }
-  tab.visit("/")
-  tab
 }
 
 fn wait_and_summit(tab: BrowserTab) -> List<BoundingBox> {
@@ -211,7 +207,7 @@ fn wait_and_summit(tab: BrowserTab) -> List<BoundingBox> {
 
 test "Wait a day and the Summit keep their places as the day gains a digit" {
   set_time_limit(120s)
-  tab = open_by(is_touch: each(false, true))
+  tab = open_for(each(Pointer.all))
   for width in [360, 390, 768, 1280] {
     tab.resize(width, 800)
     set_day(tab, 9)
@@ -229,7 +225,7 @@ test "Wait a day and the Summit keep their places as the day gains a digit" {
 // over.
 test "at any width, no button moves for the date, up to day 999" {
   set_time_limit(4m)
-  tab = open_by(is_touch: each(false, true))
+  tab = open_for(each(Pointer.all))
   widths = List.filled_by(70, step => 360 + 8 * step) + [1280, 1920]
   var on_day_one = Map<Int, List<BoundingBox>>()
   for day in [1, 11, 80, 111, 400, 999] {

@@ -2,16 +2,15 @@
 // play on in such a tab.
 import json
 import test_tabs { BrowserTab, css, open_tab, wait }
-import ./helpers { bed, choose, cross_at_cloud_gate, open_saved, pots, saved_garden, whereabouts }
+import ./helpers {
+  bed, choose, cross_at_cloud_gate, earlier_text, has_saved_nothing, load, open_saved, pots,
+  saved_garden, store, store_earlier, store_text, store_unheard, whereabouts,
+}
 import ./rules/breeding { hoard, one_stop_from_a_rosette, plain_seedlings, sown }
 import ./rules/places
 import ./rules/wandering
 
 with test_tabs
-
-fn save_unheard(tab: BrowserTab, newer: Garden) {
-  tab.store(:unsent, "garden", json.encode(newer), is_heard: false)
-}
 
 test "a tab that's behind doesn't compost the last of a family without asking" {
   tab = open_tab("/")
@@ -22,7 +21,7 @@ test "a tab that's behind doesn't compost the last of a family without asking" {
 
   var newer = saved_garden(tab)
   newer.compost(:pot(0))
-  save_unheard(tab, newer)
+  store_unheard(tab, newer)
   tab.click("Compost")
   expect bed(tab) == ["Moon Cushion", "Ghost Velvet", "Morning Bell"]
   tab.click("Compost")
@@ -33,7 +32,7 @@ test "waiting in a tab that's behind doesn't move the tram" {
   tab = open_tab("/")
   var newer = Garden()
   newer.pass_day(:clouds)
-  save_unheard(tab, newer)
+  store_unheard(tab, newer)
   tab.click("Wait a day")
   expect whereabouts(tab).ends_with("at Cloud Gate")
 }
@@ -43,7 +42,7 @@ test "a tab that's behind doesn't give a rosette again" {
   tab = open_saved(newer)
   newer.move(:pot(0), :bed(:summit, 0))
   newer.pass_day(:summit)
-  save_unheard(tab, newer)
+  store_unheard(tab, newer)
   tab.click("Wait a day")
   expect tab.count(css(".bunting")) == 1 and tab.count(css(".prize")) == 0
 }
@@ -105,9 +104,8 @@ test "a press changes only the garden that was showing, and a tab that's behind 
   var renamed = copy shown
   renamed.rename(4, "Pincushion")
   for newer in [renamed, wandering.gardens(Int(press))[20]] {
-    tab.store(:unsent, "garden", json.encode(shown))
-    tab.reload()
-    save_unheard(tab, newer)
+    load(tab, shown)
+    store_unheard(tab, newer)
     make(press, tab)
     expect saved_garden(tab) == newer
     expect whereabouts(tab) == "Day {newer.day} at {newer.tram.title}"
@@ -120,7 +118,7 @@ test "a tab that's behind weeds nothing, whether or not it showed any weeds" {
   var weedy = plain_seedlings()
   for plot in [0, 1] { _ = weedy.take_cutting(:bed(:orchard, plot)) }
   tab = open_saved(if each(false, true) { weedy } else { Garden() })
-  save_unheard(tab, plain_seedlings())
+  store_unheard(tab, plain_seedlings())
   tab.click("Weed this bed")
   expect saved_garden(tab) == plain_seedlings() and tab.has_text(css(".toast"), "another tab")
   tab.click("Weed this bed")
@@ -134,7 +132,7 @@ test "a tab that missed a cutting doesn't say that the pots are empty" {
   tab.click("Wait a day")
   var newer = saved_garden(tab)
   _ = newer.take_cutting(:bed(:summit, 2))
-  save_unheard(tab, newer)
+  store_unheard(tab, newer)
   tab.click("Plant in plot 1")
   expect tab.texts(css(".toast")) == [caught_up]
   expect pots(tab) == ["Moon Cushion"] and bed(tab) == ["Moon Cushion"]
@@ -151,7 +149,7 @@ test "a tab that missed a composting doesn't say that the pots are full" {
 
   var newer = saved_garden(tab)
   newer.compost(:pot(0))
-  save_unheard(tab, newer)
+  store_unheard(tab, newer)
   tab.click("Dig up")
   expect tab.texts(css(".toast")) == [caught_up]
   expect tab.texts(css(".window")) == ["1 Empty", "2 Moon Cushion", "3 Moon Cushion"]
@@ -163,7 +161,7 @@ test "a tab that missed a composting doesn't say that the bed is full" {
   tab = open_saved(newer)
   tab.click(css(".window:first-child button"))
   newer.compost(:bed(:summit, 0))
-  save_unheard(tab, newer)
+  store_unheard(tab, newer)
   tab.click("Plant at Summit")
   expect tab.texts(css(".toast")) == [caught_up] and bed(tab).size == 4 and pots(tab).size == 3
 }
@@ -174,7 +172,7 @@ fn miss_a_ride() -> BrowserTab {
   tab.click("Wait a day")
   var newer = saved_garden(tab)
   newer.pass_day(:clouds)
-  save_unheard(tab, newer)
+  store_unheard(tab, newer)
   tab
 }
 
@@ -202,12 +200,12 @@ test "New game in a tab that's behind asks as usual, and erases the moves that i
 // Gets as far as a press that would change the garden, ask about it or refuse, and makes that one
 // in a tab that has just fallen behind.
 fn expect_only_to_catch_up(tab: BrowserTab, shown: Garden, ready: fn(), last_press: fn()) {
-  tab.store(:unsent, "garden", json.encode(shown))
+  store(tab, shown)
   wait(20s)
   ready()
   var newer = copy shown
   newer.pass_day(shown.tram)
-  save_unheard(tab, newer)
+  store_unheard(tab, newer)
   last_press()
   wait(3s)
   expect tab.texts(css(".toast")) == [caught_up] and tab.count(css(".confirm, [role=menu]")) == 0
@@ -264,7 +262,7 @@ test "a refusal in a tab that isn't behind saves nothing" {
   for label in ["Plant in plot 1", "Ride to Summit", "Cross with…"] { tab.click(label) }
   expect tab.is_disabled("Bring a second plant to this bed first")
   expect tab.texts(css(".toast")) == ["The pots are empty. Take a cutting first. ×"]
-  expect tab.stored_keys(:unsent) == []
+  expect has_saved_nothing(tab)
 }
 
 test "moves that couldn't be saved outlast a refusal, and are saved once there's room" {
@@ -284,7 +282,7 @@ test "moves that couldn't be saved outlast a refusal, and are saved once there's
 // Opens the page on a save from a version that kept it in `:local`.
 fn open_earlier(text: Str) -> BrowserTab {
   tab = open_tab("/")
-  tab.store(:local, "garden", text)
+  store_earlier(tab, text)
   tab.reload()
   tab
 }
@@ -314,15 +312,15 @@ test "play goes on from any earlier save, in both tabs, and leaves that save alo
     expect saved_garden(tab) == it
   }
 
-  expect whereabouts(one) == whereabouts(other) and one.stored(:local, "garden") == text
+  expect whereabouts(one) == whereabouts(other) and earlier_text(one) == text
 }
 
 test "until its first move, the page follows a tab that's still on an earlier version" {
   tab = open_earlier(json.encode(Garden()))
-  tab.store(:local, "garden", json.encode(ready_for_anything()))
+  store_earlier(tab, json.encode(ready_for_anything()))
   expect pots(tab) == ["Moon Cushion"]
   tab.click("Wait a day")
-  tab.store(:local, "garden", json.encode(Garden()))
+  store_earlier(tab, json.encode(Garden()))
   expect whereabouts(tab) == "Day 3 at Summit" and pots(tab) == ["Moon Cushion"]
 }
 
@@ -331,12 +329,12 @@ test "an earlier save that can't be read is owned up to, and left where it is" {
   expect tab.has_text(css("main"), "couldn't be read")
   tab.click("Wait a day")
   tab.reload()
-  expect not tab.has_text(css("main"), "couldn't be read") and tab.stored(:local, "garden") == "\{"
+  expect not tab.has_text(css("main"), "couldn't be read") and earlier_text(tab) == "\{"
 }
 
 test "an earlier save doesn't stand in for a later one that can't be read" {
   tab = open_earlier(json.encode(ready_for_anything()))
-  tab.store(:unsent, "garden", "\{")
+  store_text(tab, "\{")
   tab.reload()
   expect whereabouts(tab) == "Day 1 at Summit" and tab.has_text(css("main"), "couldn't be read")
 }

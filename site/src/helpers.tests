@@ -1,6 +1,6 @@
 // Steps and questions that the page's tests share.
 import json
-import test_tabs { BrowserTab, css, open_tab, wait }
+import test_tabs { BrowserTab, TabStorageArea, css, open_blank_tab, open_tab, wait }
 import ./rules/garden { Garden }
 
 pub fn ride(tab: BrowserTab, stop: Str) {
@@ -54,14 +54,57 @@ pub fn choose(tab: BrowserTab, first: Str, second: Str) {
   tab.type("Second parent", second)
 }
 
-// Opens the page on a garden that was saved earlier.
+pub type Pointer = finger | mouse
+
+// Opens a new game, on a touch screen if it's for a finger.
+pub fn open_for(pointer: Pointer) -> BrowserTab {
+  tab = open_blank_tab()
+  if pointer == :finger { tab.add_touch_screen() }
+  tab.visit("/")
+  tab
+}
+
+// Where players' games are. It's spelled out apart from saves.stet, so that a slip there is caught.
+const save_area = TabStorageArea.unsent
+const earlier_save_area = TabStorageArea.local
+const save_key = "garden"
+
+// Saves a garden as another tab would, and this one hears of it.
+pub fn store(tab: BrowserTab, it: Garden) { store_text(tab, json.encode(it)) }
+
+pub fn store_text(tab: BrowserTab, text: Str) { tab.store(save_area, save_key, text) }
+
+// The same, but this tab misses it, and so falls behind.
+pub fn store_unheard(tab: BrowserTab, it: Garden) {
+  tab.store(save_area, save_key, json.encode(it), is_heard: false)
+}
+
+// Saves as an earlier version of the page did.
+pub fn store_earlier(tab: BrowserTab, text: Str) { tab.store(earlier_save_area, save_key, text) }
+
+// Reloads the page on a garden that was saved before.
+pub fn load(tab: BrowserTab, saved: Garden) {
+  store(tab, saved)
+  tab.reload()
+}
+
 pub fn open_saved(saved: Garden) -> BrowserTab {
   tab = open_tab("/")
-  tab.store(:unsent, "garden", json.encode(saved))
-  tab.reload()
+  load(tab, saved)
   tab
 }
 
 pub fn saved_garden(tab: BrowserTab) -> Garden {
-  json.decode<Garden>(tab.stored(:unsent, "garden") else panic("nothing was saved"))
+  json.decode<Garden>(saved_text(tab) else panic("nothing was saved"))
+}
+
+pub fn saved_text(tab: BrowserTab) -> Text? { tab.stored(save_area, save_key) }
+
+pub fn earlier_text(tab: BrowserTab) -> Text? { tab.stored(earlier_save_area, save_key) }
+
+// A save that couldn't be read, once a move has taken its place.
+pub fn set_aside_text(tab: BrowserTab) -> Text? { tab.stored(save_area, "{save_key}.unread") }
+
+pub fn has_saved_nothing(tab: BrowserTab) -> Bool {
+  tab.stored_keys(save_area) == [] and tab.stored_keys(earlier_save_area) == []
 }

@@ -1,6 +1,6 @@
 // Where notices go. These need layout, so they run in Chromium.
 import test_tabs { BoundingBox, BrowserTab, css, open_tab, wait }
-import ./helpers { choose, cross_at_cloud_gate, open_saved, pots, whereabouts }
+import ./helpers { choose, cross_at_cloud_gate, open_saved, pots, store_text, whereabouts }
 import ./rules/breeding { one_stop_from_a_rosette, sown }
 import ./rules/names
 import ./rules/garden { Garden }
@@ -77,7 +77,7 @@ fn stage(scene: Scene) -> BrowserTab {
       tab.click("Wait a day")
     }
     :lost_save => {
-      tab.store(:unsent, "garden", "\{")
+      store_text(tab, "\{")
       tab.reload()
       tab.click("Plant in plot 1")
     }

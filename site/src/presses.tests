@@ -1,28 +1,17 @@
 // A second press at one spot, when something else has come under the finger. These need layout, so
 // they run in Chromium.
-import json
 import test_tabs { BoundingBox, BrowserTab, css, open_blank_tab, wait }
-import ./helpers { bed, pots, ride, saved_garden }
+import ./helpers { Pointer, bed, load, open_for, pots, ride, saved_garden }
 import ./rules/breeding { plain_seedlings }
 import ./rules/garden { Garden }
 
 with test_tabs
-
-type Pointer = finger | mouse
 
 // In pixels, from the window's top left corner.
 data Spot { x: F64, y: F64 }
 
 fn middle(box: BoundingBox) -> Spot {
   Spot { x: box.x + box.width / 2.0, y: box.y + box.height / 2.0 }
-}
-
-fn open_for(pointer: Pointer, width: Int, height: Int) -> BrowserTab {
-  tab = open_blank_tab()
-  if pointer == :finger { tab.add_touch_screen() }
-  tab.visit("/")
-  tab.resize(width, height)
-  tab
 }
 
 // Presses whatever is there.
@@ -42,7 +31,8 @@ fn press(tab: BrowserTab, pointer: Pointer, spot: Spot) {
 
 test "a second tap on Dig up composts nothing, but a tap on Compost a little later does" {
   set_time_limit(120s)
-  tab = open_for(:finger, each(360, 375, 390), 1100)
+  tab = open_for(:finger)
+  tab.resize(each(360, 375, 390), 1100)
   for label in ["Take a cutting", "Plant in plot 1", "Wait a day"] { tab.tap(label) }
   spot = middle(tab.bounding_box("Dig up"))
   press(tab, :finger, spot)
@@ -57,7 +47,8 @@ test "a second tap on Dig up composts nothing, but a tap on Compost a little lat
 
 test "a second tap on a partner's At best doesn't compost the parent" {
   set_time_limit(120s)
-  tab = open_for(:finger, each(360, 390, 412), 1200)
+  tab = open_for(:finger)
+  tab.resize(each(360, 390, 412), 1200)
   tab.tap("Take a cutting")
   ride(tab, "Cloud Gate")
   for label in ["Plant in plot 1", "Wait a day", "Cross with…"] { tab.tap(label) }
@@ -68,11 +59,6 @@ test "a second tap on a partner's At best doesn't compost the parent" {
   press(tab, :finger, spot)
   expect pots(tab) == ["Morning Bell"]
   expect tab.texts(css(".plot:has(.name)")) == ["1 Moon Cushion", "3 Ghost Velvet"]
-}
-
-fn load(tab: BrowserTab, it: Garden) {
-  tab.store(:unsent, "garden", json.encode(it))
-  tab.reload()
 }
 
 // Every family in this bed has a spare, so neither Compost nor Weed this bed would ask.
@@ -114,7 +100,8 @@ test "whatever a first press is on, more at that spot within two seconds lose no
   set_time_limit(4m)
   (pointer, width) =
     each((Pointer.finger, 360), (Pointer.mouse, 412), (Pointer.finger, 768), (Pointer.mouse, 1280))
-  tab = open_for(pointer, width, 1300)
+  tab = open_for(pointer)
+  tab.resize(width, 1300)
 
   // These are the places where a press can cost a plant, with a plot or a pot selected.
   var spots = List<Spot>()
@@ -147,7 +134,8 @@ fn scroll_under(tab: BrowserTab, button: Str, cover: BoundingBox) -> Spot {
 
 test "a second press on a notice's × doesn't compost the plant beneath" {
   pointer = each(Pointer.all)
-  tab = open_for(pointer, 360, 640)
+  tab = open_for(pointer)
+  tab.resize(360, 640)
   load(tab, weedy())
   for _ in 0..2 { tab.press_in("Take a cutting", "enter") }
   spot = scroll_under(tab, "Compost", tab.bounding_box("Dismiss"))
@@ -157,7 +145,8 @@ test "a second press on a notice's × doesn't compost the plant beneath" {
 
 test "a second press on Compost isn't a yes to its question, which waits for one" {
   pointer = each(Pointer.all)
-  tab = open_for(pointer, 360, 640)
+  tab = open_for(pointer)
+  tab.resize(360, 640)
   load(tab, plain_seedlings())
   for label in ["Morning Bell, plot 2", "Compost"] { tab.press_in(label, "enter") }
   yes = tab.bounding_box("Compost it")
@@ -171,7 +160,8 @@ test "a second press on Compost isn't a yes to its question, which waits for one
 
 test "one press on purpose composts or weeds at once, by key too, however soon after another" {
   pointer = each(Pointer.all)
-  tab = open_for(pointer, 412, 1300)
+  tab = open_for(pointer)
+  tab.resize(412, 1300)
   load(tab, weedy())
   for label in ["Dig up", "Compost"] { press(tab, pointer, middle(tab.bounding_box(label))) }
   expect bed(tab).size == 3 and pots(tab).size == 2
@@ -187,7 +177,8 @@ test "one press on purpose composts or weeds at once, by key too, however soon a
 
 test "plants can be composted one after another, as fast as they can be selected" {
   pointer = each(Pointer.all)
-  tab = open_for(pointer, 360, 1300)
+  tab = open_for(pointer)
+  tab.resize(360, 1300)
   load(tab, weedy())
   for label in ["Little Bonnet, plot 1", "Compost", "Little Bonnet, plot 5", "Compost"] {
     press(tab, pointer, middle(tab.bounding_box(label)))

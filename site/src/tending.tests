@@ -1,6 +1,5 @@
-import json
 import test_tabs { css, open_tab, role, wait }
-import ./helpers { bed, cross_at_cloud_gate, drawn, open_saved, pots, ride, saved_garden }
+import ./helpers { bed, cross_at_cloud_gate, drawn, open_saved, pots, ride, saved_garden, store }
 import ./rules/breeding { toured, travel }
 import ./rules/garden { Garden, hidden_genes, with_genes }
 import ./rules/genes { Genes, Pair, Response }
@@ -256,7 +255,7 @@ test "a cross made on the page can hand down either gene of every pair" {
   var seeds = List<Genes>()
   tab = open_tab("/")
   for _ in 0..16 {
-    tab.store(:unsent, "garden", json.encode(it))
+    store(tab, it)
     tab.click("Cross with…")
     tab.click("Moon Cushion in plot 3")
     seeds.push(hidden_genes(saved_garden(tab), 5))

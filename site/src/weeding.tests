@@ -1,7 +1,9 @@
 // Weed this bed, as a player presses it. The ticket's six cases come first.
 import json
 import test_tabs { BrowserTab, css, open_blank_tab, open_tab, wait }
-import ./helpers { bed, open_saved, pots, ride, saved_garden, whereabouts }
+import ./helpers {
+  Pointer, bed, open_for, open_saved, pots, ride, saved_garden, store, whereabouts,
+}
 import ./rules/breeding { hoard, plain_seedlings, travel }
 import ./rules/garden { Garden }
 
@@ -106,10 +108,8 @@ test "weeding waits for the tram to stop" {
 
 test "the button keeps a finger's slip away from every plot and pot, and fits the page" {
   set_time_limit(120s)
-  tab = open_blank_tab()
-  if each(false, true) { tab.add_touch_screen() }
-  tab.visit("/")
-  tab.store(:unsent, "garden", json.encode(if each(false, true) { hoard() } else { Garden() }))
+  tab = open_for(each(Pointer.all))
+  store(tab, if each(false, true) { hoard() } else { Garden() })
   for width in [360, 390, 768, 1280] {
     tab.resize(width, 900)
     (button, frame) = (tab.bounding_box("Weed this bed"), tab.bounding_box(css(".stop")))

@@ -1,6 +1,8 @@
 import json
 import test_tabs { BrowserTab, css, open_tab, role }
-import ../helpers { bed, cross_at_cloud_gate, genes_in_notes, open_saved, pots, ride }
+import ../helpers {
+  bed, cross_at_cloud_gate, genes_in_notes, open_saved, pots, ride, saved_text, store, store_text,
+}
 import ../rules/breeding { toured, with_morning_bell }
 import ../rules/garden { Garden }
 import ../rules/names
@@ -47,7 +49,7 @@ test "a trial down the whole line settles which charms are the plant's own" {
 test "one planting gives away no gene, and five give away most" {
   tab = open_tab("/")
   expect genes_in_notes(tab, "Moon Cushion") == ["? + ?", "? + ?", "? + ?", "? + ?"]
-  tab.store(:unsent, "garden", json.encode(toured(Garden(), [:summit, :clouds])))
+  store(tab, toured(Garden(), [:summit, :clouds]))
   expect genes_in_notes(tab, "Moon Cushion") == ["cold + ?", "cold + ?", "never + never", "sun + ?"]
   expect genes_in_notes(tab, "Ghost Velvet")
     == ["never + never", "fog + ?", "cold + fog", "never + never"]
@@ -143,10 +145,10 @@ fn rename_to(tab: BrowserTab, name: Str) {
 test "a family can't take another's name, but can respell its own" {
   tab = open_tab("/")
   tab.click("Wait a day")
-  saved = tab.stored(:unsent, "garden")
+  saved = saved_text(tab)
   tab.click("Family notes")
   rename_to(tab, "ghost  VELVET")
-  expect tab.stored(:unsent, "garden") == saved and tab.value("New name") == "ghost  VELVET"
+  expect saved_text(tab) == saved and tab.value("New name") == "ghost  VELVET"
   expect tab.is_visible("There's already a family called Ghost Velvet.")
   for name in ["MOON CUSHION", "Ghost Velvet 2"] {
     rename_to(tab, name)
@@ -214,7 +216,7 @@ test "a lost family keeps its name" {
 
 test "an old save with two families of one name opens as it is, and either can be renamed" {
   tab = open_tab("/")
-  tab.store(:unsent, "garden", json.encode(Garden()).replace("Moon Cushion", "Ghost Velvet"))
+  store_text(tab, json.encode(Garden()).replace("Moon Cushion", "Ghost Velvet"))
   tab.reload()
   expect tab.texts(css("tbody .name"))[..2] == ["Ghost Velvet", "Ghost Velvet"]
   expect tab.texts(role(:alert)) == []

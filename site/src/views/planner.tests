@@ -1,6 +1,7 @@
-import json
 import test_tabs { BrowserTab, css, open_tab, wait }
-import ../helpers { choose, open_saved, pots, ride, saved_garden }
+import ../helpers {
+  choose, has_saved_nothing, open_saved, pots, ride, saved_garden, saved_text, store,
+}
 import ../rules/breeding { cross_wild, tour, toured, with_morning_bell }
 import ../rules/garden { Garden, Parents, with_lost_seedling }
 
@@ -43,7 +44,7 @@ test "in a new game little can be forecast, and planning saves nothing" {
   expect tab.count(css(".outlook .planting")) == 0
   expect missing(tab) == ["This bed has no Ghost Velvet."] and tab.is_disabled("Make this cross")
   tab.press_in("Make this cross", "enter")
-  expect tab.stored_keys(:unsent) == [] and tab.stored_keys(:local) == []
+  expect has_saved_nothing(tab)
 }
 
 test "two toured families show their rows and genes, and that they've no chance" {
@@ -96,7 +97,7 @@ test "a lost family isn't offered, even in its own notes" {
 
   // Another tab composts it.
   it.compost(:pot(1))
-  tab.store(:unsent, "garden", json.encode(it))
+  store(tab, it)
   expect offered(tab) == wild and tab.count(css(".outlook")) == 0
   expect tab.texts(css(".parent .origin")) == ["Wild, from Summit"]
   for label in ["Close", "Show 1 lost family"] { tab.click(label) }
@@ -159,11 +160,11 @@ fn plan(tab: BrowserTab, one: Str, other: Str) {
 
 test "a planned cross is made once both parents are grown, until the pots are full" {
   tab = with_a_cutting_at_cloud_gate()
-  saved = tab.stored(:unsent, "garden")
+  saved = saved_text(tab)
   plan(tab, "Ghost Velvet", "Moon Cushion")
   expect missing(tab) == ["Moon Cushion needs eight leaves. Give it time to grow."]
   tab.click("Close")
-  expect tab.stored(:unsent, "garden") == saved
+  expect saved_text(tab) == saved
 
   tab.click("Wait a day")
   plan(tab, "Ghost Velvet", "Moon Cushion")
@@ -211,7 +212,7 @@ test "no cross is made while the tram is moving" {
 
 test "after a new game in another tab, a chosen family's id doesn't pass to a stranger" {
   tab = planning(with_morning_bell(), "Moon Cushion", "Morning Bell")
-  for saved in [Garden(), with_morning_bell()] { tab.store(:unsent, "garden", json.encode(saved)) }
+  for saved in [Garden(), with_morning_bell()] { store(tab, saved) }
   expect tab.texts(css(".parent .origin")) == ["Wild, from Summit"]
 }
 
