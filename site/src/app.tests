@@ -7,6 +7,7 @@ import ./helpers {
 import ./rules/breeding { hoard, one_stop_from_a_rosette, travel }
 import ./rules/garden { with_name }
 import ./rules/names
+import ./rules/wild { moon }
 
 with test_tabs
 
@@ -117,7 +118,7 @@ const widest_name: Text = "W".repeat(names.longest_name)
 
 test "a long name doesn't push the ticket off a phone's screen" {
   var it = Garden()
-  it.rename(4, widest_name)
+  it.rename(moon, widest_name)
   tab = open_saved(it)
   tab.resize(320, 800)
   expect not tab.overflows_horizontally(css("html"))

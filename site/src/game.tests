@@ -6,9 +6,12 @@ import ./helpers {
   bed, choose, cross_at_cloud_gate, earlier_text, has_saved_nothing, load, open_saved, pots,
   saved_garden, store, store_earlier, store_text, store_unheard, whereabouts,
 }
-import ./rules/breeding { hoard, one_stop_from_a_rosette, plain_seedlings, sown }
+import ./rules/breeding {
+  hoard, one_stop_from_a_rosette, plain_seedlings, ready_to_cross, sown, weedy,
+}
 import ./rules/places
 import ./rules/wandering
+import ./rules/wild { moon }
 
 with test_tabs
 
@@ -102,22 +105,20 @@ test "a press changes only the garden that was showing, and a tab that's behind 
   expect saved_garden(tab) != shown
 
   var renamed = copy shown
-  renamed.rename(4, "Pincushion")
+  renamed.rename(moon, "Pincushion")
   for newer in [renamed, wandering.gardens(Int(press))[20]] {
     load(tab, shown)
     store_unheard(tab, newer)
     make(press, tab)
     expect saved_garden(tab) == newer
     expect whereabouts(tab) == "Day {newer.day} at {newer.tram.title}"
-    expect tab.is_visible(newer.families[4].name)
+    expect tab.is_visible(newer.families[moon].name)
     expect tab.has_text(css(".toast"), "another tab")
   }
 }
 
 test "a tab that's behind weeds nothing, whether or not it showed any weeds" {
-  var weedy = plain_seedlings()
-  for plot in [0, 1] { _ = weedy.take_cutting(:bed(:orchard, plot)) }
-  tab = open_saved(if each(false, true) { weedy } else { Garden() })
+  tab = open_saved(if each(false, true) { weedy() } else { Garden() })
   store_unheard(tab, plain_seedlings())
   tab.click("Weed this bed")
   expect saved_garden(tab) == plain_seedlings() and tab.has_text(css(".toast"), "another tab")
@@ -288,11 +289,7 @@ fn open_earlier(text: Str) -> BrowserTab {
 }
 
 test "an earlier version's save opens as it is, and doesn't come back after a new game" {
-  var crossed = Garden()
-  cutting = crossed.take_cutting(:bed(:summit, 2))
-  crossed.pass_day(:clouds)
-  crossed.move(cutting, :bed(:clouds, 0))
-  crossed.pass_day(:clouds)
+  var crossed = ready_to_cross()
   _ = crossed.cross(:bed(:clouds, 0), :bed(:clouds, 2), 0)
   tab = open_earlier(json.encode(crossed))
   expect whereabouts(tab) == "Day 3 at Cloud Gate" and pots(tab) == ["Morning Bell"]

@@ -9,6 +9,7 @@ import ./rules/lookalikes { lookalike, lookalike_until_tomorrow, surprises }
 import ./rules/pairing
 import ./rules/places
 import ./rules/wandering
+import ./rules/wild { moon }
 import ./words
 
 with test_tabs
@@ -110,7 +111,7 @@ test "weeding doesn't tell whether an untried cutting or seed will be lovely" {
   set_time_limit(120s)
   var it = just_arrived()
   it.move(:pot(0), :bed(:meadow, 1))
-  (moon, seed) = (4, 5)
+  seed = 5
   family = each(moon, seed)
   var rng = random.new(1), other = it
   while would_be_lovely(other, family) == would_be_lovely(it, family) {
@@ -178,7 +179,7 @@ fn drawings(of: Garden) -> List<Text> {
 
 test "seeds, cuttings and the chart's pictures are drawn the same, whatever the hidden genes" {
   set_time_limit(6m)
-  (it, moon, seed) = (just_arrived(), 4, 5)
+  (it, seed) = (just_arrived(), 5)
   var rng = random.new(1), other = it
 
   // No gene could bring Moon Cushion frills here, and none at all at the summit.

@@ -1,9 +1,10 @@
 // Where notices go. These need layout, so they run in Chromium.
 import test_tabs { BoundingBox, BrowserTab, css, open_tab, wait }
 import ./helpers { choose, cross_at_cloud_gate, open_saved, pots, store_text, whereabouts }
-import ./rules/breeding { one_stop_from_a_rosette, sown }
-import ./rules/names
+import ./rules/breeding { one_stop_from_a_rosette, ready_to_cross, sown }
 import ./rules/garden { Garden }
+import ./rules/names
+import ./rules/wild { ghost, moon }
 
 with test_tabs
 
@@ -147,11 +148,7 @@ fn covered_in_dialog(tab: BrowserTab) -> List<BoundingBox> {
 
 // Three seeds of Ghost Velvet and Moon Cushion have just been planted beside them.
 fn three_seeds_at_cloud_gate() -> Garden {
-  var it = Garden()
-  cutting = it.take_cutting(:bed(:summit, 2))
-  it.pass_day(:clouds)
-  it.move(cutting, :bed(:clouds, 0))
-  it.pass_day(:clouds)
+  var it = ready_to_cross()
   for plot in [1, 3, 4] {
     it.move(it.cross(:bed(:clouds, 2), :bed(:clouds, 0), 0), :bed(:clouds, plot))
   }
@@ -175,8 +172,8 @@ test "under that news the planner's buttons can be pressed, and it fits the long
   set_time_limit(4m)
   (one, other) = ("W".repeat(names.longest_name), "M".repeat(names.longest_name))
   var it = three_seeds_at_cloud_gate()
-  it.rename(3, one)
-  it.rename(4, other)
+  it.rename(ghost, one)
+  it.rename(moon, other)
   it.rename(5, "O".repeat(names.longest_name))
   for _ in 0..8 { it.compost(it.cross(:bed(:clouds, 2), :bed(:clouds, 0), 0)) }
   width = each(360, 390, 768, 1280)

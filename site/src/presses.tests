@@ -2,8 +2,7 @@
 // they run in Chromium.
 import test_tabs { BoundingBox, BrowserTab, css, open_blank_tab, wait }
 import ./helpers { Pointer, bed, load, open_for, pots, ride, saved_garden }
-import ./rules/breeding { plain_seedlings }
-import ./rules/garden { Garden }
+import ./rules/breeding { plain_seedlings, weedy }
 
 with test_tabs
 
@@ -59,13 +58,6 @@ test "a second tap on a partner's At best doesn't compost the parent" {
   press(tab, :finger, spot)
   expect pots(tab) == ["Morning Bell"]
   expect tab.texts(css(".plot:has(.name)")) == ["1 Moon Cushion", "3 Ghost Velvet"]
-}
-
-// Every family in this bed has a spare, so neither Compost nor Weed this bed would ask.
-fn weedy() -> Garden {
-  var it = plain_seedlings()
-  for plot in [0, 1] { _ = it.take_cutting(:bed(:orchard, plot)) }
-  it
 }
 
 // What's under the first press.

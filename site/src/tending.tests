@@ -5,6 +5,7 @@ import ./rules/garden { Garden, hidden_genes, with_genes }
 import ./rules/genes { Genes, Pair, Response }
 import ./rules/places
 import ./rules/stations { Station }
+import ./rules/wild { moon }
 
 with test_tabs
 
@@ -248,7 +249,7 @@ test "a cross made on the page can hand down either gene of every pair" {
     blade: Pair { first: :narrow, second: :round },
   }
 
-  var it = with_genes(Garden(), 4, hybrid)
+  var it = with_genes(Garden(), moon, hybrid)
   it.move(it.take_cutting(:bed(:summit, 2)), :bed(:summit, 0))
   it.pass_day(:summit)
 

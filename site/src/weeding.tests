@@ -1,4 +1,4 @@
-// Weed this bed, as a player presses it. The ticket's six cases come first.
+// Weed this bed, as a player presses it.
 import json
 import test_tabs { BrowserTab, css, open_blank_tab, open_tab, wait }
 import ./helpers {

@@ -1,4 +1,4 @@
-// Gardens from late in a game, which are reached by legal moves alone.
+// Gardens for tests to start from, which are reached by legal moves alone.
 import ./garden { Garden }
 import ./places { Place }
 import ./stations { Station }
@@ -63,6 +63,13 @@ pub fn cross_wild(edit it: Garden, visitor: Station, host: Station, luck: u16 = 
   seed = it.cross(mother, :bed(host, 2), luck)
   it.compost(mother)
   seed
+}
+
+// The tram is at Cloud Gate, with a grown Moon Cushion in plot 1 and Ghost Velvet in plot 3.
+pub fn ready_to_cross() -> Garden {
+  var it = Garden()
+  _ = spread(edit it, :bed(:summit, 2), :clouds)
+  it
 }
 
 // Maiden Lace and Meadow Button have been tried everywhere. Their seed, Morning Bell, is in pot 2.
@@ -144,5 +151,13 @@ pub fn plain_seedlings() -> Garden {
   it.move(breed(edit it, bed[2], bed[2]), bed[1])
   _ = spread(edit it, breed(edit it, bed[2], bed[2]), :orchard)
   it.move(bed[3], bed[4])
+  it
+}
+
+// The same, but every bred family there has a cutting aboard, so neither Compost nor Weed this bed
+// would ask.
+pub fn weedy() -> Garden {
+  var it = plain_seedlings()
+  for plot in [0, 1] { _ = it.take_cutting(:bed(:orchard, plot)) }
   it
 }

@@ -3,6 +3,7 @@ import ./garden { Trial, hidden_genes, with_all_genes }
 import ./lookalikes { any_genes, lookalike }
 import ./stations { Weather }
 import ./wandering
+import ./wild { ghost, moon }
 
 // A garden of that many families, whose wild ones have any genes at all. Each seedling's parents
 // are from among the `reach` families before it, and about one planting in `rarity` is on record.
@@ -22,7 +23,7 @@ pub fn pedigree(size: Int, reach: Int, rarity: Int, edit rng: random.Rng) -> Gar
   it
 }
 
-// The model follows the ticket word for word, and shares nothing with the code.
+// The model follows README.md's "Planning a cross" word for word, and shares nothing with the code.
 table Gene | stops: Str {
   always   | "xxxxx"
   cold     | "...xx"
@@ -118,18 +119,20 @@ test "a family's true genes remain, and no hidden gene changes what does" (seed:
 // them all, only Ghost Velvet and the last have been tried everywhere.
 pub fn backcrosses(generations: Int) -> Garden {
   var it = Garden()
-  for mother in 4..4 + generations {
-    it = garden.with_lost_seedling(it, Parents { mother, father: 3 }, 0)
+  for mother in moon..moon + generations {
+    it = garden.with_lost_seedling(it, Parents { mother, father: ghost }, 0)
   }
 
   for station in Station.all {
-    for family in [3, 4 + generations] { it = garden.with_trial(it, Trial { family, station }) }
+    for family in [ghost, moon + generations] {
+      it = garden.with_trial(it, Trial { family, station })
+    }
   }
 
   it
 }
 
 test "a planting tells of a forebear 300 generations back" {
-  expect certain(known(Garden())[4].bloom) == []
-  expect certain(known(backcrosses(300))[4].bloom) == [:follows(:sun)]
+  expect certain(known(Garden())[moon].bloom) == []
+  expect certain(known(backcrosses(300))[moon].bloom) == [:follows(:sun)]
 }

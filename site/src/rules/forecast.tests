@@ -3,11 +3,10 @@ import ./breeding { toured, with_morning_bell }
 import ./garden { Garden }
 import ./genes { Genes }
 import ./lookalikes { any_genes }
+import ./wild { ghost, moon }
 
-const ghost = 3
-const moon = 4
-
-// Each charm's marks from the valley up, by the ticket's letters.
+// Each charm's marks from the valley up, as S for Sure, L for Likely, U for Unknown and N for
+// Never.
 fn letters(mother: Known, father: Known) -> List<Text> {
   Charm.all.map(charm => {
     marks = Station.all.map(station => mark(mother.pairs(charm), father.pairs(charm), station))

@@ -1,16 +1,13 @@
+import ./breeding { ready_to_cross, travel }
 import ./plant { Growth }
+import ./wild { ghost, moon }
 
-const moon = 4
 const moon_at_home: Place = :bed(:summit, 2)
-
-fn ride(edit garden: Garden, goal: Station) {
-  while garden.tram != goal { garden.pass_day(goal) }
-}
 
 test "a cutting rests in its pot, and then grows the leaves of its new home" {
   var garden = Garden()
   pot = garden.take_cutting(moon_at_home)
-  ride(edit garden, :orchard)
+  travel(edit garden, :orchard)
   expect garden.day == 5
   expect garden.plants[pot].history() == [Growth { station: :summit, leaves: 4 }]
 
@@ -85,23 +82,13 @@ pub fn with_name(take garden: Garden, family: FamilyId, name: Str) -> Garden {
   garden
 }
 
-// A garden at Cloud Gate, with a grown Moon Cushion in plot 0 and Ghost Velvet in plot 2.
-fn ready_to_cross() -> Garden {
-  var garden = Garden()
-  pot = garden.take_cutting(moon_at_home)
-  ride(edit garden, :clouds)
-  garden.move(pot, :bed(:clouds, 0))
-  garden.pass_day(:clouds)
-  garden
-}
-
 test "a cross starts a new family, as a seed in a pot" {
   var garden = ready_to_cross()
   expect garden.cross(:bed(:clouds, 0), :bed(:clouds, 0), 0) fails Refusal.same_plant
   pot = garden.cross(:bed(:clouds, 0), :bed(:clouds, 2), 0)
   expect garden.plants[pot] == Plant { family: 5 }
   expect garden.families[5].name == "Morning Bell"
-  expect garden.families[5].parents == Parents { mother: moon, father: 3 }
+  expect garden.families[5].parents == Parents { mother: moon, father: ghost }
   expect garden.families[5].genes.petals == genes.Pair { first: :rose, second: :coral }
 }
 
@@ -124,7 +111,7 @@ test "a family can be renamed, but not to nothing" {
 test "a name that an old save has twice is taken for both, until one gives it up" {
   var garden = with_name(Garden(), moon, "Ghost Velvet")
   expect garden.rename(moon, "GHOST VELVET") fails Refusal.name_taken("Ghost Velvet")
-  garden.rename(3, "Shroud")
+  garden.rename(ghost, "Shroud")
   expect garden.rename(moon, "GHOST VELVET") succeeds
 }
 

@@ -5,6 +5,7 @@ import ./forecast { known_as, mixtures }
 import ./garden { Garden, hidden_genes }
 import ./genes { Genes }
 import ./lookalikes { any_genes }
+import ./wild { ghost, moon }
 
 fn both(of: Garden, one: Int, other: Int) -> (Odds, Odds) {
   known = deduction.known(of)
@@ -12,7 +13,7 @@ fn both(of: Garden, one: Int, other: Int) -> (Odds, Odds) {
 }
 
 test "the chances follow what has been tried" {
-  (orchard, ghost, moon, bell) = (0, 3, 4, 5)
+  (orchard, bell) = (0, 5)
   expect both(Garden(), moon, ghost) == (:not_known, :not_known)
   expect both(toured(Garden(), [:summit, :clouds]), moon, ghost) == (:no_chance, :no_chance)
   expect both(with_morning_bell(is_toured: false), bell, bell) == (:no_chance, :no_chance)

@@ -1,5 +1,4 @@
-const ghost = 3
-const moon = 4
+import ./wild { ghost, moon }
 
 fn plot(number: places.Plot) -> Place { :bed(:summit, number) }
 

@@ -1,5 +1,9 @@
 import ./genes { Charm, cross }
 
+// The ids of Ghost Velvet and Moon Cushion, in every garden.
+pub const ghost = 3
+pub const moon = 4
+
 // The charms at each stop from the valley up, by their initials, with B for flowers in bloom.
 fn initials(plant: Genes) -> List<Text> {
   Station.all.map(station => {

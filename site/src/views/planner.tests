@@ -4,6 +4,7 @@ import ../helpers {
 }
 import ../rules/breeding { cross_wild, tour, toured, with_morning_bell }
 import ../rules/garden { Garden, Parents, with_lost_seedling }
+import ../rules/wild { ghost, moon }
 
 with test_tabs
 
@@ -133,7 +134,7 @@ test "a lost seedling is listed with its row, under its parents in either order 
 test "a long list of seedlings is in pages, and another pair's starts at its first" {
   var it = Garden()
   for seed in 0..23 {
-    it = with_lost_seedling(it, Parents { mother: 4, father: 3 + seed % 2 }, 0)
+    it = with_lost_seedling(it, Parents { mother: moon, father: [ghost, moon][seed % 2] }, 0)
   }
 
   tab = planning(it, "Moon Cushion", "Ghost Velvet")

@@ -3,6 +3,7 @@ import ../helpers { open_saved, ride, whereabouts }
 import ../rules/breeding { one_stop_from_a_rosette, travel }
 import ../rules/garden { Garden, hidden_genes, with_genes }
 import ../rules/stations { Station }
+import ../rules/wild { ghost, moon }
 
 with test_tabs
 
@@ -37,7 +38,7 @@ test "every charm at every stop wins gold, and the tram stops for it" {
 test "two families that win on the same day each get their rosette" {
   bred = one_stop_from_a_rosette(true)
   best = hidden_genes(bred, bred.families.size - 1)
-  var it = with_genes(with_genes(Garden(), 3, best), 4, best)
+  var it = with_genes(with_genes(Garden(), ghost, best), moon, best)
   it.move(:bed(:summit, 2), :pot(0))
   travel(edit it, :clouds)
   it.move(:bed(:clouds, 2), :pot(1))
