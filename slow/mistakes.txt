@@ -401,7 +401,7 @@ in presses.stet, caught by presses.tests
 + second_press_reach = 2400.0
 
 An earlier version's save is ignored
-in saves.stet, caught by game.tests
+in saves.stet, caught by saves.tests
 - "garden") is none
 + "garden") is not none
 
@@ -416,6 +416,6 @@ in views/planner.stet, caught by game.tests
 + return
 
 The date has room for only two digits
-in app.css, caught by app.tests
+in app.css, caught by date.tests
 - "Day 000"
 + "Day 00"

@@ -1,13 +1,12 @@
 // A tab that's frozen, or in the back/forward cache, misses what another tab saves. These tests
 // play on in such a tab.
-import json
 import test_tabs { BrowserTab, css, open_tab, wait }
 import ./helpers {
-  bed, choose, cross_at_cloud_gate, earlier_text, has_saved_nothing, load, open_saved, pots,
-  saved_garden, store, store_earlier, store_text, store_unheard, whereabouts,
+  bed, choose, cross_at_cloud_gate, load, open_saved, pots, saved_garden, store, store_unheard,
+  whereabouts,
 }
 import ./rules/breeding {
-  hoard, one_stop_from_a_rosette, plain_seedlings, ready_to_cross, sown, weedy,
+  hoard, one_stop_from_a_rosette, plain_seedlings, ready_for_anything, sown, weedy,
 }
 import ./rules/places
 import ./rules/wandering
@@ -60,15 +59,6 @@ type Press =
   | compost
   | plant
   | rename
-
-// The summit has two grown plants, and there's a cutting aboard, so every press can do something.
-fn ready_for_anything() -> Garden {
-  var it = Garden()
-  it.move(it.take_cutting(:bed(:summit, 2)), :bed(:summit, 0))
-  it.pass_day(:summit)
-  _ = it.take_cutting(:bed(:summit, 2))
-  it
-}
 
 fn make(press: Press, tab: BrowserTab) {
   labels: List<Str> = match press {
@@ -256,82 +246,4 @@ test "whatever the old garden would make of a press, a tab that's behind only ca
       () => { tab.press_in("Make this cross", "enter") },
     )
   }
-}
-
-test "a refusal in a tab that isn't behind saves nothing" {
-  tab = open_tab("/")
-  for label in ["Plant in plot 1", "Ride to Summit", "Cross with…"] { tab.click(label) }
-  expect tab.is_disabled("Bring a second plant to this bed first")
-  expect tab.texts(css(".toast")) == ["The pots are empty. Take a cutting first. ×"]
-  expect has_saved_nothing(tab)
-}
-
-test "moves that couldn't be saved outlast a refusal, and are saved once there's room" {
-  tab = open_tab("/")
-  tab.click("Wait a day")
-  tab.set_storage_full(true)
-  for _ in 0..4 { tab.click("Take a cutting") }
-  expect tab.is_visible("All three pots are full. Plant or compost one first.")
-  tab.click("Dig up")
-  expect pots(tab).size == 3 and not tab.has_text(css(".toast"), "another tab")
-  tab.set_storage_full(false)
-  tab.click("Wait a day")
-  tab.reload()
-  expect whereabouts(tab) == "Day 3 at Summit" and pots(tab).size == 3
-}
-
-// Opens the page on a save from a version that kept it in `:local`.
-fn open_earlier(text: Str) -> BrowserTab {
-  tab = open_tab("/")
-  store_earlier(tab, text)
-  tab.reload()
-  tab
-}
-
-test "an earlier version's save opens as it is, and doesn't come back after a new game" {
-  var crossed = ready_to_cross()
-  _ = crossed.cross(:bed(:clouds, 0), :bed(:clouds, 2), 0)
-  tab = open_earlier(json.encode(crossed))
-  expect whereabouts(tab) == "Day 3 at Cloud Gate" and pots(tab) == ["Morning Bell"]
-  if each(false, true) { tab.click("Wait a day") }
-  for label in ["New game", "Start over"] { tab.click(label) }
-  tab.reload()
-  expect whereabouts(tab) == "Day 1 at Summit" and saved_garden(tab) == Garden()
-}
-
-test "play goes on from any earlier save, in both tabs, and leaves that save alone" {
-  var it = copy wandering.gardens(each(0..4))[20]
-  text = json.encode(it)
-  (one, other) = (open_earlier(text), open_tab("/"))
-  for tab in [one, other] {
-    it.pass_day(it.tram)
-    tab.click("Wait a day")
-    expect saved_garden(tab) == it
-  }
-
-  expect whereabouts(one) == whereabouts(other) and earlier_text(one) == text
-}
-
-test "until its first move, the page follows a tab that's still on an earlier version" {
-  tab = open_earlier(json.encode(Garden()))
-  store_earlier(tab, json.encode(ready_for_anything()))
-  expect pots(tab) == ["Moon Cushion"]
-  tab.click("Wait a day")
-  store_earlier(tab, json.encode(Garden()))
-  expect whereabouts(tab) == "Day 3 at Summit" and pots(tab) == ["Moon Cushion"]
-}
-
-test "an earlier save that can't be read is owned up to, and left where it is" {
-  tab = open_earlier("\{")
-  expect tab.has_text(css("main"), "couldn't be read")
-  tab.click("Wait a day")
-  tab.reload()
-  expect not tab.has_text(css("main"), "couldn't be read") and earlier_text(tab) == "\{"
-}
-
-test "an earlier save doesn't stand in for a later one that can't be read" {
-  tab = open_earlier(json.encode(ready_for_anything()))
-  store_text(tab, "\{")
-  tab.reload()
-  expect whereabouts(tab) == "Day 1 at Summit" and tab.has_text(css("main"), "couldn't be read")
 }

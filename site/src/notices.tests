@@ -1,6 +1,6 @@
 // Where notices go. These need layout, so they run in Chromium.
 import test_tabs { BoundingBox, BrowserTab, css, open_tab, wait }
-import ./helpers { choose, cross_at_cloud_gate, open_saved, pots, store_text, whereabouts }
+import ./helpers { choose, cross_at_cloud_gate, open_saved, pots, ride, store_text, whereabouts }
 import ./rules/breeding { one_stop_from_a_rosette, ready_to_cross, sown }
 import ./rules/garden { Garden }
 import ./rules/names
@@ -55,6 +55,25 @@ test "three refusals on a phone leave the ticket and the stops in the clear" {
   for _ in 0..6 { tab.click("Take a cutting") }
   expect tab.count(css(".toast"), showing: "All three pots are full") == 3
   expect covered(tab) == []
+}
+
+test "on a phone, the day's news doesn't cover the button that brought it" {
+  tab = open_tab("/")
+  tab.resize(390, 1000)
+  tab.click("Take a cutting")
+  ride(tab, "Cloud Gate")
+  tab.click("Plant in plot 1")
+  tab.click("Wait a day")
+  expect not tab.bounding_box(css(".toast")).overlaps(tab.bounding_box("Wait a day"))
+}
+
+test "on a phone, refusals don't pile up over the button that brings them" {
+  tab = open_tab("/")
+  tab.resize(390, 800)
+  for _ in 0..20 { tab.press_in("Take a cutting", "enter") }
+  expect tab.is_visible("All three pots are full. Plant or compost one first.")
+  button = tab.bounding_box("Take a cutting")
+  expect not tab.bounding_boxes(css(".toast")).any(it => it.overlaps(button))
 }
 
 // Each way that notices can crowd the page, or that the ticket and the stops can be pushed down it.

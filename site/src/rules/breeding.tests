@@ -65,6 +65,15 @@ pub fn cross_wild(edit it: Garden, visitor: Station, host: Station, luck: u16 = 
   seed
 }
 
+// The summit has two grown plants, and there's a cutting aboard, so every press can do something.
+pub fn ready_for_anything() -> Garden {
+  var it = Garden()
+  it.move(it.take_cutting(:bed(:summit, 2)), :bed(:summit, 0))
+  it.pass_day(:summit)
+  _ = it.take_cutting(:bed(:summit, 2))
+  it
+}
+
 // The tram is at Cloud Gate, with a grown Moon Cushion in plot 1 and Ghost Velvet in plot 3.
 pub fn ready_to_cross() -> Garden {
   var it = Garden()

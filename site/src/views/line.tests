@@ -58,13 +58,6 @@ test "two tabs that send the tram opposite ways both come to rest" {
   expect whereabouts(one) == whereabouts(other)
 }
 
-test "a ride ends even if it can't be saved" {
-  tab = open_tab("/")
-  tab.set_storage_full(true)
-  ride(tab, "Fern Bridge")
-  expect whereabouts(tab) == "Day 4 at Fern Bridge" and tab.is_enabled("Wait a day")
-}
-
 test "a tuft on the map has the color of its plant's newest leaf" {
   tab = open_tab("/")
   tab.click("Take a cutting")
