@@ -201,8 +201,8 @@ in views/planting.stet, caught by views/comparison.tests
 
 The chart hides a family with one plant in a pot
 in views/comparison.stet, caught by views/comparison.tests
-- count((_, it) => it.family == row.family)
-+ count((place, it) => it.family == row.family and place is :bed(_, _))
+- places_of(row.family).size
++ places_of(row.family).count(place => place is :bed(_, _))
 
 A note calls warmth cold
 in words.stet, caught by views/family.tests
@@ -261,8 +261,8 @@ in game.stet, caught by the compiler
 
 The last of a bred family is composted without asking
 in tending.stet, caught by a proof
-- if is_bred and game
-+ if not is_bred and game
+- if game.current.is_bred(family) and
++ if not game.current.is_bred(family) and
 
 The ticket says to ride on, with no room anywhere
 in rules/advice.stet, caught by a proof

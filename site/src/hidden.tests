@@ -6,7 +6,6 @@ import ./helpers { choose, open_saved }
 import ./rules/breeding { travel }
 import ./rules/garden { Garden, hidden_genes }
 import ./rules/lookalikes { lookalike, lookalike_until_tomorrow, surprises }
-import ./rules/pairing
 import ./rules/places
 import ./rules/wandering
 import ./rules/wild { moon }
@@ -42,7 +41,7 @@ fn plans(of: Garden) -> List<Text> {
   }
 
   tab.click("Plan a cross")
-  living = pairing.living(of).map(family => of.families[family].name)
+  living = of.living().map(family => of.families[family].name)
   for position, name in living[..4] {
     choose(tab, name, living[position + 1])
     screens.append(tab.texts(css(".planner")))

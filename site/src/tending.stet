@@ -55,8 +55,7 @@ pub action compost(place: Place) {
 
   family = (game.current.plants.get(place) else return).family
   name = copy game.current.families[family].name
-  is_bred = game.current.families[family].parents is not none
-  if is_bred and game.current.is_last_of_family(place) {
+  if game.current.is_bred(family) and game.current.is_last_of_family(place) {
     if not await game.ask(words.composting_question(name)) { return }
   }
 

@@ -101,7 +101,7 @@ fn in_lowest_terms(winners: Int) -> Text {
 
 // Where a family's plants are, from the valley up.
 pub fn whereabouts(of: Garden, family: FamilyId) -> Text {
-  homes = of.plants.keys().filter(it => of.plants[it].family == family).map(it => it.station())
+  homes = of.places_of(family).map(it => it.station())
   var spots = Station.all.filter(it => homes.has(it)).map(it => Text(it.title))
   if homes.has(none) { spots.push("the tram") }
   if spots.is_empty() {

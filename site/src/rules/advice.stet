@@ -118,7 +118,7 @@ pub fn next(of: Garden) -> Advice {
 fn needs_a_pot(aim: Advice) -> Bool { aim is not (:ride_away(_) | :follow_up(_, :aboard)) }
 
 fn after_a_cross(of: Garden, rows: [chart.Row]) -> Advice {
-  if not of.plants.any((_, it) => is_bred(of, it.family)) { return :make_a_cross }
+  if not of.plants.any((_, it) => of.is_bred(it.family)) { return :make_a_cross }
 
   hopefuls = rows.filter(row => is_hopeful(of, row))
   if hopefuls.max_by(row => row.lovely_stops()) is some(row) {
@@ -142,10 +142,10 @@ fn before_any_cross(of: Garden) -> Advice {
 
 // The handiest plant of a family that's still alive.
 fn source_of(of: Garden, family: FamilyId) -> Source {
-  require of.plants.any((_, it) => it.family == family)
+  require of.is_alive(family)
   claim is_found_at(result, of, family)
 
-  homes = of.plants.keys().filter(place => of.plants[place].family == family)
+  homes = of.places_of(family)
   if homes.any(place => place is :pot(_)) { return :aboard }
 
   here = homes.filter(place => place.station() == of.tram)
@@ -211,16 +211,12 @@ fn is_hopeful(of: Garden, row: chart.Row) -> Bool {
     }
   }
 
-  is_bred(of, row.family)
-    and row.lovely_stops() == row.tried().size
-    and of.plants.any((_, it) => it.family == row.family)
+  of.is_bred(row.family) and row.lovely_stops() == row.tried().size and of.is_alive(row.family)
 }
-
-fn is_bred(of: Garden, family: FamilyId) -> Bool { of.families[family].parents is not none }
 
 fn has_grandchild(of: Garden) -> Bool {
   of.families.any(it => {
-    it.parents is some(parents) and (is_bred(of, parents.mother) or is_bred(of, parents.father))
+    it.parents is some(parents) and (of.is_bred(parents.mother) or of.is_bred(parents.father))
   })
 }
 

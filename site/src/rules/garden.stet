@@ -295,9 +295,7 @@ pub fn Garden.compost(edit self, place: Place) {
   claim never panics
 
   family = @plant_at(place).family
-  if @families[family].parents is none and @is_last_of_family(place) {
-    fail Refusal.last_wild_plant
-  }
+  if not @is_bred(family) and @is_last_of_family(place) { fail Refusal.last_wild_plant }
 
   _ = @plants.swap_remove(place)
 }
@@ -360,6 +358,42 @@ pub fn Garden.rename(edit self, family: FamilyId, typed: Str) {
   }
 
   @families[family].name = name
+}
+
+// It came from a cross, and so isn't one of the five wild families.
+pub fn Garden.is_bred(self, family: FamilyId) -> Bool {
+  require family < @families.size
+  claim result == (family >= 5)
+
+  @families[family].parents is not none
+}
+
+// Where the family's plants are. A seed in a pot is a plant too.
+pub fn Garden.places_of(self, family: FamilyId) -> List<Place> {
+  claim every place in result { @plants.has(place) and @plants[place].family == family }
+  claim every place, it in @plants { it.family != family or result.has(place) }
+
+  var found = List<Place>()
+  for place, it in @plants {
+    if it.family == family { found.push(place) }
+  }
+
+  found
+}
+
+pub fn Garden.is_alive(self, family: FamilyId) -> Bool {
+  claim result == (any _, it in @plants { it.family == family })
+
+  @plants.any((_, it) => it.family == family)
+}
+
+// The families that are alive, with the newest first.
+pub fn Garden.living(self) -> List<FamilyId> {
+  claim every family: FamilyId {
+    result.has(family) == (any _, it in @plants { it.family == family })
+  }
+
+  Set.of(@plants.values().map(it => it.family)).keys().sorted().reversed()
 }
 
 pub fn Garden.is_last_of_family(self, place: Place) -> Bool {

@@ -101,6 +101,16 @@ test "anything can be composted but the last plant of a wild family" {
   expect garden.plants.size == 5 and garden.families.size == 6
 }
 
+test "a family is alive while it has a plant anywhere, and each is listed once, newest first" {
+  var garden = ready_to_cross()
+  for _ in 0..2 { _ = garden.cross(:bed(:clouds, 0), :bed(:clouds, 2), 0) }
+  garden.compost(:pot(0))
+  _ = garden.take_cutting(:bed(:clouds, 2))
+  expect garden.living() == [6, moon, ghost, 2, 1, 0]
+  expect garden.is_alive(6) and not garden.is_alive(5)
+  expect garden.places_of(moon) == [moon_at_home, :bed(:clouds, 0)] and garden.places_of(5) == []
+}
+
 test "a family can be renamed, but not to nothing" {
   var garden = Garden()
   garden.rename(moon, " Pincushion ")

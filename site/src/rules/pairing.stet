@@ -1,26 +1,7 @@
-// Which families can be planned with, and what it takes to cross two of them.
+// The seedlings that two families have had, and what it takes to cross them.
 import ./garden { Garden, Parents }
 import ./places { Place, Plot }
 import ./plant { FamilyId }
-
-// The families that have a plant anywhere, even a seed in a pot, with the newest first.
-pub fn living(of: Garden) -> List<FamilyId> {
-  claim every family: FamilyId {
-    result.has(family) == (any _, it in of.plants { it.family == family })
-  }
-
-  alive = Set.of(of.plants.values().map(it => it.family))
-  newest_first(of).filter(family => alive.has(family))
-}
-
-fn newest_first(of: Garden) -> List<FamilyId> {
-  claim every family: FamilyId { result.has(family) == (family < of.families.size) }
-  claim every later in 0..result.size {
-    every earlier in 0..later { result[earlier] > result[later] }
-  }
-
-  List.filled_by(of.families.size, family => FamilyId(family)).reversed()
-}
 
 // The seedlings of these two, whichever was the mother, lost ones too, with the newest first.
 pub fn seedlings(of: Garden, one: FamilyId, other: FamilyId) -> List<FamilyId> {
@@ -37,6 +18,15 @@ pub fn seedlings(of: Garden, one: FamilyId, other: FamilyId) -> List<FamilyId> {
     (Parents { mother: one, father: other }, Parents { mother: other, father: one })
   newest_first(of)
     .filter(id => of.families[id].parents == this_way or of.families[id].parents == that_way)
+}
+
+fn newest_first(of: Garden) -> List<FamilyId> {
+  claim every family: FamilyId { result.has(family) == (family < of.families.size) }
+  claim every later in 0..result.size {
+    every earlier in 0..later { result[earlier] > result[later] }
+  }
+
+  List.filled_by(of.families.size, family => FamilyId(family)).reversed()
 }
 
 // What stands in the way of a cross.

@@ -1,7 +1,6 @@
 // Which plants go when the bed where the tram stands is weeded.
 import ./garden { Garden, Trial }
 import ./genes { Charm }
-import ./pairing
 import ./places { Place, Plot }
 import ./plant { FamilyId }
 
@@ -21,7 +20,7 @@ pub fn weeds(of: Garden) -> List<Place> {
     keeps_a_wild_plant(of, family)
   }
 
-  places.bed_at(of.tram).filter(place => is_plain(of, place) and can_be_spared(of, place))
+  places.bed_at(of.tram).filter(place => is_plain(of, place) and may_be_thrown_away(of, place))
 }
 
 // It goes by the chart. Taking a plant that's untried here, or leaving only a lovely one, would
@@ -37,10 +36,18 @@ fn is_plain(of: Garden, place: Place) -> Bool {
 }
 
 // A wild family that has no plant outside this bed keeps its last one in it.
-fn can_be_spared(of: Garden, place: Place) -> Bool {
+fn may_be_thrown_away(of: Garden, place: Place) -> Bool {
+  claim result
+    == (of.plants.get(place) is some(it)
+      and (it.family >= 5
+        or (any other, kin in of.plants {
+          kin.family == it.family
+            and not (other.station() == of.tram and other.number() <= place.number())
+        })))
+
   family = (of.plants.get(place) else return false).family
-  of.families[family].parents is not none or of.plants.any((other, kin) => {
-    kin.family == family and (other.station() != of.tram or other.number() > place.number())
+  of.is_bred(family) or of.places_of(family).any(other => {
+    other.station() != of.tram or other.number() > place.number()
   })
 }
 
@@ -74,7 +81,7 @@ pub fn families_lost(of: Garden) -> List<FamilyId> {
   claim never panics
 
   going = weeds(of)
-  pairing.living(of)
+  of.living()
     .filter(family => of.plants.all((place, it) => it.family != family or going.has(place)))
 }
 

@@ -67,7 +67,7 @@ test "weeding does what composting by the chart would, one plant at a time" {
       var by_hand = copy before, at_once = copy before
       gone = at_once.weed() catch _ { [] }
       expect gone == weed_by_hand(edit by_hand) and at_once == by_hand
-      lost = pairing.living(before).filter(family => not pairing.living(by_hand).has(family))
+      lost = before.living().filter(family => not by_hand.living().has(family))
       expect families_lost(before) == lost
       counts.add(gone.size)
     }

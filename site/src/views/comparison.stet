@@ -18,7 +18,7 @@ import ./planting { Planting }
 pub const rows_to_a_page = 10
 
 // What the table sorts by. The pictures are looked up from the family.
-data Entry { family: FamilyId, name: Text, lovely_stops: Int, living: Int }
+data Entry { family: FamilyId, name: Text, lovely_stops: Int, plants: Int }
 
 Entry is fields.Fields
 
@@ -27,7 +27,7 @@ fn entry(row: chart.Row) -> Entry {
     family: row.family,
     name: game.current.families[row.family].name,
     lovely_stops: row.lovely_stops(),
-    living: game.current.plants.count((_, it) => it.family == row.family),
+    plants: game.current.places_of(row.family).size,
   }
 }
 
@@ -36,8 +36,8 @@ pub view Comparison() {
   var query = Query { page_size: rows_to_a_page }
 
   live entries = lookups.rows.reversed().map(row => entry(row))
-  live lost = @entries.count(it => it.living == 0)
-  live listed = @entries.filter(it => @shows_lost or it.living > 0)
+  live lost = @entries.count(it => it.plants == 0)
+  live listed = @entries.filter(it => @shows_lost or it.plants > 0)
   live columns = [data_table.column("name", "Family")]
     + Station.all.map(it => data_table.column(it.name, it.title, has_data: false))
     + [data_table.column("lovely_stops", "Lovely at")]
@@ -88,7 +88,7 @@ view Cell(entry: Entry, field: Str) {
       <button class="name link" on.click={family.open(entry.family)}>{entry.name}</button>
       if lookups.row(entry.family)?.rosette() is some(kind) { <Rosette kind={kind} size={22}/> }
       <small class="origin">{words.origin(game.current, entry.family)}</small>
-      <small class="living">{entry.living.with_noun("plant", "plants")}</small>
+      <small class="living">{entry.plants.with_noun("plant", "plants")}</small>
     </div>
   } else {
     <span class="score">"{entry.lovely_stops} of {Station.all.size}"</span>

@@ -5,7 +5,6 @@ import ../lookups
 import ../rules/chart { Row }
 import ../rules/genes { Charm }
 import ../rules/names
-import ../rules/pairing
 import ../rules/plant { FamilyId }
 import ../rules/stations { Station }
 import ../words
@@ -41,7 +40,7 @@ pub view Notebook() {
       <Findings row={row}/>
       <footer>
         <p class="whereabouts">{words.whereabouts(game.current, family)}</p>
-        if pairing.living(game.current).has(family) {
+        if game.current.is_alive(family) {
           <button on.click={plan_with(family)}>"Plan a cross"</button>
         }
         <Rename key={family} family={family}/>

@@ -17,7 +17,7 @@ var is_open = false
 var first: FamilyId? = none
 var second: FamilyId? = none
 
-live living = pairing.living(game.current)
+live living = game.current.living()
 
 // Without a family it opens on the last plan, as the player may have been to fetch what it lacked.
 pub fn open(starting_with: FamilyId? = none) {

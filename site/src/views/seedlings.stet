@@ -17,7 +17,7 @@ Seedling is fields.Fields
 pub view Seedlings(one: FamilyId, other: FamilyId) {
   var query = Query { page_size: rows_to_a_page }
 
-  live living = pairing.living(game.current)
+  live living = game.current.living()
   live listed = pairing.seedlings(game.current, one, other).map(family => Seedling {
     family,
     name: game.current.families[family].name,
