@@ -307,7 +307,7 @@ in rules/forecast.stet, caught by a proof
 + station)) and his.all(
 
 The worst match is dropped
-in rules/tallies.stet, caught by rules/odds.tests
+in rules/worst_match.stet, caught by rules/odds.tests
 - kept.retain(it => not is_below(tally, it))
 + kept.clear()
 

@@ -3,93 +3,18 @@ import ./chart { Rosette }
 import ./deduction { Known }
 import ./forecast { gaps, is_possible }
 import ./garden { Garden }
-import ./genes { Charm, Genes, Pair, Response }
+import ./genes { Charm, Genes }
 import ./plant { FamilyId }
 import ./stations { Station }
-import ./tallies
+import ./tally_lemmas
+import ./true_odds { is_lowest, winners, wins }
+import ./worst_match
 
 // Each charm's genes can fall in four ways, so there are this many seeds, all equally likely.
 pub const seeds = 256
 
 // The numbers are how many of those seeds win.
 pub type Odds = no_chance | not_known | at_least(Int) | exactly(Int)
-
-pub spec fn wins(seed: Genes, prize: Rosette) -> Bool {
-  opaque
-
-  every station: Station {
-    match prize {
-      :lovely => seed.form_at(station).is_lovely()
-      :flawless => every charm: Charm { seed.form_at(station).shows(charm) }
-    }
-  }
-}
-
-// The true chance: how many of the 256 seeds of these two plants win.
-pub spec fn winners(prize: Rosette, mother: Genes, father: Genes) -> Int {
-  winners_like(mother, 4, prize, mother, father)
-}
-
-// The winners among the seeds that are like this one, but for its first few charms. Each of those
-// falls in all four ways.
-pub spec fn winners_like(
-  seed: Genes,
-  charms: Int,
-  prize: Rosette,
-  mother: Genes,
-  father: Genes,
-) -> Int {
-  require 0 <= charms <= 4
-  decreases charms
-
-  if charms == 0 {
-    return if wins(seed, prize) { 1 } else { 0 }
-  }
-
-  charm = Charm.all[charms - 1]
-  (hers, his) = (mother.pair(charm), father.pair(charm))
-  winners_like(with_pair(seed, charm, hers.first, his.first), charms - 1, prize, mother, father)
-    + winners_like(
-      with_pair(seed, charm, hers.first, his.second),
-      charms - 1,
-      prize,
-      mother,
-      father,
-    )
-    + winners_like(
-      with_pair(seed, charm, hers.second, his.first),
-      charms - 1,
-      prize,
-      mother,
-      father,
-    )
-    + winners_like(
-      with_pair(seed, charm, hers.second, his.second),
-      charms - 1,
-      prize,
-      mother,
-      father,
-    )
-}
-
-pub spec fn with_pair(seed: Genes, charm: Charm, first: Response, second: Response) -> Genes {
-  match charm {
-    :cushion => Genes { ..seed, cushion: Pair { first, second } }
-    :silver => Genes { ..seed, silver: Pair { first, second } }
-    :frill => Genes { ..seed, frill: Pair { first, second } }
-    :bloom => Genes { ..seed, bloom: Pair { first, second } }
-  }
-}
-
-// Some of the parents' remaining pairs give that many winners, and none give fewer.
-pub spec fn is_lowest(count: Int, prize: Rosette, mother: Known, father: Known) -> Bool {
-  (any one: Genes, other: Genes {
-    mother.allows(one) and father.allows(other) and winners(prize, one, other) == count
-  })
-    and (every one: Genes, other: Genes {
-      if mother.allows(one) and father.allows(other) { winners(prize, one, other) >= count }
-    })
-}
 
 pub fn of_winning(prize: Rosette, mother: Known, father: Known) -> Odds {
   spec are_known = every charm: Charm {
@@ -110,7 +35,7 @@ pub fn of_winning(prize: Rosette, mother: Known, father: Known) -> Odds {
   claim never panics
 
   if not can_win(prize, mother, father) { return :no_chance }
-  fewest = tallies.fewest_winners(prize, mother, father)
+  fewest = worst_match.fewest_winners(prize, mother, father)
   if fewest == 0 { return :not_known }
   if is_complete(mother) and is_complete(father) { :exactly(fewest) } else { :at_least(fewest) }
 }
@@ -126,7 +51,7 @@ fn can_win(prize: Rosette, mother: Known, father: Known) -> Bool {
         == ((gaps(seed.cushion), gaps(seed.silver), gaps(seed.frill), gaps(seed.bloom))
           == (0, 0, 0, 0))
   } by {
-    tallies.gaps_decide(prize, seed)
+    tally_lemmas.gaps_decide(prize, seed)
   }
 
   if prize == :lovely { return forecast.at_best(mother, father) == Station.all.size }
@@ -163,7 +88,7 @@ pub proof fn odds_are_true(
     prove every hers: Genes, his: Genes {
       if known[one].allows(hers) and known[other].allows(his) { winners(prize, hers, his) == truth }
     } by {
-      tallies.order_is_no_matter(prize, hers, his, of.genes_of(one), of.genes_of(other))
+      tally_lemmas.order_is_no_matter(prize, hers, his, of.genes_of(one), of.genes_of(other))
     }
   }
 }

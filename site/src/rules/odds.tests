@@ -23,7 +23,7 @@ test "the chances follow what has been tried" {
 }
 
 // The model makes the cross with every toss of the coins, and grows each seed at each stop.
-fn winners(prize: Rosette, mother: Genes, father: Genes) -> Int {
+fn grown_winners(prize: Rosette, mother: Genes, father: Genes) -> Int {
   needed = if prize == :flawless { 4 } else { 3 }
   List.filled_by(256, luck => genes.cross(mother, father, u16(luck))).count(seed => {
     Station.all.all(station => seed.form_at(station).charms().size >= needed)
@@ -47,7 +47,8 @@ test "the chance is the lowest that real seeds give, of all the ways to match th
   mothers = List.filled_by(1 + rng.below(2), _ => promising(edit rng))
   fathers = List.filled_by(1 + rng.below(2), _ => promising(edit rng))
   prize = Rosette.all[rng.below(2)]
-  counts = mixtures(mothers).flat_map(one => mixtures(fathers).map(it => winners(prize, one, it)))
+  counts =
+    mixtures(mothers).flat_map(one => mixtures(fathers).map(it => grown_winners(prize, one, it)))
   lowest = counts.min() else panic("there's a match")
   expected: Odds = if counts.max() == 0 {
     :no_chance
@@ -69,7 +70,7 @@ test "no true chance contradicts the one that's deduced" (seed: Int) {
   for prize in Rosette.all {
     for one in 0..12 {
       other = rng.below(12)
-      truth = winners(prize, hidden_genes(it, one), hidden_genes(it, other))
+      truth = grown_winners(prize, hidden_genes(it, one), hidden_genes(it, other))
       match of_winning(prize, known[one], known[other]) {
         :no_chance => expect truth == 0
         :not_known => {}

@@ -1,112 +1,22 @@
-// The fewest winners that any of two parents' remaining pairs give.
-//
-// Two families that are barely known can be matched in billions of ways. So it's found a charm at a
-// time, keeping only the matches that could still turn out to be the worst.
+// Counts the winning seeds of one match of two parents' pairs, a charm at a time.
 import ./chart { Rosette }
-import ./deduction { Known, Pairs, is_among }
-import ./forecast { Stops, gaps, has_stop, plant_with }
-import ./genes { Charm, Genes, Pair, Response }
-import ./odds { is_lowest, winners, winners_like, wins, with_pair }
-import ./stations { Station }
+import ./forecast { Stops, gaps }
+import ./genes { Pair, Response }
 
 // A winner can spare one charm at each stop, and for gold it can spare none. For each set of stops
 // that have none left to spare, a tally says in how many ways some charms can fall and still win.
-type Tally = List<Int> where it.size == 32
+pub type Tally = List<Int> where it.size == 32
 
-fn strict_for(prize: Rosette) -> Stops {
+pub fn strict_for(prize: Rosette) -> Stops {
   if prize == :flawless { 31 } else { 0 }
 }
 
-const no_charms: Tally = List.filled(32, 1)
-
-pub fn fewest_winners(prize: Rosette, mother: Known, father: Known) -> Int {
-  claim is_lowest(result, prize, mother, father)
-  claim never panics
-
-  one = worst([no_charms], mother.cushion, father.cushion)
-  proof grows_fourfold([no_charms], one, mother.cushion, father.cushion, 1)
-  two = worst(one, mother.silver, father.silver)
-  proof grows_fourfold(one, two, mother.silver, father.silver, 4)
-  three = worst(two, mother.frill, father.frill)
-  proof grows_fourfold(two, three, mother.frill, father.frill, 16)
-  four = worst(three, mother.bloom, father.bloom)
-  lowest = four.min_by(it => it[strict_for(prize)]) else panic("a family always has a pair left")
-  proof is_reached(prize, mother, father, one, two, three, lowest)
-  prove every hers: Genes, his: Genes {
-    if mother.allows(hers) and father.allows(his) {
-      winners(prize, hers, his) >= lowest[strict_for(prize)]
-    }
-  } by {
-    stays_below([no_charms], one, mother, father, :cushion, hers, his)
-    stays_below(one, two, mother, father, :silver, hers, his)
-    stays_below(two, three, mother, father, :frill, hers, his)
-    stays_below(three, four, mother, father, :bloom, hers, his)
-    tally_counts_winners(hers, 4, prize, hers, his)
-    prove winners(prize, hers, his) == true_tally(hers, his, 4)[strict_for(prize)]
-  }
-
-  lowest[strict_for(prize)]
-}
-
-// Adds one more charm to each tally, for each match of the parents' pairs. A tally is dropped if
-// another is at least as low all through.
-fn worst(tallies: [Tally], hers: Pairs, his: Pairs) -> List<Tally> {
-  proved require every it in tallies { is_at_most(it, 64) }
-  claim every it in result { comes_from(it, tallies, hers, his) }
-  claim covers(result, tallies, hers, his)
-  claim if tallies.size > 0 and hers.size > 0 and his.size > 0 { result.size > 0 }
-  claim never panics
-
-  matches = matches_of(hers, his)
-  var kept = List<Tally>()
-  for done, falls in matches {
-    invariant every it in matches[..done] {
-      every before in tallies { has_below(kept, added(before, it)) }
-    }
-
-    for at, before in tallies {
-      invariant every it in matches[..done] {
-        every earlier in tallies { has_below(kept, added(earlier, it)) }
-      }
-
-      invariant every earlier in tallies[..at] { has_below(kept, added(earlier, falls)) }
-
-      offer(edit kept, with_charm(before, falls))
-    }
-  }
-
-  kept
-}
-
-// Keeps a tally unless a lower one is there already, and drops any that it's lower than.
-fn offer(edit kept: List<Tally>, take tally: Tally) {
-  claim every it in kept { it == old tally or (old kept).has(it) }
-  claim has_below(kept, old tally) and (every it in old kept { has_below(kept, it) })
-
-  if not kept.any(it => is_below(it, tally)) {
-    kept.retain(it => not is_below(tally, it))
-    kept.push(tally)
-  }
-}
-
-fn matches_of(hers: Pairs, his: Pairs) -> List<Falls> {
-  claim every one in hers {
-    every other in his { result.has(falls_of(one, other)) }
-  }
-
-  claim every it in result {
-    any one in hers {
-      any other in his { it == falls_of(one, other) }
-    }
-  }
-
-  Set.of(hers.flat_map(one => his.map(other => falls_of(one, other)))).keys()
-}
+pub const no_charms: Tally = List.filled(32, 1)
 
 // The gaps that each of a match's four seeds would have.
-type Falls = [Stops; 4]
+pub type Falls = [Stops; 4]
 
-fn falls_of(hers: Pair<Response>, his: Pair<Response>) -> Falls {
+pub fn falls_of(hers: Pair<Response>, his: Pair<Response>) -> Falls {
   [
     gaps(Pair { first: hers.first, second: his.first }),
     gaps(Pair { first: hers.first, second: his.second }),
@@ -115,7 +25,7 @@ fn falls_of(hers: Pair<Response>, his: Pair<Response>) -> Falls {
   ]
 }
 
-fn with_charm(others: Tally, falls: Falls) -> Tally {
+pub fn with_charm(others: Tally, falls: Falls) -> Tally {
   proved require is_at_most(others, 64)
   claim result == added(others, falls)
   claim never panics
@@ -127,7 +37,7 @@ fn with_charm(others: Tally, falls: Falls) -> Tally {
   }))
 }
 
-fn is_below(one: Tally, other: Tally) -> Bool {
+pub fn is_below(one: Tally, other: Tally) -> Bool {
   claim result == lies_below(one, other)
 
   for strict in 0..32 {
@@ -137,9 +47,7 @@ fn is_below(one: Tally, other: Tally) -> Bool {
   true
 }
 
-// The rest is the proof that tallies count winners, and that dropping some loses no lowest one.
-
-spec fn added(others: [Int], falls: Falls) -> [Int] {
+pub spec fn added(others: [Int], falls: Falls) -> [Int] {
   claim result.size == 32
     and (every strict: Stops {
       result[strict] == falls.sum(it => onward(others, it, strict))
@@ -150,329 +58,14 @@ spec fn added(others: [Int], falls: Falls) -> [Int] {
   range_list(0, 32).map(strict => falls.sum(it => onward(others, it, strict)))
 }
 
-spec fn onward(others: [Int], gap: Stops, strict: Stops) -> Int {
+pub spec fn onward(others: [Int], gap: Stops, strict: Stops) -> Int {
   if gap & strict == 0 { others[gap | strict] } else { 0 }
 }
 
-spec fn is_at_most(tally: Tally, limit: Int) -> Bool {
+pub spec fn is_at_most(tally: Tally, limit: Int) -> Bool {
   every strict: Stops { 0 <= tally[strict] <= limit }
 }
 
-proof fn grows_fourfold(tallies: [Tally], kept: [Tally], hers: Pairs, his: Pairs, limit: Int) {
-  require every it in tallies { is_at_most(it, limit) },
-    every it in kept { comes_from(it, tallies, hers, his) }
-  claim every it in kept { is_at_most(it, 4 * limit) }
-}
-
-spec fn lies_below(one: [Int], other: [Int]) -> Bool {
+pub spec fn lies_below(one: [Int], other: [Int]) -> Bool {
   one.size == 32 == other.size and (every strict: Stops { one[strict] <= other[strict] })
-}
-
-spec fn has_below(tallies: [Tally], other: [Int]) -> Bool {
-  any it in tallies { lies_below(it, other) }
-}
-
-spec fn comes_from(tally: Tally, tallies: [Tally], hers: Pairs, his: Pairs) -> Bool {
-  any before in tallies {
-    any one in hers {
-      any other in his { tally == added(before, falls_of(one, other)) }
-    }
-  }
-}
-
-spec fn covers(kept: [Tally], tallies: [Tally], hers: Pairs, his: Pairs) -> Bool {
-  every before in tallies {
-    every one in hers {
-      every other in his { has_below(kept, added(before, falls_of(one, other))) }
-    }
-  }
-}
-
-// The tally of two plants' first few charms.
-spec fn true_tally(hers: Genes, his: Genes, charms: Int) -> [Int] {
-  require 0 <= charms <= 4
-  claim result.size == 32
-
-  if charms == 0 { return no_charms }
-  charm = Charm.all[charms - 1]
-  added(true_tally(hers, his, charms - 1), falls_of(hers.pair(charm), his.pair(charm)))
-}
-
-// No two of the four charms have a gap at one stop, and none has one at a strict stop.
-spec fn fit_together(strict: Stops, a: Stops, b: Stops, c: Stops, d: Stops) -> Bool {
-  d & strict == 0
-    and c & (d | strict) == 0
-    and b & (c | (d | strict)) == 0
-    and a & (b | (c | (d | strict))) == 0
-}
-
-// A tally that's at or below the true one is still there once another charm has been added.
-proof fn stays_below(
-  tallies: [Tally],
-  kept: [Tally],
-  mother: Known,
-  father: Known,
-  charm: Charm,
-  her_genes: Genes,
-  his_genes: Genes,
-) {
-  require covers(kept, tallies, mother.pairs(charm), father.pairs(charm)),
-    mother.allows(her_genes),
-    father.allows(his_genes)
-  require has_below(tallies, true_tally(her_genes, his_genes, Int(charm)))
-  claim has_below(kept, true_tally(her_genes, his_genes, Int(charm) + 1))
-
-  (hers, his, one, other) =
-    (mother.pairs(charm), father.pairs(charm), her_genes.pair(charm), his_genes.pair(charm))
-  truth = true_tally(her_genes, his_genes, Int(charm))
-  prove is_among(one, hers) and is_among(other, his)
-  prove true_tally(her_genes, his_genes, Int(charm) + 1) == added(truth, falls_of(one, other))
-  before = tallies.first_where(it => lies_below(it, truth)) else return
-  a = hers.first_where(it => deduction.is_same(it, one)) else return
-  b = his.first_where(it => deduction.is_same(it, other)) else return
-  prove lies_below(added(before, falls_of(a, b)), added(truth, falls_of(a, b)))
-  prove every strict: Stops {
-    falls_of(a, b).sum(it => onward(truth, it, strict))
-      == falls_of(one, other).sum(it => onward(truth, it, strict))
-  } by {
-    either_way_round(truth, strict, a, one, b, other)
-  }
-
-  prove has_below(kept, added(before, falls_of(a, b)))
-}
-
-proof fn either_way_round(
-  truth: [Int],
-  strict: Stops,
-  a: Pair<Response>,
-  one: Pair<Response>,
-  b: Pair<Response>,
-  other: Pair<Response>,
-) {
-  require truth.size == 32, deduction.is_same(a, one), deduction.is_same(b, other)
-  claim falls_of(a, b).sum(it => onward(truth, it, strict))
-    == falls_of(one, other).sum(it => onward(truth, it, strict))
-}
-
-// Whether a seed wins can be told from its charms' gaps alone.
-pub proof fn gaps_decide(prize: Rosette, seed: Genes) {
-  spec a = gaps(seed.cushion)
-  spec b = gaps(seed.silver)
-  spec c = gaps(seed.frill)
-  spec d = gaps(seed.bloom)
-  claim wins(seed, prize) == fit_together(strict_for(prize), a, b, c, d)
-  claim wins(seed, :lovely) == (forecast.score(seed) == 5)
-  claim wins(seed, :flawless) == ((a, b, c, d) == (0, 0, 0, 0))
-
-  gaps_overlap(a, b, c, d)
-  prove every station: Station {
-    seed.form_at(station).is_lovely() == (lacking(station, a, b, c, d) <= 1)
-  }
-
-  prove every station: Station {
-    (every charm: Charm { seed.form_at(station).shows(charm) })
-      == (lacking(station, a, b, c, d) == 0)
-  }
-}
-
-spec fn lacking(station: Station, a: Stops, b: Stops, c: Stops, d: Stops) -> Int {
-  [a, b, c, d].count(it => has_stop(it, station))
-}
-
-proof fn gaps_overlap(a: Stops, b: Stops, c: Stops, d: Stops) {
-  claim fit_together(0, a, b, c, d) == Station.all.all(it => lacking(it, a, b, c, d) <= 1)
-  claim fit_together(31, a, b, c, d) == ((a, b, c, d) == (0, 0, 0, 0))
-  claim ((a, b, c, d) == (0, 0, 0, 0)) == Station.all.all(it => lacking(it, a, b, c, d) == 0)
-}
-
-// The stops that have no charm to spare, once all but a seed's first few charms are counted, or
-// none if it has lost already.
-spec fn strict_after(seed: Genes, charms: Int, prize: Rosette) -> Stops? {
-  require 0 <= charms <= 4
-  decreases 4 - charms
-
-  if charms == 4 { return strict_for(prize) }
-  strict = try strict_after(seed, charms + 1, prize)
-  gap = gaps(seed.pair(Charm.all[charms]))
-  if gap & strict == 0 { gap | strict } else { none }
-}
-
-spec fn tallied(seed: Genes, charms: Int, prize: Rosette, tally: [Int]) -> Int {
-  if strict_after(seed, charms, prize) is some(strict) { tally[strict] } else { 0 }
-}
-
-proof fn tally_counts_winners(seed: Genes, charms: Int, prize: Rosette, hers: Genes, his: Genes) {
-  require 0 <= charms <= 4
-  claim winners_like(seed, charms, prize, hers, his)
-    == tallied(seed, charms, prize, true_tally(hers, his, charms))
-  decreases charms
-
-  if charms == 0 {
-    gaps_decide(prize, seed)
-    prove wins(seed, prize) == (strict_after(seed, 0, prize) is not none)
-
-    return
-  }
-
-  charm = Charm.all[charms - 1]
-  (one, other, tally) = (hers.pair(charm), his.pair(charm), true_tally(hers, his, charms - 1))
-  tally_counts_winners(with_pair(seed, charm, one.first, other.first), charms - 1, prize, hers, his)
-  tally_counts_winners(
-    with_pair(seed, charm, one.first, other.second),
-    charms - 1,
-    prize,
-    hers,
-    his,
-  )
-  tally_counts_winners(
-    with_pair(seed, charm, one.second, other.first),
-    charms - 1,
-    prize,
-    hers,
-    his,
-  )
-  tally_counts_winners(
-    with_pair(seed, charm, one.second, other.second),
-    charms - 1,
-    prize,
-    hers,
-    his,
-  )
-  four_ways_add_up(seed, charm, prize, tally, one, other)
-}
-
-proof fn four_ways_add_up(
-  seed: Genes,
-  charm: Charm,
-  prize: Rosette,
-  tally: [Int],
-  one: Pair<Response>,
-  other: Pair<Response>,
-) {
-  require tally.size == 32
-  claim tallied(seed, Int(charm) + 1, prize, added(tally, falls_of(one, other)))
-    == tallied(with_pair(seed, charm, one.first, other.first), Int(charm), prize, tally)
-      + tallied(with_pair(seed, charm, one.first, other.second), Int(charm), prize, tally)
-      + tallied(with_pair(seed, charm, one.second, other.first), Int(charm), prize, tally)
-      + tallied(with_pair(seed, charm, one.second, other.second), Int(charm), prize, tally)
-
-  one_way(seed, charm, prize, tally, one.first, other.first)
-  one_way(seed, charm, prize, tally, one.first, other.second)
-  one_way(seed, charm, prize, tally, one.second, other.first)
-  one_way(seed, charm, prize, tally, one.second, other.second)
-}
-
-proof fn one_way(
-  seed: Genes,
-  charm: Charm,
-  prize: Rosette,
-  tally: [Int],
-  first: Response,
-  second: Response,
-) {
-  require tally.size == 32
-  claim tallied(with_pair(seed, charm, first, second), Int(charm), prize, tally)
-    == if strict_after(seed, Int(charm) + 1, prize) is some(strict) {
-      onward(tally, gaps(Pair { first, second }), strict)
-    } else {
-      0
-    }
-}
-
-// Each tally that's kept is the true one for some of the parents' remaining pairs.
-proof fn is_reached(
-  prize: Rosette,
-  mother: Known,
-  father: Known,
-  one: [Tally],
-  two: [Tally],
-  three: [Tally],
-  tally: Tally,
-) {
-  require every it in one { comes_from(it, [no_charms], mother.cushion, father.cushion) }
-  require every it in two { comes_from(it, one, mother.silver, father.silver) }
-  require every it in three { comes_from(it, two, mother.frill, father.frill) }
-  require comes_from(tally, three, mother.bloom, father.bloom)
-  claim any hers: Genes, his: Genes {
-    mother.allows(hers)
-      and father.allows(his)
-      and winners(prize, hers, his) == tally[strict_for(prize)]
-  }
-
-  d = source_of(tally, three, mother.bloom, father.bloom) else return
-  c = source_of(d.0, two, mother.frill, father.frill) else return
-  b = source_of(c.0, one, mother.silver, father.silver) else return
-  a = source_of(b.0, [no_charms], mother.cushion, father.cushion) else return
-  (hers, his) = (plant_with(a.1, b.1, c.1, d.1), plant_with(a.2, b.2, c.2, d.2))
-  prove mother.allows(hers) and father.allows(his)
-  prove true_tally(hers, his, 4) == tally
-  tally_counts_winners(hers, 4, prize, hers, his)
-}
-
-spec fn source_of(
-  tally: Tally,
-  tallies: [Tally],
-  hers: Pairs,
-  his: Pairs,
-) -> (Tally, Pair<Response>, Pair<Response>)? {
-  claim if comes_from(tally, tallies, hers, his) { result is not none }
-  claim if result is some((before, one, other)) {
-    tallies.has(before)
-      and hers.has(one)
-      and his.has(other)
-      and tally == added(before, falls_of(one, other))
-  }
-
-  before = try tallies.first_where(it => any a in hers {
-    any b in his { tally == added(it, falls_of(a, b)) }
-  })
-
-  one = try hers.first_where(a => any b in his { tally == added(before, falls_of(a, b)) })
-  other = try his.first_where(b => tally == added(before, falls_of(one, b)))
-  (before, one, other)
-}
-
-// The chance is the same, whichever way round a parent's two genes are.
-pub proof fn order_is_no_matter(
-  prize: Rosette,
-  hers: Genes,
-  his: Genes,
-  mother: Genes,
-  father: Genes,
-) {
-  require every charm: Charm {
-    deduction.is_same(hers.pair(charm), mother.pair(charm))
-      and deduction.is_same(his.pair(charm), father.pair(charm))
-  }
-
-  claim winners(prize, hers, his) == winners(prize, mother, father)
-
-  tallies_agree(4, hers, his, mother, father)
-  tally_counts_winners(hers, 4, prize, hers, his)
-}
-
-proof fn tallies_agree(charms: Int, hers: Genes, his: Genes, mother: Genes, father: Genes) {
-  require 0 <= charms <= 4
-  require every charm: Charm {
-    deduction.is_same(hers.pair(charm), mother.pair(charm))
-      and deduction.is_same(his.pair(charm), father.pair(charm))
-  }
-
-  claim true_tally(hers, his, charms) == true_tally(mother, father, charms)
-
-  if charms == 0 { return }
-  tallies_agree(charms - 1, hers, his, mother, father)
-  charm = Charm.all[charms - 1]
-  prove every strict: Stops {
-    true_tally(hers, his, charms)[strict] == true_tally(mother, father, charms)[strict]
-  } by {
-    either_way_round(
-      true_tally(hers, his, charms - 1),
-      strict,
-      hers.pair(charm),
-      mother.pair(charm),
-      his.pair(charm),
-      father.pair(charm),
-    )
-  }
 }
