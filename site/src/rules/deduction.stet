@@ -205,6 +205,8 @@ fn agrees(pair: Pair<Response>, row: Row, charm: Charm) -> Bool {
   })
 }
 
+// One sweep through the seedlings, for one charm. By each family's id, it has the pairs that are
+// left, and whether this sweep has struck any out, which is the news for the next one.
 type Pass { left: List<Pairs>, is_narrowed: List<Bool> }
 
 // Only this family's pairs have changed, and it's marked if they have.

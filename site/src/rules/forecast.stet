@@ -56,8 +56,13 @@ fn possible(hers: Pairs, his: Pairs) -> Pairs {
   seeds
 }
 
+pub const sets_of_stops = 1 << Station.all.size
+
 // Some of the five stops, with a bit for each.
-pub type Stops = Int where 0 <= it < 32
+pub type Stops = Int where 0 <= it < sets_of_stops
+
+pub const no_stops: Stops = 0
+pub const all_stops: Stops = sets_of_stops - 1
 
 pub fn has_stop(stops: Stops, station: Station) -> Bool { (stops >> Int(station)) & 1 == 1 }
 

@@ -4,33 +4,43 @@
 // time, keeping only the matches that could still turn out to be the worst.
 import ./chart { Rosette }
 import ./deduction { Known, Pairs }
+import ./forecast { sets_of_stops }
 import ./genes { Genes }
-import ./tallies { Falls, Tally, added, falls_of, is_at_most, is_below, no_charms, strict_for, with_charm }
-import ./tally_lemmas { comes_from, covers, grows_fourfold, has_below, is_reached, stays_below, tally_counts_winners, true_tally }
+import ./tallies { Falls, Tally, falls_of, no_charms, strict_for }
+import ./tally_lemmas {
+  added, comes_from, covers, grows_fourfold, has_below, is_at_most, is_reached, lies_below,
+  stays_below, tally_counts_winners, true_tally,
+}
 import ./true_odds { is_lowest, winners }
 
+// Each charm falls in four ways, and a tally has at most three charms when it's given another.
+const ways_for_three_charms = 4 * 4 * 4
+
+// Each `up_to_` list has the tallies worth keeping, once that charm and those before it are
+// counted.
 pub fn fewest_winners(prize: Rosette, mother: Known, father: Known) -> Int {
   claim is_lowest(result, prize, mother, father)
   claim never panics
 
-  one = worst([no_charms], mother.cushion, father.cushion)
-  proof grows_fourfold([no_charms], one, mother.cushion, father.cushion, 1)
-  two = worst(one, mother.silver, father.silver)
-  proof grows_fourfold(one, two, mother.silver, father.silver, 4)
-  three = worst(two, mother.frill, father.frill)
-  proof grows_fourfold(two, three, mother.frill, father.frill, 16)
-  four = worst(three, mother.bloom, father.bloom)
-  lowest = four.min_by(it => it[strict_for(prize)]) else panic("a family always has a pair left")
-  proof is_reached(prize, mother, father, one, two, three, lowest)
+  up_to_cushion = worst([no_charms], mother.cushion, father.cushion)
+  proof grows_fourfold([no_charms], up_to_cushion, mother.cushion, father.cushion, 1)
+  up_to_silver = worst(up_to_cushion, mother.silver, father.silver)
+  proof grows_fourfold(up_to_cushion, up_to_silver, mother.silver, father.silver, 4)
+  up_to_frill = worst(up_to_silver, mother.frill, father.frill)
+  proof grows_fourfold(up_to_silver, up_to_frill, mother.frill, father.frill, 16)
+  up_to_bloom = worst(up_to_frill, mother.bloom, father.bloom)
+  lowest =
+    up_to_bloom.min_by(it => it[strict_for(prize)]) else panic("a family always has a pair left")
+  proof is_reached(prize, mother, father, up_to_cushion, up_to_silver, up_to_frill, lowest)
   prove every hers: Genes, his: Genes {
     if mother.allows(hers) and father.allows(his) {
       winners(prize, hers, his) >= lowest[strict_for(prize)]
     }
   } by {
-    stays_below([no_charms], one, mother, father, :cushion, hers, his)
-    stays_below(one, two, mother, father, :silver, hers, his)
-    stays_below(two, three, mother, father, :frill, hers, his)
-    stays_below(three, four, mother, father, :bloom, hers, his)
+    stays_below([no_charms], up_to_cushion, mother, father, :cushion, hers, his)
+    stays_below(up_to_cushion, up_to_silver, mother, father, :silver, hers, his)
+    stays_below(up_to_silver, up_to_frill, mother, father, :frill, hers, his)
+    stays_below(up_to_frill, up_to_bloom, mother, father, :bloom, hers, his)
     tally_counts_winners(hers, 4, prize, hers, his)
     prove winners(prize, hers, his) == true_tally(hers, his, 4)[strict_for(prize)]
   }
@@ -41,7 +51,7 @@ pub fn fewest_winners(prize: Rosette, mother: Known, father: Known) -> Int {
 // Adds one more charm to each tally, for each match of the parents' pairs. A tally is dropped if
 // another is at least as low all through.
 fn worst(tallies: [Tally], hers: Pairs, his: Pairs) -> List<Tally> {
-  proved require every it in tallies { is_at_most(it, 64) }
+  proved require every it in tallies { is_at_most(it, ways_for_three_charms) }
   claim every it in result { comes_from(it, tallies, hers, his) }
   claim covers(result, tallies, hers, his)
   claim if tallies.size > 0 and hers.size > 0 and his.size > 0 { result.size > 0 }
@@ -91,4 +101,27 @@ fn matches_of(hers: Pairs, his: Pairs) -> List<Falls> {
   }
 
   Set.of(hers.flat_map(one => his.map(other => falls_of(one, other)))).keys()
+}
+
+// Adds one charm to a tally. Wherever that charm has a gap, the stop is strict for the others.
+fn with_charm(others: Tally, falls: Falls) -> Tally {
+  proved require is_at_most(others, ways_for_three_charms)
+  claim result == added(others, falls)
+  claim never panics
+
+  List.filled_by(sets_of_stops, strict => falls.sum(it => if it & strict == 0 {
+    others[it | strict]
+  } else {
+    0
+  }))
+}
+
+fn is_below(one: Tally, other: Tally) -> Bool {
+  claim result == lies_below(one, other)
+
+  for strict in 0..sets_of_stops {
+    if one[strict] > other[strict] { return false }
+  }
+
+  true
 }
