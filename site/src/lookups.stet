@@ -10,6 +10,8 @@ pub live rows = chart.rows(game.current)
 // What can be deduced of each family's genes. It's worked out only while something shows it.
 pub live deduced = deduction.known(game.current)
 
+pub live pots_aboard = places.pots.count(pot => game.current.plants.has(pot))
+
 // The name of the family of the plant that's there.
 pub fn name_at(place: Place) -> Text {
   plant = game.current.plants.get(place) else return "Nothing"

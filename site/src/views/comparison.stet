@@ -14,8 +14,7 @@ import ./charms { Badge }
 import ./family
 import ./planner
 import ./planting { Planting }
-
-pub const rows_to_a_page = 10
+import ./tables { rows_to_a_page }
 
 // What the table sorts by. The pictures are looked up from the family.
 data Entry { family: FamilyId, name: Text, lovely_stops: Int, plants: Int }

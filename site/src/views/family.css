@@ -9,22 +9,7 @@ header {
 
 header button { grid-area: 1 / 2 / 3 }
 h2 { font-size: 1.8rem; font-style: italic }
-.origin, .whereabouts, small { color: var(--faint-ink) }
-
-.gallery {
-  display: grid;
-  width: 100%;
-  grid-template-columns: repeat(5, minmax(0, 1fr));
-  gap: 8px;
-  margin: 14px 0;
-  padding: 0;
-  list-style: none;
-  text-align: center;
-  --planting-height: 160px;
-}
-
-.gallery li { display: grid; align-content: start; margin: 0; line-height: 1.25 }
-.gallery strong { margin-top: 5px; font-family: var(--font-heading); font-size: 1.05em }
+.origin, .whereabouts { color: var(--faint-ink) }
 
 .findings { display: block; margin: 0 }
 
@@ -78,7 +63,6 @@ form { position: relative; display: flex; flex-direction: row; gap: 6px; margin:
 @media (max-width: 700px) {
   .notebook { padding: 14px }
   dt { flex-basis: 120px }
-  .gallery { gap: 3px; font-size: 0.72rem; --planting-height: 72px; --badge: 11px }
 }
 
 @media (forced-colors: active) {

@@ -6,11 +6,10 @@ import ../rules/chart { Row }
 import ../rules/genes { Charm }
 import ../rules/names
 import ../rules/plant { FamilyId }
-import ../rules/stations { Station }
 import ../words
 import ./charms { Badge, GenePair }
+import ./gallery { Gallery }
 import ./planner
-import ./planting { Planting }
 
 var opened: FamilyId? = none
 
@@ -47,18 +46,6 @@ pub view Notebook() {
       </footer>
     </dialog.Dialog>
   }
-}
-
-pub view Gallery(row: Row) {
-  <ul class="gallery">
-    for station in Station.all {
-      <li>
-        <Planting station={station} cell={row.at(station)} is_large/>
-        <strong>{station.title}</strong>
-        <small>{words.climate(station)}</small>
-      </li>
-    }
-  </ul>
 }
 
 view Findings(row: Row) {

@@ -1,6 +1,7 @@
 // The map of the line, on which a press on a station sends the tram there.
 import ../art/mountain { LittleTram, Mountain }
 import ../game
+import ../lookups
 import ../rules/places
 import ../rules/stations { Station }
 
@@ -11,7 +12,7 @@ pub view Line() {
     <svg viewBox="0 0 {mountain.width} {mountain.height}" aria-hidden="true">
       <Mountain/>
       <g class="little-tram" style.translate="{@tram.0}px {@tram.1}px">
-        <LittleTram pots={places.pots.count(pot => game.current.plants.has(pot))}/>
+        <LittleTram pots={lookups.pots_aboard}/>
       </g>
     </svg>
     for station in Station.all.reversed() { <Halt station={station}/> }

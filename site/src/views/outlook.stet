@@ -12,7 +12,7 @@ import ../rules/odds
 import ../rules/plant { FamilyId }
 import ../words
 import ./charms { Badge }
-import ./stops { StopTable }
+import ./tables { StopTable, stop_columns }
 
 pub view Outlook(one: FamilyId, other: FamilyId, children: view()) {
   live mother = lookups.deduced[one]
@@ -30,20 +30,20 @@ pub view Outlook(one: FamilyId, other: FamilyId, children: view()) {
   </section>
 }
 
-data Line { charm: Charm }
+data CharmRow { charm: Charm }
 
-Line is fields.Fields
+CharmRow is fields.Fields
 
 view Marks(mother: Known, father: Known) {
-  live lines = Charm.all.map(charm => Line { charm })
-  live table = data_table.table(@lines, it => "{it.charm.name}", stops.columns("charm", "Charm"))
+  live rows = Charm.all.map(charm => CharmRow { charm })
+  live table = data_table.table(@rows, it => "{it.charm.name}", stop_columns("charm", "Charm"))
 
   <StopTable table={@table} label="Forecast">
-    view heading(line) {
-      <span class="heading"><Badge charm={line.charm}/>{line.charm.title}</span>
+    view heading(row) {
+      <span class="heading"><Badge charm={row.charm}/>{row.charm.title}</span>
     }
-    view at(line, station) {
-      <Pencilled mark={forecast.mark(mother.pairs(line.charm), father.pairs(line.charm), station)}/>
+    view at(row, station) {
+      <Pencilled mark={forecast.mark(mother.pairs(row.charm), father.pairs(row.charm), station)}/>
     }
   </StopTable>
 }

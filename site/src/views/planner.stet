@@ -9,7 +9,7 @@ import ../rules/plant { FamilyId }
 import ../tending
 import ../words
 import ./charms { Badge, GenePair }
-import ./family { Gallery }
+import ./gallery { Gallery }
 import ./outlook { Outlook }
 import ./seedlings { Seedlings }
 

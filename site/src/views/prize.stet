@@ -5,7 +5,7 @@ import ../game
 import ../lookups
 import ../news
 import ../words
-import ./family { Gallery }
+import ./gallery { Gallery }
 
 pub view PrizeGiving() {
   if news.winners.first() is some(winner)

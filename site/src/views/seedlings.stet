@@ -6,9 +6,8 @@ import ../lookups
 import ../rules/pairing
 import ../rules/plant { FamilyId }
 import ../words
-import ./comparison { rows_to_a_page }
 import ./planting { Planting }
-import ./stops { StopTable }
+import ./tables { StopTable, rows_to_a_page, stop_columns }
 
 data Seedling { family: FamilyId, name: Text, origin: Text, is_lost: Bool }
 
@@ -25,7 +24,7 @@ pub view Seedlings(one: FamilyId, other: FamilyId) {
     is_lost: not @living.has(family),
   })
 
-  live columns = stops.columns("name", "Seedling")
+  live columns = stop_columns("name", "Seedling")
   live table =
     data_table.table(@listed, it => "{it.family}", @columns, @query, on.query: @query = value)
 

@@ -8,14 +8,12 @@ import ../words
 import ./marker { Marker }
 
 pub view Tram() {
-  live load = places.pots.count(pot => game.current.plants.has(pot))
-
   <section class="tram" class.moving={game.ride.running} aria-label="The tram">
     <div class="car">
       <ul>
         for pot in places.pots key pot { <li class="window"><Pot place={pot}/></li> }
       </ul>
-      <h2>"{@load} of {places.pots_on_the_tram} pots aboard"</h2>
+      <h2>"{lookups.pots_aboard} of {places.pots_on_the_tram} pots aboard"</h2>
     </div>
     <div class="wheels"><i></i><i></i><i></i><i></i></div>
   </section>
