@@ -280,12 +280,12 @@ in rules/places.stet, caught by views/marker.tests
 + :pot(pot) => 3 - pot
 
 Notices hang from the top of the page
-in app.css, caught by notices.tests
+in ../notices.css, caught by notices.tests
 - inset: anchor(--work top)
 + inset: 0
 
 Notices scroll away with the sky
-in app.css, caught by notices.tests
+in ../notices.css, caught by notices.tests
 - position: sticky
 + position: relative
 
@@ -332,7 +332,7 @@ in views/planner.stet, caught by views/planner.tests
 + if @readiness
 
 A dialog takes the notices' strip
-in ../style.css, caught by notices.tests
+in ../notices.css, caught by notices.tests
 - inset-block: var(--strip) 8px;
 + inset-block: 0 var(--strip);
 

@@ -33,29 +33,8 @@ h1 { margin-right: auto; font-size: 1.75rem }
   margin: 0;
   padding: 0;
   border: 0;
+  /* For notices.css. */
   anchor-name: --work;
-}
-
-/*
-  --hook marks the top of the stop's picture. Once that has scrolled away it slides down this rail,
-  to stay at the top of the window.
-*/
-.notice-rail {
-  position: absolute;
-  inset: anchor(--work top) anchor(--work right) 0 anchor(--work left);
-  pointer-events: none;
-}
-
-.notice-rail::before {
-  content: "";
-  position: sticky;
-  top: 0;
-  display: block;
-  height: 1px;
-  margin-inline: 6px;
-  anchor-name: --hook;
-  /* Else Chromium paints the notices as if this had never slid, which only a picture shows. */
-  will-change: transform;
 }
 
 .bench { display: flex; flex: 1; flex-wrap: wrap-reverse; gap: 12px }

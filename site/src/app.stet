@@ -65,7 +65,7 @@ view Page() {
     <Planner/>
     <PrizeGiving/>
     <tooltips.Tooltips/>
-    // Nothing is drawn in this. The styles hang the notices from it.
+    // Nothing is drawn in this. site/notices.css hangs the notices from it.
     <div class="notice-rail"></div>
     <toasts.ToastList/>
     <dialog.ConfirmDialog/>
