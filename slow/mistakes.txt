@@ -256,8 +256,8 @@ in game.stet, caught by game.tests
 
 A move is saved without a look at what was showing
 in game.stet, caught by the compiler
-- { change(it => it.take_cutting(from)) }
-+ { @save.slot.change(it => it.take_cutting(from)) }
+- { change(it => it.move(from, to)) }
++ { @save.slot.change(it => it.move(from, to)) }
 
 The last of a bred family is composted without asking
 in tending.stet, caught by a proof
@@ -406,9 +406,9 @@ in saves.stet, caught by saves.tests
 + "garden") is not none
 
 A refusal is given without a look at the saved garden
-in tending.stet, caught by a proof
-- game.plant_in(plot, @next_to_plant)
-+ if @next_to_plant is none { return refuse(:nothing_aboard) }; game.plant_in(plot, @next_to_plant)
+in game.stet, caught by a proof
+- if find_missed_save() { Refusal.out_of_date } else { lack }
++ lack
 
 The planner refuses in a tab that's behind, and stays behind
 in views/planner.stet, caught by game.tests

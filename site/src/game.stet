@@ -93,27 +93,28 @@ fn pass_day(goal: Station) {
 }
 
 // `pot` is none if they're all empty.
-pub fn plant_in(plot: Place, pot: Place?) {
-  change(it => it.move(pot else fail Refusal.nothing_aboard, plot))
-}
+pub fn plant_in(plot: Place, pot: Place?) { move(needed(pot, :nothing_aboard), plot) }
 
 // Plants in the first free plot, and returns that.
 pub fn plant_out(pot: Place) -> Place {
-  change(it => {
-    plot = it.first_free(places.bed_at(it.tram)) else fail Refusal.no_free_plot
-    it.move(pot, plot)
-    plot
-  })
+  plot = needed(@current.first_free(places.bed_at(@current.tram)), :no_free_plot)
+  move(pot, plot)
+  plot
 }
 
 // Puts a plant in the first free pot, and returns that.
 pub fn lift(plot: Place) -> Place {
-  change(it => {
-    pot = it.first_free(places.pots) else fail Refusal.no_free_pot
-    it.move(plot, pot)
-    pot
-  })
+  pot = needed(@current.first_free(places.pots), :no_free_pot)
+  move(plot, pot)
+  pot
 }
+
+// Without the place, the move fails as it would in `change`, but at less cost.
+fn needed(place: Place?, lack: Refusal) -> Place {
+  place else fail if find_missed_save() { Refusal.out_of_date } else { lack }
+}
+
+fn move(from: Place, to: Place) { change(it => it.move(from, to)) }
 
 pub fn take_cutting(from: Place) -> Place { change(it => it.take_cutting(from)) }
 
