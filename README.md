@@ -203,20 +203,21 @@ These hold of the code in site/src/rules, for every garden and every move.
   move changes a family's genes or parents.
 - **The chart.** It has just the tried plantings, each in its true form, and one row for each family
   that has any. The scores, the hearts and the rosettes follow from those as the rules say.
-- **The notes.** They call a charm the plant's own, or the altitude's, just when the rules say. The
-  weathers that they name include the real cause wherever the charm was seen. With all five stops
-  tried, only the real ones are left.
+- **The notes.** They call a charm the plant's own, or the altitude's, just when the rules say. They
+  name just the weathers that could explain it, which include the real cause wherever it was seen.
+  With all five stops tried, only the real ones are left.
 - **Untried plantings.** The page is told how a family looks only where it has been tried.
   However the untried plantings would turn out, the chart, the notes, the advice and the planner's
   answers are the same, and weeding takes the same plants.
 - **The ticket's advice.** A plant that it sends you to use is one that you have, and is where it
-  says. What it says of a planting or a rosette agrees with the chart. It suggests planting only
-  with a plot free, a cutting or a cross only with a pot free, a cutting from a plot only if that
-  plant can give one, and crossing a seedling only while you have one.
+  says. When it says that a family is untried here, or lovely wherever it's been tried, or that
+  you've won a rosette, the chart agrees. It suggests planting only with a plot free, a cutting or a
+  cross only with a pot free, a cutting from a plot only if that plant can give one, and crossing a
+  seedling only while you have one.
 - **The ticket's ways to make room.** It calls a bed or the pots full only when they are. Its way to
-  make room isn't refused, and never picks the last of a family to compost. It says to ride on only
-  if another stop has a free plot. It leaves you to choose what to compost only when every plot and
-  pot is taken, and then a plant within reach can go.
+  make room isn't refused, and never picks the last of a family to compost. It says to ride on for
+  room only if another stop has a free plot. It leaves you to choose what to compost only when every
+  plot and pot is taken, and then a plant within reach can go.
 - **Weeding.** It takes just the plants that the rules say, and never one that's lovely here, in a
   pot or in another bed. With none to take, it changes nothing. It reports just the plots that it
   emptied, once each and in order. The families that it's said to lose are just those that it would
@@ -228,8 +229,8 @@ These hold of the code in site/src/rules, for every garden and every move.
   charm. Counting the 256 ways that the genes can fall, the true chance is never under an "at
   least", and equals a chance that's given without it.
 - **The planner's choices.** It offers just the living families, and lists just the pair's
-  seedlings, in order. It finds plants to cross just when a cross can be made, and takes the
-  lowest-numbered. Otherwise it gives at least one reason, and each is true.
+  seedlings, in order. It finds plants to cross just when this bed has two that are fit and a pot is
+  free, and takes the lowest-numbered. Otherwise it gives at least one reason, and each is true.
 - **Names.** Renaming is refused just when the rules say, and otherwise gives just that family the
   name that was typed. No other move changes a name, and none gives a family one that another has. A
   seed gets the first free name, counting from its own turn.
@@ -274,8 +275,8 @@ Three things are also proved of the page, by Stet's experimental model of one.
   copy of the garden, or by reading the saved text. So the page is opened on two gardens that differ
   only in their hidden genes. Its words, notes and news are compared in up to 12 random games, the
   planner and the Cross menu in six, and its drawings and weeding in one garden.
-- **The ticket.** Its words are held against the garden in 200 random games. Which advice comes
-  first is tested by example, and so is what it says on a ride.
+- **The ticket.** Its words, such as that a plant is lovely here, are held against the garden in 200
+  random games. Which advice comes first is tested by example, and so is what it says on a ride.
 - **Weeding.** It's compared with composting by the chart, one plant at a time, in 30 random games.
   Tests also cover its notice, and that its button is 14 pixels or more from every plot and pot.
 - **The planner.** The remaining pairs, the marks, the best and the chances are compared with plain
